@@ -1,0 +1,27 @@
+// Sets of columns, and what a row looks like through one.
+
+pub type Row = List<Text>
+
+// Positions of columns, in rising order.
+pub type Columns = List<Size>
+
+pub spec fn agree(a: [Text], b: [Text], columns: [Size]) -> Bool {
+  every column in columns { a.get(column) == b.get(column) }
+}
+
+pub spec fn values_in(row: [Text], columns: [Size]) -> List<Text> {
+  columns.map(column => row.get(column) else "")
+}
+
+// Returns the row's values in these columns.
+pub fn project(row: [Text], columns: [Size]) -> Row {
+  claim result == values_in(row, columns)
+  claim every column in columns { column < row.size }
+
+  columns.map(column => row[column])
+}
+
+pub proof fn agreeing_rows_project_alike(a: [Text], b: [Text], columns: [Size]) {
+  require every column in columns { column < a.size and column < b.size }
+  claim agree(a, b, columns) == (values_in(a, columns) == values_in(b, columns))
+}

@@ -1,0 +1,59 @@
+// A rule says that some columns decide another. Two rows are enough to contradict one.
+import ./columns { Columns, Row, agree, project, values_in }
+
+// Rows that agree in the `given` columns also agree in the `decided` one.
+pub data Rule { given: Columns, decided: Size }
+
+// The positions of two rows that contradict a rule.
+pub data Conflict { first: Size, second: Size }
+
+pub spec fn contradict(a: [Text], b: [Text], rule: Rule) -> Bool {
+  agree(a, b, rule.given) and a.get(rule.decided) != b.get(rule.decided)
+}
+
+pub spec fn fits(rule: Rule, rows: [Row]) -> Bool {
+  every a in rows {
+    every b in rows { not contradict(a, b, rule) }
+  }
+}
+
+pub spec fn refutes(conflict: Conflict, rule: Rule, rows: [Row]) -> Bool {
+  conflict.first < conflict.second < rows.size
+    and contradict(rows[conflict.first], rows[conflict.second], rule)
+}
+
+// Returns the first row that contradicts an earlier one, and that earlier one.
+pub fn Rule.find_conflict(self, rows: [Row]) -> Conflict? {
+  claim if result is some(conflict) { refutes(conflict, self, rows) } else { fits(self, rows) }
+
+  var first_with = Map<Row, Size>()
+  for second, row in rows {
+    invariant every earlier in rows[..second] {
+      every column in @given { column < earlier.size }
+    }
+
+    invariant every values, first in first_with {
+      first < second and values == values_in(rows[first], @given)
+    }
+
+    invariant every at in 0..second {
+      first_with.get(values_in(rows[at], @given)) is some(first)
+        and rows[first].get(@decided) == rows[at].get(@decided)
+    }
+
+    values = project(row, @given)
+    if first_with.get(values) is some(first) {
+      if rows[first][@decided] != row[@decided] { return Conflict { first, second } }
+    } else {
+      first_with[values] = second
+    }
+  }
+
+  prove every a in rows {
+    every b in rows { not contradict(a, b, self) }
+  } by {
+    columns.agreeing_rows_project_alike(a, b, @given)
+  }
+
+  none
+}

@@ -1,0 +1,41 @@
+// Small samples for tests, and plain versions of the spec's terms. These call none of the
+// program's code.
+import ./columns { Columns, Row }
+import ./rules { Rule }
+
+pub const width = 5
+
+// With only three values, generated rows often agree.
+pub type Value = Int where 0 <= it <= 2
+pub type SmallRow = [Value; 5]
+
+// A set of columns that isn't empty, with a bit for each.
+pub type Mask = Int where 1 <= it <= 31
+pub type Position = Int where 0 <= it <= 4
+pub data SmallRule { given: Mask, decided: Position }
+
+pub fn rows_of(small: [SmallRow]) -> List<Row> { small.map(row => row.map(value => "{value}")) }
+
+pub fn columns_of(mask: Int) -> Columns {
+  var columns = Columns()
+  for column in 0..width {
+    if (mask >> column) & 1 == 1 { columns.push(column) }
+  }
+
+  columns
+}
+
+pub fn rule_of(small: SmallRule) -> Rule {
+  Rule { given: columns_of(small.given), decided: small.decided }
+}
+
+// Reads rows such as "a 1, b 2".
+pub fn parse_rows(text: Str) -> List<Row> {
+  text.split(',').map(line => line.words().map(word => "{word}"))
+}
+
+pub fn plainly_fits(rule: Rule, rows: [Row]) -> Bool {
+  rows.all(a => rows.all(b => {
+    rule.given.any(column => a[column] != b[column]) or a[rule.decided] == b[rule.decided]
+  }))
+}

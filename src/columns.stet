@@ -25,3 +25,17 @@ pub proof fn agreeing_rows_project_alike(a: [Text], b: [Text], columns: [Size]) 
   require every column in columns { column < a.size and column < b.size }
   claim agree(a, b, columns) == (values_in(a, columns) == values_in(b, columns))
 }
+
+pub fn all_columns(width: Size) -> Columns {
+  claim result.size == width
+  claim every at, column in result { column == at }
+
+  List.filled_by(width, column => column)
+}
+
+pub fn without(columns: [Size], removed: Size) -> Columns {
+  columns.filter(column => column != removed)
+}
+
+// Keeps the first of each group of equal rows.
+pub fn distinct_rows(rows: [Row]) -> List<Row> { Set.of(rows).keys() }

@@ -39,3 +39,17 @@ pub fn without(columns: [Size], removed: Size) -> Columns {
 
 // Keeps the first of each group of equal rows.
 pub fn distinct_rows(rows: [Row]) -> List<Row> { Set.of(rows).keys() }
+
+pub fn has_all(columns: [Size], wanted: [Size]) -> Bool {
+  wanted.all(column => columns.has(column))
+}
+
+// Some row of the sample has this row's values in these columns.
+pub spec fn appears(row: [Text], sample: [Row], columns: [Size]) -> Bool {
+  any source in sample { agree(row, source, columns) }
+}
+
+// What it means to rejoin a split: a row comes out if each table holds its piece of that row.
+pub spec fn is_in_join(row: [Text], sample: [Row], tables: [Columns]) -> Bool {
+  every table in tables { appears(row, sample, table) }
+}

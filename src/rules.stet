@@ -1,5 +1,5 @@
 // A rule says that some columns decide another. Two rows are enough to contradict one.
-import ./columns { Columns, Row, agree, project, values_in }
+import ./columns { Columns, Row, agree, has_all, project, values_in }
 
 // Rows that agree in the `given` columns also agree in the `decided` one.
 pub data Rule { given: Columns, decided: Size }
@@ -56,4 +56,38 @@ pub fn Rule.find_conflict(self, rows: [Row]) -> Conflict? {
   }
 
   none
+}
+
+pub spec fn all_fit(rules: [Rule], rows: [Row]) -> Bool {
+  every rule in rules { fits(rule, rows) }
+}
+
+pub spec fn decides(given: [Size], decided: [Size], rows: [Row]) -> Bool {
+  every a in rows {
+    every b in rows {
+      if agree(a, b, given) { agree(a, b, decided) }
+    }
+  }
+}
+
+// `given` decides those columns in every sample that fits the rules.
+pub spec fn follows(rules: [Rule], given: [Size], decided: [Size]) -> Bool {
+  every sample: List<Row> {
+    if all_fit(rules, sample) { decides(given, decided, sample) }
+  }
+}
+
+// Returns the given columns and all that they decide, through any chain of rules, in no order.
+pub fn closure(rules: [Rule], given: [Size]) -> List<Size> {
+  claim follows(rules, given, result)
+  claim every column in given { result.has(column) }
+
+  var known = copy given
+  loop {
+    invariant follows(rules, given, known)
+    invariant every column in given { known.has(column) }
+
+    next = rules.first_where(rule => not known.has(rule.decided) and has_all(known, rule.given))
+    known.push((next else return known).decided)
+  }
 }

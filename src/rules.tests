@@ -26,3 +26,14 @@ test "there's a conflict just when the rule doesn't fit" (small: List<SmallRow>,
   rule = rule_of(pick)
   expect (rule.find_conflict(rows) is none) == plainly_fits(rule, rows)
 }
+
+test "a closure follows chains of rules, in any order" {
+  rules = [
+    Rule { given: [1, 2], decided: 3 },
+    Rule { given: [0], decided: 1 },
+    Rule { given: [1], decided: 0 },
+  ]
+  expect closure(rules, [0]).sorted() == [0, 1]
+  expect closure(rules, [0, 2]).sorted() == [0, 1, 2, 3]
+  expect closure(rules, [3]) == [3]
+}

@@ -39,3 +39,20 @@ pub fn plainly_fits(rule: Rule, rows: [Row]) -> Bool {
     rule.given.any(column => a[column] != b[column]) or a[rule.decided] == b[rule.decided]
   }))
 }
+
+// Two rows that agree just in the columns of `mask`.
+pub fn pair_agreeing_in(mask: Int) -> List<Row> {
+  [31, mask].map(bits => List.filled_by(width, column => "{(bits >> column) & 1}"))
+}
+
+// The rules imply another if no two rows fit them and contradict it.
+pub fn plainly_implies(rules: [Rule], implied: Rule) -> Bool {
+  for mask in 0..32 {
+    pair = pair_agreeing_in(mask)
+    if rules.all(rule => plainly_fits(rule, pair)) and not plainly_fits(implied, pair) {
+      return false
+    }
+  }
+
+  true
+}

@@ -53,3 +53,26 @@ pub spec fn appears(row: [Text], sample: [Row], columns: [Size]) -> Bool {
 pub spec fn is_in_join(row: [Text], sample: [Row], tables: [Columns]) -> Bool {
   every table in tables { appears(row, sample, table) }
 }
+
+pub spec fn all_have_width(rows: [Row], width: Int) -> Bool {
+  every row in rows { row.size == width }
+}
+
+pub spec fn covers(tables: [Columns], width: Int) -> Bool {
+  every column in 0..width {
+    any table in tables { table.has(column) }
+  }
+}
+
+// Returns the columns that are in none of the tables.
+pub fn missing_columns(tables: [Columns], width: Size) -> Columns {
+  claim result.is_empty() == covers(tables, width)
+
+  all_columns(width).filter(column => not tables.any(table => table.has(column)))
+}
+
+pub fn are_alike(a: [Text], b: [Text], columns: [Size]) -> Bool {
+  claim result == agree(a, b, columns)
+
+  columns.all(column => a[column] == b[column])
+}

@@ -4,7 +4,7 @@
 // Columns that decide something in a table, but not all of it, can repeat from row to row, and the
 // facts that they decide repeat with them. Here they're called a partial key. Each cut moves those
 // facts to a table of their own, until no partial key is left, which is Boyce-Codd normal form.
-import ./columns { Columns, Row, agree, all_columns, appears, has_all, is_in_join, without }
+import ./columns { Columns, Row, agree, all_columns, appears, covers, has_all, is_in_join, without }
 import ./rules { Rule, all_fit, closure, decides, follows }
 
 // For every sample that fits the rules, rejoining the tables invents nothing in these columns.
@@ -84,6 +84,12 @@ fn partial_keys(rules: [Rule], table: [Size]) -> List<Columns> {
 // Returns the tables after the facts that `given` decides have moved out of the one at `at`.
 fn cut(tables: [Columns], at: Size, given: [Size], rules: [Rule]) -> List<Columns> {
   require at < tables.size
+  claim every before in tables {
+    every column in before {
+      any after in result { after.has(column) }
+    }
+  }
+
   claim every sample: List<Row> {
     every row: Row {
       if all_fit(rules, sample) and is_in_join(row, sample, result) {
@@ -162,10 +168,12 @@ fn best_cut(tables: [Columns], at: Size, rules: [Rule]) -> Columns? {
 }
 
 pub fn propose(width: Size, rules: [Rule]) -> List<Columns> {
+  claim covers(result, width)
   claim is_lossless(result, rules, all_columns(width))
 
   var tables: List<Columns> = [all_columns(width)], at: Size = 0
   while at < tables.size {
+    invariant covers(tables, width)
     invariant is_lossless(tables, rules, all_columns(width))
 
     if best_cut(tables, at, rules) is some(given) {

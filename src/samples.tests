@@ -56,3 +56,33 @@ pub fn plainly_implies(rules: [Rule], implied: Rule) -> Bool {
 
   true
 }
+
+// Makes a split from the masks, with one more table for any columns that they leave out.
+pub fn split_of(masks: [Mask]) -> List<Columns> {
+  var missing = 31
+  for mask in masks { missing &= ~mask }
+  masks.map(mask => columns_of(mask)) + if missing == 0 { [] } else { [columns_of(missing)] }
+}
+
+// Tries every row that could be made of three values, and keeps those whose pieces are all stored.
+pub fn plain_join(rows: [Row], tables: [Columns]) -> Set<Row> {
+  var joined = Set<Row>()
+  for number in 0..243 {
+    row: Row = List.filled_by(width, column => "{number / 3.pow(column) % 3}")
+    if tables.all(table => rows.any(source => table.all(at => source[at] == row[at]))) {
+      joined.add(row)
+    }
+  }
+
+  joined
+}
+
+// Keeps each row that contradicts none that was kept before it.
+pub fn rows_fitting(rules: [Rule], rows: [Row]) -> List<Row> {
+  var kept = List<Row>()
+  for row in rows {
+    if rules.all(rule => plainly_fits(rule, kept + [row])) { kept.push(row) }
+  }
+
+  kept
+}

@@ -1,0 +1,54 @@
+import ./proposal { propose }
+import ./samples { Mask, SmallRow, SmallRule, parse_rows, plain_join, rows_of, split_of }
+
+type FewMasks = List<Mask> where it.size <= 5
+type FewRules = List<SmallRule> where it.size <= 6
+
+test "a table stores each of its rows once" {
+  expect stored_rows(parse_rows("pen 2 x, ink 6 x, pen 2 y"), [0, 1])
+    == parse_rows("pen 2 x, ink 6 x")
+}
+
+test "joining on a city mixes up its customers' products" {
+  sample = parse_rows("Ada Leeds pen, Cleo Leeds ink, Ben York pen")
+  expect rejoin(sample, 3, [[0, 1], [1, 2]]) == Rejoined {
+    true_rows: sample,
+    false_rows: parse_rows("Ada Leeds ink, Cleo Leeds pen"),
+    is_complete: true,
+  }
+}
+
+test "a repeated row comes back once" {
+  expect rejoin(parse_rows("a 1, a 1"), 2, [[0], [1]]).true_rows == parse_rows("a 1")
+}
+
+test "an empty sample rejoins to nothing" {
+  expect rejoin([], 2, [[0], [1]]) == Rejoined { true_rows: [], false_rows: [], is_complete: true }
+}
+
+test "a join of ten billion rows stops early, and says so" {
+  sample = List.filled_by(10, row => List.filled(10, "{row}"))
+  rejoined = rejoin(sample, 10, List.filled_by(10, column => [column]))
+  expect not rejoined.is_complete and rejoined.false_rows.size >= max_extra_rows
+}
+
+test "it gives each row of the plain join once" (small: List<SmallRow>, masks: FewMasks) {
+  sample = rows_of(small)
+  tables = split_of(masks)
+  rejoined = rejoin(sample, samples.width, tables)
+  expected = plain_join(sample, tables)
+  expect rejoined.is_complete
+  expect Set.of(rejoined.true_rows) == Set.of(sample)
+  expect Set.of(rejoined.false_rows) == expected.difference(Set.of(sample))
+  expect rejoined.true_rows.size + rejoined.false_rows.size == expected.size
+}
+
+test "a proposal rejoins to exactly the distinct rows" (small: List<SmallRow>, picks: FewRules) {
+  rules = picks.map(samples.rule_of)
+  sample = samples.rows_fitting(rules, rows_of(small))
+  tables = propose(samples.width, rules)
+  rejoined = rejoin(sample, samples.width, tables)
+  expect plain_join(sample, tables) == Set.of(sample)
+  expect rejoined.is_complete and rejoined.false_rows.is_empty()
+  expect rejoined.true_rows.sorted() == Set.of(sample).keys().sorted()
+}

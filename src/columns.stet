@@ -76,3 +76,13 @@ pub fn are_alike(a: [Text], b: [Text], columns: [Size]) -> Bool {
 
   columns.all(column => a[column] == b[column])
 }
+
+// Returns the set with the column added, or taken out if it was there.
+pub fn toggled(columns: [Size], column: Size) -> Columns {
+  if columns.has(column) { without(columns, column) } else { (copy columns + [column]).sorted() }
+}
+
+// Returns the same columns' positions once another has been removed from the table.
+pub fn after_removing(columns: [Size], removed: Size) -> Columns {
+  without(columns, removed).map(column => if column > removed { column - 1 } else { column })
+}

@@ -1,5 +1,5 @@
 // A rule says that some columns decide another. Two rows are enough to contradict one.
-import ./columns { Columns, Row, agree, has_all, project, values_in }
+import ./columns { Columns, Row, after_removing, agree, has_all, project, values_in }
 
 // Rows that agree in the `given` columns also agree in the `decided` one.
 pub data Rule { given: Columns, decided: Size }
@@ -20,6 +20,17 @@ pub spec fn fits(rule: Rule, rows: [Row]) -> Bool {
 pub spec fn refutes(conflict: Conflict, rule: Rule, rows: [Row]) -> Bool {
   conflict.first < conflict.second < rows.size
     and contradict(rows[conflict.first], rows[conflict.second], rule)
+}
+
+pub fn Rule.columns(self) -> List<Size> { @given + [@decided] }
+
+// Returns the same rule once a column has been removed, or none if it was about that column.
+pub fn Rule.after_removing(self, removed: Size) -> Rule? {
+  if @columns().has(removed) { return none }
+  Rule {
+    given: after_removing(@given, removed),
+    decided: if @decided > removed { @decided - 1 } else { @decided },
+  }
 }
 
 // Returns the first row that contradicts an earlier one, and that earlier one.

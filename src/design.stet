@@ -1,0 +1,112 @@
+// All that the learner has made: her sample, the rules that she confirmed and her own split.
+import unicode
+import ./columns { Columns, Row, after_removing, all_have_width, toggled }
+import ./rules { Rule }
+
+pub type Design {
+  pub readonly names: List<Text>,
+  pub readonly rows: List<Row> = [],
+  pub readonly confirmed: List<Rule> = [],
+  pub readonly split: List<Columns> = [],
+}
+  claim @names.size > 0 and all_have_width(@rows, @names.size)
+
+pub Design is Equal
+
+pub table Refusal | message: Str {
+  blank_name      | "A column needs a name."
+  name_taken      | "Two columns can't have the same name."
+  no_columns      | "The table needs at least one column."
+  uneven_row      | "Each row needs one value for each column."
+  nothing_given   | "A rule needs at least one column that decides."
+  decides_itself  | "A column always decides itself."
+}
+
+fn check_name(name: Str, others: [Text]) {
+  if unicode.trim(name).is_empty() { fail Refusal.blank_name }
+  if others.any(other => unicode.name_key(other) == unicode.name_key(name)) {
+    fail Refusal.name_taken
+  }
+}
+
+pub fn Design.new(take names: List<Text>, take rows: List<Row>) -> Design {
+  if names.is_empty() { fail Refusal.no_columns }
+  for at, name in names { check_name(name, names[..at]) }
+  if rows.any(row => row.size != names.size) { fail Refusal.uneven_row }
+  Design { names, rows }
+}
+
+pub fn Design.blank() -> Design { Design { names: ["column 1", "column 2"], rows: [["", ""]] } }
+
+// Orders, with three rules that are meant and several that only happen to fit.
+pub fn Design.example() -> Design {
+  Design {
+    names: ["order", "customer", "city", "product", "price", "quantity"],
+    rows: [
+      ["1001", "Ada", "Leeds", "PEN", "2.50", "4"],
+      ["1001", "Ada", "Leeds", "INK", "6.00", "1"],
+      ["1002", "Ben", "York", "PEN", "2.50", "1"],
+      ["1002", "Ben", "York", "PAD", "3.75", "1"],
+      ["1003", "Cleo", "Leeds", "INK", "6.00", "1"],
+      ["1004", "Ada", "Leeds", "PAD", "3.75", "4"],
+      ["1004", "Ada", "Leeds", "PEN", "2.50", "1"],
+    ],
+  }
+}
+
+pub fn Design.width(self) -> Size { @names.size }
+
+// Spaces at either end are dropped, since they would break a rule and couldn't be seen.
+pub fn Design.set_cell(edit self, row: Size, column: Size, value: Str) {
+  @rows[row][column] = copy unicode.trim(value)
+}
+
+pub fn Design.insert_blank_row(edit self, at: Size) { @rows.insert(at, List.filled(@width(), "")) }
+
+pub fn Design.repeat_row(edit self, at: Size) { @rows.insert(at + 1, @rows[at]) }
+
+pub fn Design.remove_row(edit self, at: Size) { _ = @rows.remove(at) }
+
+pub fn Design.rename(edit self, column: Size, name: Str) {
+  check_name(name, @names[..column])
+  check_name(name, @names[column + 1..])
+  @names[column] = copy unicode.trim(name)
+}
+
+// Adds a blank column at the end.
+pub fn Design.add_column(edit self) {
+  taken = Set.of(@names.map(name => unicode.name_key(name)))
+  var number = @width() + 1
+  while taken.has("column {number}") { number += 1 }
+  @rows = @rows.map(row => row + [""])
+  @names.push("column {number}")
+}
+
+// The confirmed rules that mention the column go with it.
+pub fn Design.remove_column(edit self, column: Size) {
+  require column < @names.size
+
+  if @width() == 1 { fail Refusal.no_columns }
+  @rows = @rows.map(row => copy row[..column] + copy row[column + 1..])
+  _ = @names.remove(column)
+  @confirmed = @confirmed.filter_map(rule => rule.after_removing(column))
+  @split = @split.map(table => after_removing(table, column))
+}
+
+pub fn Design.confirm(edit self, rule: Rule) {
+  if rule.given.is_empty() { fail Refusal.nothing_given }
+  if rule.given.has(rule.decided) { fail Refusal.decides_itself }
+  @confirmed.push_unique(rule)
+}
+
+pub fn Design.withdraw(edit self, rule: Rule) { @confirmed.retain(other => other != rule) }
+
+pub fn Design.set_split(edit self, take tables: List<Columns>) { @split = tables }
+
+pub fn Design.add_table(edit self) { @split.push([]) }
+
+pub fn Design.remove_table(edit self, at: Size) { _ = @split.remove(at) }
+
+pub fn Design.toggle_in_table(edit self, at: Size, column: Size) {
+  @split[at] = toggled(@split[at], column)
+}

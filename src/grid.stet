@@ -1,0 +1,156 @@
+// A table of cells with a cursor, which scrolls both ways to keep the cursor in view.
+import extra/term_ui as ui
+import extra/tui { Editor, Frame, Run, Style }
+
+// A wider column is cut off, except while the cursor is in it.
+const usual_max_width = 20
+const gap = 2
+const page_rows = 10
+
+// The cursor's row when it's on the columns' titles.
+pub const title_row = -1
+
+pub data Cursor { row: Int = 0, column: Size = 0 }
+
+pub data Column { title: Run, width: Size }
+
+pub data Grid {
+  columns: List<Column>,
+  row_count: Size,
+  // The width of the labels at the left of the rows.
+  label_width: Size,
+  can_select_titles: Bool = false,
+  // What's being typed in the cursor's cell.
+  editor: Editor? = none,
+}
+
+pub fn Column.new(title: Str, style: Style = Style { bold: true }) -> Column {
+  Column { title: Run { text: title, style }, width: tui.display_width(title) }
+}
+
+// Returns a column that's wide enough for the values at this position in the rows.
+pub fn Column.fitting(title: Str, rows: [List<Text>], at: Size) -> Column {
+  var column = Column(title)
+  for row in rows { column.width = max(column.width, tui.display_width(row[at])) }
+  column
+}
+
+// Returns the nearest place to the cursor that's in the grid, or its first row if it's empty.
+fn Grid.nearest(self, cursor: Cursor) -> Cursor {
+  top = if @can_select_titles { title_row } else { 0 }
+  Cursor {
+    row: max(min(cursor.row, @row_count - 1), top),
+    column: max(min(cursor.column, @columns.size - 1), 0),
+  }
+}
+
+fn move_by_keys(grid: Grid, edit cursor: Cursor) {
+  if ui.is_pressed(:up) { cursor.row -= 1 }
+  if ui.is_pressed(:down) { cursor.row += 1 }
+  if ui.is_pressed(:page_up) { cursor.row -= page_rows }
+  if ui.is_pressed(:page_down) { cursor.row += page_rows }
+  if ui.is_pressed(:left) and cursor.column > 0 { cursor.column -= 1 }
+  if ui.is_pressed(:right) { cursor.column += 1 }
+  if ui.is_pressed(:home) { cursor = Cursor {} }
+  if ui.is_pressed(:end) { cursor.row = grid.row_count }
+  cursor = grid.nearest(cursor)
+}
+
+fn Grid.widths(self, cursor: Cursor, room: Size) -> List<Size> {
+  List.filled_by(@columns.size, at => {
+    natural = @columns[at].width
+    if at != cursor.column { return min(natural, usual_max_width) }
+    typed = if @editor is some(editor) { tui.display_width(editor.text()) + 1 } else { 0 }
+    min(max(natural, typed), room)
+  })
+}
+
+// Returns the first column to draw, which is as far left as it can be with the cursor's in view.
+fn first_column(widths: [Size], cursor: Cursor, room: Size) -> Size {
+  var first: Size = 0
+  while first < cursor.column
+      and widths[first..cursor.column + 1].sum(it => it + gap) - gap > room {
+    first += 1
+  }
+
+  first
+}
+
+fn put_cell(edit frame: Frame, x: Int, y: Int, width: Size, cell: Run, is_selected: Bool) {
+  text = tui.truncate(cell.text, width)
+  padding = " ".repeat(width - tui.display_width(text))
+  frame.put(x, y, text + padding, Style { ..cell.style, reverse: is_selected })
+}
+
+fn put_editor(edit frame: Frame, x: Int, y: Int, width: Size, editor: Editor) {
+  (rows, (cursor_x, _)) = editor.visible_rows(width, 1)
+  text = rows.flat_map(runs => runs.map(run => run.text)).join("")
+  put_cell(edit frame, x, y, width, Run { text, style: Style { underline: true } }, false)
+  frame.cursor = (x + cursor_x, y)
+}
+
+fn draw(
+  edit frame: Frame,
+  grid: Grid,
+  cursor: Cursor,
+  has_focus: Bool,
+  label: fn(Size) -> Run,
+  cell: fn(Size, Size) -> Run,
+) {
+  left = grid.label_width + gap
+  room = max(frame.columns - left - 1, 1)
+  height = max(frame.rows - 1, 0)
+  top = max(min(cursor.row - height / 2, grid.row_count - height), 0)
+  bottom = min(top + height, grid.row_count)
+  for row in top..bottom {
+    put_cell(edit frame, 0, row - top + 1, grid.label_width, label(row), false)
+  }
+
+  widths = grid.widths(cursor, room)
+  first = first_column(widths, cursor, room)
+  var x = left
+  for at in first..widths.size {
+    if x >= frame.columns { break }
+    for y in 0..=bottom - top {
+      row = if y == 0 { title_row } else { top + y - 1 }
+      is_selected = has_focus and cursor == Cursor { row, column: at }
+      if is_selected and grid.editor is some(editor) {
+        put_editor(edit frame, x, y, widths[at], editor)
+      } else {
+        shown = if row == title_row { grid.columns[at].title } else { cell(row, at) }
+        put_cell(edit frame, x, y, widths[at], shown, is_selected)
+      }
+    }
+
+    x += widths[at] + gap
+  }
+
+  // Arrows show where there's more.
+  arrow = Style { color: :cyan, bold: true }
+  if first > 0 { frame.put(left - 1, 0, "‹", arrow) }
+  if widths[first..].sum(it => it + gap) - gap > room {
+    frame.put(frame.columns - 1, 0, "›", arrow)
+  }
+
+  if top > 0 { frame.put(frame.columns - 1, 1, "↑", arrow) }
+  if bottom < grid.row_count { frame.put(frame.columns - 1, frame.rows - 1, "↓", arrow) }
+}
+
+// Draws the grid as a control, and returns where its keys have left the cursor. `label` gives the
+// label of a row, and `cell` the cell in a row and a column.
+pub fn show(
+  name: Str,
+  grid: Grid,
+  cursor: Cursor,
+  height: ui.Length = :fill,
+  label: fn(Size) -> Run,
+  cell: fn(Size, Size) -> Run,
+) -> Cursor {
+  var moved = cursor
+  ui.control(name, width: :fill, height: height, children: has_focus => {
+    move_by_keys(grid, edit moved)
+    ui.canvas((edit frame) => draw(edit frame, grid, moved, has_focus, label, cell))
+  })
+
+  moved
+}

@@ -1,0 +1,31 @@
+// Presses keys and reads the screen, with no terminal.
+import extra/term_ui as ui
+import extra/tui { Frame }
+import ./app { App }
+import ./design { Design }
+import ./view
+
+pub const up = "\x1b[A"
+pub const down = "\x1b[B"
+pub const right = "\x1b[C"
+pub const left = "\x1b[D"
+pub const backspace = "\x7f"
+pub const escape = "\x1b"
+
+pub type Learner { pub app: App, pub session: ui.Session, pub frame: Frame }
+
+pub fn Learner.new(take design: Design = Design.example(), size: (Int, Int) = (80, 24)) -> Learner {
+  var learner = Learner { app: App(design), session: ui.Session.new(size), frame: Frame.new(size) }
+  learner.press("")
+  learner
+}
+
+pub fn Learner.press(edit self, keys: Str) {
+  @session.send_keys(keys, uses_alt: false)
+  @frame = @session.render((edit provider) => with ui.View = edit provider { view.show(edit @app) })
+}
+
+// Whether the text is on the screen, where a run of spaces counts as one.
+pub fn Learner.sees(self, text: Str) -> Bool {
+  @frame.text().words().list().join(" ").contains(text)
+}

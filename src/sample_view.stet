@@ -1,0 +1,65 @@
+// The sample, as a grid that can be edited.
+import extra/term_ui as ui
+import extra/tui { Run, Style }
+import ./app { App }
+import ./grid { Column, Grid }
+import ./wording
+
+pub fn show(edit app: App, height: ui.Length) {
+  ui.panel("Sample", height: height, padding: (1, 0), children: () => {
+    sample_grid(edit app)
+    if app.typing is none { shortcuts(edit app) }
+  })
+}
+
+fn sample_grid(edit app: App) {
+  design = app.design()
+  layout = Grid {
+    columns: List.filled_by(
+      design.width(),
+      at => Column.fitting(design.names[at], design.rows, at),
+    ),
+    row_count: design.rows.size,
+    label_width: "{design.rows.size}".size,
+    can_select_titles: true,
+    editor: app.typing?.editor,
+  }
+
+  cursor = grid.show(
+    "sample",
+    layout,
+    app.cursor,
+    label: row => Run { text: "{row + 1}", style: Style { dim: true } },
+    cell: (row, column) => Run { text: wording.cell(design.rows[row][column]) },
+  )
+  app.cursor = cursor
+}
+
+fn shortcuts(edit app: App) {
+  if ui.is_pressed(:enter, help: "edit") { app.start_typing() }
+  if ui.is_pressed(:backspace, help: "retype") or ui.is_pressed(:delete) {
+    app.start_typing(keeps_text: false)
+  }
+
+  if ui.is_pressed(:char('a'), help: "add row") { app.add_row() }
+  if ui.is_pressed(:char('c'), help: "copy row") { app.repeat_row() }
+  if ui.is_pressed(:char('d'), help: "delete row") { app.remove_row() }
+  if ui.is_pressed(:char('A'), help: "add column") { app.add_column() }
+  if ui.is_pressed(:char('D'), help: "delete column") { app.remove_column() }
+}
+
+// Takes every key while a cell is being typed, apart from those that a terminal always has.
+pub fn handle_typing(edit app: App, event: tui.Event) -> Bool {
+  match event {
+    :key(:char('c' | 'z' | 'l'), :ctrl) => return false
+    :key(:enter, :plain) => _ = app.finish_typing()
+    :key(:tab, :plain) => app.type_in_next_column()
+    :key(:escape, _) => app.cancel_typing()
+
+    // These go on to move the cursor.
+    :key(:up | :down, :plain) => return not app.finish_typing()
+    else => app.type_event(event)
+  }
+
+  true
+}

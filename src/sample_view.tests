@@ -1,0 +1,55 @@
+import ./design { Design }
+import ./learner { Learner, backspace, down, escape, right, up }
+
+test "a cell changes at every key, and Esc puts it back" {
+  var learner = Learner()
+  learner.press("{down}{right}\rm q")
+  expect learner.app.design().rows[1][1] == "Adam q" and learner.sees("2 1001 Adam q Leeds")
+  learner.press(escape)
+  expect learner.app.design() == Design.example()
+}
+
+test "a row is typed with Tab between its cells" {
+  var learner = Learner(Design.new(["product", "price"], []))
+  learner.press("aPEN\t2.50\taINK\t\r")
+  expect learner.app.design().rows == [["PEN", "2.50"], ["INK", ""]]
+  expect learner.sees("1 PEN 2.50") and learner.sees("2 INK ·")
+}
+
+test "Down finishes a cell and moves on" {
+  var learner = Learner()
+  learner.press("{backspace}7{down}{backspace}8\r")
+  expect learner.app.design().rows[..3].map(row => row[0]) == ["7", "8", "1002"]
+}
+
+test "a paste becomes one line" {
+  var learner = Learner()
+  learner.press("{backspace}\x1b[200~New\r\nYork\t\n\x1b[201~\r")
+  expect learner.app.design().rows[0][0] == "New York"
+}
+
+test "a name that's taken is refused, and can be corrected" {
+  var learner = Learner()
+  learner.press("Acity\r")
+  expect learner.sees("Two columns can't have the same name.")
+  learner.press(" code\r")
+  expect learner.app.design().names.last() == "city code"
+  learner.press("{down}{up}{backspace}\r")
+  expect learner.app.design().names.last() == "city code"
+}
+
+test "every row can be deleted, but not every column" {
+  var learner = Learner()
+  learner.press("ddddddddDDDDDD")
+  expect learner.app.design() == Design.new(["quantity"], [])
+  expect learner.sees("The table needs at least one column.")
+}
+
+test "undo takes back a whole cell, or one other change" {
+  var learner = Learner()
+  learner.press("\rabc\r\r\rcD")
+  learner.press("uu")
+  expect learner.app.design().rows.size == 7 and learner.app.design().rows[0][0] == "1001abc"
+  learner.press("uu")
+  expect learner.app.design() == Design.example() and learner.sees("nothing to undo")
+}

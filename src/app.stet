@@ -2,9 +2,18 @@
 import extra/tui { Editor }
 import ./design { Design }
 import ./grid { Cursor, title_row }
+import ./review { Finding, Review, review }
+import ./wording
 
 // The app is copied at every key, so what's large is frozen, and shared with the undo history.
-data Version { design: Frozen<Design> }
+type Version { design: Frozen<Design>, review: Frozen<Review> }
+  // Whatever keys were pressed, the list of rules is about the sample as it stands.
+  claim review.is_fair_list(@review.findings, @design.value)
+
+// Guesses from the `earlier` list stay listed if they're broken now.
+fn Version.new(take design: Design, earlier: [Finding]) -> Version {
+  Version { review: Frozen.of(review(design, earlier)), design: Frozen.of(design) }
+}
 
 // A cell or a column's name that's being typed, and how things stood before.
 pub data Typing { editor: Editor, before: Version }
@@ -16,15 +25,40 @@ pub type App {
   now: Version,
   past: List<Version> = [],
   pub cursor: Cursor = Cursor {},
+  pub selected_rule: Size = 0,
   pub readonly typing: Typing? = none,
   pub notice: Notice? = none,
 }
 
-pub fn App.new(take design: Design) -> App { App { now: Version { design: Frozen.of(design) } } }
+pub fn App.new(take design: Design) -> App { App { now: Version(design, []) } }
 
 pub fn App.design(self) -> read Design { @now.design.value }
 
-fn App.show_design(edit self, take design: Design) { @now = Version { design: Frozen.of(design) } }
+pub fn App.review(self) -> read Review { @now.review.value }
+
+pub fn App.selected_finding(self) -> read Finding? { @review().findings.get(@selected_rule) }
+
+// The same rule stays selected if it's still listed.
+fn App.show(edit self, take version: Version) {
+  selected = copy @selected_finding()?.rule
+  @now = version
+  if @review().findings.find_where(it => it.rule == selected) is some(at) { @selected_rule = at }
+}
+
+// Shows the design that an edit has made from `before`, and says what that did to the rules.
+fn App.show_edited(edit self, take design: Design, before: Version) {
+  // Rules name columns by position, so old guesses mean nothing once a column has gone.
+  if design.width() < before.design.width() { return @show(Version(design, [])) }
+
+  @show(Version(design, before.review.findings))
+  news = @review().news_since(before.review.value)
+  if news.broke.first() is some(broken) {
+    @selected_rule = @review().findings.find(broken) else panic("the news is from this list")
+    @notice = :warning(wording.news(news, @design().names))
+  } else {
+    @notice = :info(wording.news(news, @design().names))
+  }
+}
 
 // Makes a change that can be undone, or says why it's refused. Returns whether it was made.
 fn App.change(edit self, apply: fn(edit Design) fails design.Refusal) -> Bool {
@@ -36,7 +70,7 @@ fn App.change(edit self, apply: fn(edit Design) fails design.Refusal) -> Bool {
 
   if changed != @design() {
     @past.push(@now)
-    @show_design(changed)
+    @show_edited(changed, @now)
   }
 
   true
@@ -44,7 +78,7 @@ fn App.change(edit self, apply: fn(edit Design) fails design.Refusal) -> Bool {
 
 pub fn App.undo(edit self) {
   if @past.pop() is some(version) {
-    @now = version
+    @show(version)
     @notice = :info("Undone.")
   } else {
     @notice = :info("There's nothing to undo.")
@@ -99,7 +133,7 @@ fn App.show_typed(edit self) {
   row = @cursor_row() else return
   var changed = copy typing.before.design.value
   changed.set_cell(row, @cursor.column, typing.editor.text())
-  @show_design(changed)
+  @show_edited(changed, typing.before)
 }
 
 pub fn App.type_event(edit self, event: tui.Event) {
@@ -139,5 +173,15 @@ pub fn App.type_in_next_column(edit self) {
 }
 
 pub fn App.cancel_typing(edit self) {
-  if @typing.take() is some(typing) { @now = typing.before }
+  if @typing.take() is some(typing) { @show(typing.before) }
 }
+
+// Confirms the selected rule, or makes it a guess again.
+pub fn App.toggle_confirmed(edit self) {
+  finding = copy @selected_finding() else return
+  _ = @change(design => {
+    if finding.is_confirmed { design.withdraw(finding.rule) } else { design.confirm(finding.rule) }
+  })
+}
+
+pub fn App.clear_broken_guesses(edit self) { @show(Version(@design(), [])) }

@@ -4,11 +4,13 @@ import extra/tui { Frame }
 import ./app { App }
 import ./design { Design }
 import ./view
+import ./wording
 
 pub const up = "\x1b[A"
 pub const down = "\x1b[B"
 pub const right = "\x1b[C"
 pub const left = "\x1b[D"
+pub const home = "\x1b[H"
 pub const backspace = "\x7f"
 pub const escape = "\x1b"
 
@@ -28,4 +30,11 @@ pub fn Learner.press(edit self, keys: Str) {
 // Whether the text is on the screen, where a run of spaces counts as one.
 pub fn Learner.sees(self, text: Str) -> Bool {
   @frame.text().words().list().join(" ").contains(text)
+}
+
+// Goes from the sample to the list of rules, presses Enter on this one, and goes back.
+pub fn Learner.toggle_rule(edit self, rule: Str) {
+  names = @app.design().names
+  at = @app.review().findings.find_where(it => wording.rule(it.rule, names) == rule)
+  @press("\t{home}{down.repeat(at else panic("{rule} isn't listed"))}\r\t")
 }

@@ -17,6 +17,12 @@ pub spec fn is_fair(finding: Finding, design: Design) -> Bool {
     }
 }
 
+pub spec fn is_fair_list(findings: [Finding], design: Design) -> Bool {
+  (every finding in findings { is_fair(finding, design) }) and every rule in design.confirmed {
+    any finding in findings { finding.rule == rule }
+  }
+}
+
 pub fn Finding.is_broken(self) -> Bool { @conflict is not none }
 
 fn confirmed_findings(design: Design) -> List<Finding> {
@@ -65,10 +71,7 @@ fn Finding.rank(self) -> Int {
 // `earlier` is the list from before the latest edit, with the same columns. Its guesses stay listed
 // for as long as they're broken, so that the learner sees them break and not just vanish.
 pub fn review(design: Design, earlier: [Finding]) -> Review {
-  claim every finding in result.findings { is_fair(finding, design) }
-  claim every rule in design.confirmed {
-    any finding in result.findings { finding.rule == rule }
-  }
+  claim is_fair_list(result.findings, design)
 
   found = discover(design.rows, design.width())
   var findings = confirmed_findings(design)
@@ -79,14 +82,14 @@ pub fn review(design: Design, earlier: [Finding]) -> Review {
 }
 
 // What an edit did to the list.
-pub data News { broke: List<Rule> = [], mended: List<Rule> = [], appeared: List<Rule> = [] }
+pub data News { broke: List<Finding> = [], mended: List<Rule> = [], appeared: List<Rule> = [] }
 
 pub fn Review.news_since(self, earlier: Review) -> News {
   was_broken = Map.of(earlier.findings, finding => (finding.rule, finding.is_broken()))
   var news = News {}
   for finding in @findings {
     match (was_broken.get(finding.rule), finding.is_broken()) {
-      (some(false) | none, true) => news.broke.push(finding.rule)
+      (some(false) | none, true) => news.broke.push(finding)
       (some(true), false) => news.mended.push(finding.rule)
       (none, false) => if not finding.is_confirmed { news.appeared.push(finding.rule) }
       (some(true), true) | (some(false), false) => {}

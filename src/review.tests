@@ -19,7 +19,7 @@ test "a guess breaks with two rows, and is still a guess once they're mended" {
   design.set_cell(2, 4, "2.75")
   second = review(design, first.findings)
   expect second.findings[0] == Finding { ..guess, conflict: Conflict { first: 0, second: 2 } }
-  expect second.news_since(first).broke == [product_decides_price]
+  expect second.news_since(first).broke == second.findings[..1]
   expect second.news_since(first).appeared.has(Rule { given: [1, 3], decided: 4 })
 
   design.set_cell(2, 4, "2.50")

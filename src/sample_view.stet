@@ -3,6 +3,7 @@ import extra/term_ui as ui
 import extra/tui { Run, Style }
 import ./app { App }
 import ./grid { Column, Grid }
+import ./review { Finding }
 import ./wording
 
 pub fn show(edit app: App, height: ui.Length) {
@@ -14,6 +15,7 @@ pub fn show(edit app: App, height: ui.Length) {
 
 fn sample_grid(edit app: App) {
   design = app.design()
+  selected = app.selected_finding()
   layout = Grid {
     columns: List.filled_by(
       design.width(),
@@ -29,10 +31,31 @@ fn sample_grid(edit app: App) {
     "sample",
     layout,
     app.cursor,
-    label: row => Run { text: "{row + 1}", style: Style { dim: true } },
-    cell: (row, column) => Run { text: wording.cell(design.rows[row][column]) },
+    label: row => Run { text: "{row + 1}", style: label_style(selected, row) },
+    cell: (row, column) => Run {
+      text: wording.cell(design.rows[row][column]),
+      style: cell_style(selected, row, column),
+    },
   )
   app.cursor = cursor
+}
+
+fn contradicts(row: Size, finding: read Finding?) -> Bool {
+  finding?.conflict is some(conflict) and (row == conflict.first or row == conflict.second)
+}
+
+fn label_style(selected: read Finding?, row: Size) -> Style {
+  if contradicts(row, selected) { Style { color: :red, bold: true } } else { Style { dim: true } }
+}
+
+// Marks where the two rows that break the selected rule agree, and where they differ.
+fn cell_style(selected: read Finding?, row: Size, column: Size) -> Style {
+  if selected is some(finding) and contradicts(row, selected) {
+    if finding.rule.given.has(column) { return Style { color: :yellow, bold: true } }
+    if finding.rule.decided == column { return Style { color: :red, bold: true, underline: true } }
+  }
+
+  Style {}
 }
 
 fn shortcuts(edit app: App) {
@@ -46,6 +69,7 @@ fn shortcuts(edit app: App) {
   if ui.is_pressed(:char('d'), help: "delete row") { app.remove_row() }
   if ui.is_pressed(:char('A'), help: "add column") { app.add_column() }
   if ui.is_pressed(:char('D'), help: "delete column") { app.remove_column() }
+  if ui.is_pressed(:tab, help: "rules") { ui.focus("rules") }
 }
 
 // Takes every key while a cell is being typed, apart from those that a terminal always has.

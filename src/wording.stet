@@ -1,6 +1,82 @@
 // How values, rules and results are put into words.
+import ./design { Design }
+import ./review { Finding, News }
+import ./rules { Conflict, Rule }
 
 // A blank needs a mark, so that an empty row can be seen.
 pub fn cell(value: Str) -> Text {
   if value.is_empty() { "·" } else { copy value }
+}
+
+fn quoted(value: Str) -> Text {
+  if value.is_empty() { "blank" } else { "\"{value}\"" }
+}
+
+pub fn columns(positions: [Size], names: [Text], separator: Str = " + ") -> Text {
+  positions.map(column => names[column]).join(separator)
+}
+
+pub fn rule(said: Rule, names: [Text]) -> Text {
+  "{columns(said.given, names)} → {names[said.decided]}"
+}
+
+pub fn rows(conflict: Conflict) -> Text { "rows {conflict.first + 1} and {conflict.second + 1}" }
+
+pub fn status(finding: Finding) -> Text {
+  label = if finding.is_confirmed { "confirmed" } else { "guess" }
+  if finding.is_broken() { "{label}, broken" } else { copy label }
+}
+
+// Spells out how the two rows contradict the rule.
+pub fn contradiction(broken: Rule, conflict: Conflict, design: Design) -> Text {
+  (first, second) = (design.rows[conflict.first], design.rows[conflict.second])
+  shared = broken.given.map(at => "{design.names[at]} {quoted(first[at])}").join(" and ")
+  "Rows {conflict.first + 1} and {conflict.second + 1} both have {shared}, but "
+    + "{design.names[broken.decided]} is {quoted(first[broken.decided])} in one and "
+    + "{quoted(second[broken.decided])} in the other."
+}
+
+pub fn explanation(finding: Finding, design: Design) -> Text {
+  given = columns(finding.rule.given, design.names, " and ")
+  decided = design.names[finding.rule.decided]
+  if finding.conflict is some(conflict) {
+    consequence = if finding.is_confirmed { " The proposal can't use this rule." } else { "" }
+    contradiction(finding.rule, conflict, design) + consequence
+  } else if finding.is_confirmed {
+    "You confirmed that the same {given} must always have the same {decided}. The sample fits, "
+      + "and the proposal relies on it."
+  } else if finding.is_tested {
+    "So far, rows with the same {given} have the same {decided}. That may be chance. Confirm it "
+      + "only if it must always be so."
+  } else {
+    "No two different rows have the same {given}, so nothing has tested this guess."
+  }
+}
+
+fn first_of(rules: [Rule], names: [Text]) -> Text {
+  rule(rules[0], names) + if rules.size > 1 { " and {rules.size - 1} more" } else { "" }
+}
+
+// It's empty if there's no news.
+pub fn news(latest: News, names: [Text]) -> Text {
+  var sentences = List<Text>()
+  if latest.broke.first() is some(finding) and finding.conflict is some(conflict) {
+    others = if latest.broke.size > 1 {
+      " See the list for {latest.broke.size - 1} more."
+    } else {
+      ""
+    }
+
+    sentences.push("Now {rows(conflict)} break {rule(finding.rule, names)}.{others}")
+  }
+
+  if not latest.mended.is_empty() {
+    sentences.push("Fits again: {first_of(latest.mended, names)}.")
+  }
+
+  if not latest.appeared.is_empty() {
+    sentences.push("New guess: {first_of(latest.appeared, names)}.")
+  }
+
+  sentences.join(" ")
 }

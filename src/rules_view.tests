@@ -1,0 +1,52 @@
+import ./design { Design }
+import ./learner { Learner, backspace, down, escape, right }
+
+const to_third_price = down.repeat(2) + right.repeat(4)
+
+test "a rule breaks and mends as a price is typed" {
+  var learner = Learner()
+  expect learner.sees("guess product → price") and not learner.sees("broken")
+
+  learner.press("{to_third_price}\r{backspace}")
+  expect learner.sees("guess, broken product → price rows 1, 3")
+  expect learner.sees("Now rows 1 and 3 break product → price.")
+  finding = learner.app.selected_finding() else panic("nothing is selected")
+  expect wording.explanation(finding, learner.app.design())
+    == `Rows 1 and 3 both have product "PEN", but price is "2.50" in one and "2.5" in the other.`
+
+  learner.press("0")
+  expect learner.sees("guess product → price") and not learner.sees("broken")
+}
+
+test "a guess that only a half-typed value suggested leaves no trace" {
+  var learner = Learner()
+  before = copy learner.app.review()
+  learner.press("{to_third_price}{backspace}" + each("2.50\r", "6.00{escape}"))
+  expect learner.app.review() == before
+}
+
+test "a pattern is a guess until it's confirmed, however many rows fit it" {
+  var learner =
+    Learner(Design.new(["a", "b", "c"], List.filled_by(99, n => ["{n % 3}", "{n % 3}", "{n}"])))
+  expect learner.sees("guess a → b") and learner.sees("0 confirmed")
+  learner.toggle_rule("a → b")
+  expect learner.sees("confirmed a → b") and learner.sees("guess b → a")
+  learner.toggle_rule("a → b")
+  expect learner.sees("guess a → b")
+}
+
+test "broken guesses can be cleared, but a confirmed rule stays" {
+  var learner = Learner()
+  learner.toggle_rule("product → price")
+  learner.press("{to_third_price}{backspace}6.00\r")
+  expect learner.sees("guess, broken price → product rows 2, 3")
+  learner.press("\tx")
+  expect learner.sees("confirmed, broken product → price rows 1, 3")
+    and not learner.sees("guess, broken")
+}
+
+test "the screen says when a table is too wide to search in full" {
+  rows: List<List<Text>> = List.filled_by(51, row => List.filled_by(50, at => "{at == row}"))
+  expect Learner(Design.new(List.filled_by(50, at => "c{at}"), rows))
+    .sees("guesses stop at 1 column")
+}

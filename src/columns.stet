@@ -86,3 +86,14 @@ pub fn toggled(columns: [Size], column: Size) -> Columns {
 pub fn after_removing(columns: [Size], removed: Size) -> Columns {
   without(columns, removed).map(column => if column > removed { column - 1 } else { column })
 }
+
+pub proof fn is_in_sample(row: [Text], sample: [Row], columns: [Size]) {
+  require all_have_width(sample, row.size), appears(row, sample, columns)
+  require columns.size == row.size, every at, column in columns { column == at }
+  claim any source in sample { source == row }
+
+  if sample.first_where(source => agree(row, source, columns)) is some(source) {
+    prove every at in 0..row.size { columns[at] == at and row[at] == source[at] }
+    prove source == row
+  }
+}

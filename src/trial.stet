@@ -1,0 +1,112 @@
+// Puts a split to the test, whether it's the proposal or the learner's own.
+import ./columns { Columns, Row, agree, all_columns, appears, is_in_join, missing_columns }
+import ./design { Design }
+import ./guarantee { is_guaranteed }
+import ./proposal { propose }
+import ./rejoin { Rejoined, rejoin }
+import ./rules { Rule, all_fit, fits }
+
+pub type Verdict =
+  // These columns are in no table, so there's nothing to rejoin.
+  | leaves_out(Columns)
+  | invents_rows
+  // The rules make the split safe for any sample.
+  | guaranteed
+  // It has no false rows now, but other rows could give it some.
+  | lucky
+  // The join was too large to finish, and the part that was made has no false rows.
+  | undecided
+
+// `rules` are those that the verdict relies on.
+pub data Trial { tables: List<Columns>, rules: List<Rule>, rejoined: Rejoined, verdict: Verdict }
+
+// A confirmed rule that the sample contradicts would make a split invent rows.
+fn usable_rules(design: Design) -> List<Rule> {
+  claim every rule in result { design.confirmed.has(rule) and fits(rule, design.rows) }
+  claim every rule in design.confirmed {
+    if fits(rule, design.rows) { result.has(rule) }
+  }
+
+  design.confirmed.filter(rule => rule.find_conflict(design.rows) is none)
+}
+
+// The rejoin is exactly the sample's distinct rows.
+pub spec fn is_exact(tables: [Columns], design: Design) -> Bool {
+  every row: Row {
+    if row.size == design.names.size {
+      is_in_join(row, design.rows, tables) == design.rows.has(row)
+    }
+  }
+}
+
+pub fn try_proposal(design: Design) -> Trial {
+  claim every rule in result.rules { design.confirmed.has(rule) }
+  claim result.tables == propose(design.width(), result.rules)
+  claim is_exact(result.tables, design)
+
+  // What's shown as the rejoin is that too.
+  claim result.rejoined.false_rows.is_empty()
+  claim every row in result.rejoined.true_rows { design.rows.has(row) }
+  claim if result.rejoined.is_complete {
+    every row in design.rows { result.rejoined.true_rows.has(row) }
+  }
+
+  rules = usable_rules(design)
+  tables = propose(design.width(), rules)
+  rejoined = rejoin(design.rows, design.width(), tables)
+  prove every row: Row {
+    if row.size == design.names.size and is_in_join(row, design.rows, tables) {
+      design.rows.has(row)
+    }
+  } by {
+    prove appears(row, design.rows, all_columns(design.width()))
+    columns.is_in_sample(row, design.rows, all_columns(design.width()))
+  }
+
+  Trial { tables, rules, rejoined, verdict: :guaranteed }
+}
+
+pub fn try_own_split(design: Design) -> Trial {
+  claim result.tables == design.split
+  claim every row in result.rejoined.false_rows {
+    is_in_join(row, design.rows, design.split) and not design.rows.has(row)
+  }
+
+  claim (result.verdict is :invents_rows) == (result.rejoined.false_rows.size > 0)
+  claim if result.verdict is :lucky { is_exact(design.split, design) }
+  claim if result.rejoined.is_complete {
+    every row: Row {
+      if row.size == design.names.size and is_in_join(row, design.rows, design.split) {
+        design.rows.has(row) or result.rejoined.false_rows.has(row)
+      }
+    }
+  }
+
+  rules = usable_rules(design)
+  missing = missing_columns(design.split, design.width())
+  if not missing.is_empty() {
+    nothing = Rejoined { true_rows: [], false_rows: [], is_complete: false }
+    return Trial { tables: design.split, rules, rejoined: nothing, verdict: :leaves_out(missing) }
+  }
+
+  rejoined = rejoin(design.rows, design.width(), design.split)
+  verdict: Verdict = if not rejoined.false_rows.is_empty() {
+    :invents_rows
+  } else if is_guaranteed(design.width(), design.split, rules) {
+    :guaranteed
+  } else if rejoined.is_complete {
+    :lucky
+  } else {
+    :undecided
+  }
+
+  Trial { tables: design.split, rules, rejoined, verdict }
+}
+
+// Returns, for each table, the first row of the sample that supplies its piece of a rejoined row.
+pub fn Trial.sources(self, row: [Text], sample: [Row]) -> List<Size> {
+  @tables.map(table => {
+    sample.find_where(source => columns.are_alike(row, source, table))
+      else panic("a rejoined row is made of the sample's rows")
+  })
+}

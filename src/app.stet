@@ -3,6 +3,7 @@ import extra/tui { Editor }
 import ./design { Design }
 import ./grid { Cursor, title_row }
 import ./review { Finding, Review, review }
+import ./trial { Trial, try_proposal }
 import ./wording
 
 // The app is copied at every key, so what's large is frozen, and shared with the undo history.
@@ -21,10 +22,20 @@ pub data Typing { editor: Editor, before: Version }
 // A line about the last key, which the next one clears.
 pub type Notice = info(Text) | warning(Text)
 
+pub table Screen | title: Str {
+  sample         | "Sample and rules"
+  proposal       | "Proposal"
+}
+
 pub type App {
   now: Version,
   past: List<Version> = [],
+  pub readonly screen: Screen = :sample,
+  // The split that the screen shows. It's only worked out for a screen that has one.
+  pub readonly trial: Frozen<Trial>? = none,
   pub cursor: Cursor = Cursor {},
+  pub tables_cursor: Cursor = Cursor {},
+  pub rejoin_cursor: Cursor = Cursor {},
   pub selected_rule: Size = 0,
   pub readonly typing: Typing? = none,
   pub notice: Notice? = none,
@@ -38,10 +49,24 @@ pub fn App.review(self) -> read Review { @now.review.value }
 
 pub fn App.selected_finding(self) -> read Finding? { @review().findings.get(@selected_rule) }
 
+fn App.run_trial(edit self) {
+  @trial = match @screen {
+    :sample => none
+    :proposal => Frozen.of(try_proposal(@design()))
+  }
+}
+
+pub fn App.go_to(edit self, screen: Screen) {
+  @screen = screen
+  (@tables_cursor, @rejoin_cursor) = (Cursor {}, Cursor {})
+  @run_trial()
+}
+
 // The same rule stays selected if it's still listed.
 fn App.show(edit self, take version: Version) {
   selected = copy @selected_finding()?.rule
   @now = version
+  @run_trial()
   if @review().findings.find_where(it => it.rule == selected) is some(at) { @selected_rule = at }
 }
 

@@ -12,7 +12,8 @@ pub const title_row = -1
 
 pub data Cursor { row: Int = 0, column: Size = 0 }
 
-pub data Column { title: Run, width: Size }
+// Neighbors with the same `heading` share it, on a line above their titles.
+pub data Column { title: Run, width: Size, heading: Text = "" }
 
 pub data Grid {
   columns: List<Column>,
@@ -89,6 +90,17 @@ fn put_editor(edit frame: Frame, x: Int, y: Int, width: Size, editor: Editor) {
   frame.cursor = (x + cursor_x, y)
 }
 
+fn draw_headings(edit frame: Frame, left: Size, columns: [Column], widths: [Size]) {
+  var x = left, at: Size = 0
+  for group in columns.chunks_by(column => column.heading[..]) {
+    width = widths[at..at + group.size].sum(it => it + gap) - gap
+    line = "─".repeat(max(width - tui.display_width(group[0].heading) - 1, 0))
+    frame.put(x, 0, "{group[0].heading} {line}", Style { color: :cyan })
+    x += width + gap
+    at += group.size
+  }
+}
+
 fn draw(
   edit frame: Frame,
   grid: Grid,
@@ -97,22 +109,27 @@ fn draw(
   label: fn(Size) -> Run,
   cell: fn(Size, Size) -> Run,
 ) {
-  left = grid.label_width + gap
+  left = if grid.label_width == 0 { 1 } else { grid.label_width + gap }
+  titles_y = if grid.columns.any(column => not column.heading.is_empty()) { 1 } else { 0 }
   room = max(frame.columns - left - 1, 1)
-  height = max(frame.rows - 1, 0)
+  height = max(frame.rows - titles_y - 1, 0)
   top = max(min(cursor.row - height / 2, grid.row_count - height), 0)
   bottom = min(top + height, grid.row_count)
   for row in top..bottom {
-    put_cell(edit frame, 0, row - top + 1, grid.label_width, label(row), false)
+    put_cell(edit frame, 0, titles_y + row - top + 1, grid.label_width, label(row), false)
   }
 
   widths = grid.widths(cursor, room)
   first = first_column(widths, cursor, room)
+  if titles_y > 0 {
+    draw_headings(edit frame, left, grid.columns[first..], widths[first..])
+  }
+
   var x = left
   for at in first..widths.size {
     if x >= frame.columns { break }
-    for y in 0..=bottom - top {
-      row = if y == 0 { title_row } else { top + y - 1 }
+    for line in 0..=bottom - top {
+      (row, y) = (if line == 0 { title_row } else { top + line - 1 }, titles_y + line)
       is_selected = has_focus and cursor == Cursor { row, column: at }
       if is_selected and grid.editor is some(editor) {
         put_editor(edit frame, x, y, widths[at], editor)
@@ -132,7 +149,7 @@ fn draw(
     frame.put(frame.columns - 1, 0, "›", arrow)
   }
 
-  if top > 0 { frame.put(frame.columns - 1, 1, "↑", arrow) }
+  if top > 0 { frame.put(frame.columns - 1, titles_y + 1, "↑", arrow) }
   if bottom < grid.row_count { frame.put(frame.columns - 1, frame.rows - 1, "↓", arrow) }
 }
 

@@ -3,7 +3,7 @@ import ./columns { Columns, Row, agree, all_columns, appears, is_in_join, missin
 import ./design { Design }
 import ./guarantee { is_guaranteed }
 import ./proposal { propose }
-import ./rejoin { Rejoined, rejoin }
+import ./rejoin { Rejoined, rejoin, stored_rows }
 import ./rules { Rule, all_fit, fits }
 
 pub type Verdict =
@@ -17,8 +17,15 @@ pub type Verdict =
   // The join was too large to finish, and the part that was made has no false rows.
   | undecided
 
-// `rules` are those that the verdict relies on.
-pub data Trial { tables: List<Columns>, rules: List<Rule>, rejoined: Rejoined, verdict: Verdict }
+pub data Trial {
+  tables: List<Columns>,
+  // For each table, the rows of the sample that it stores a piece of.
+  stored: List<List<Row>>,
+  // The rules that the verdict relies on.
+  rules: List<Rule>,
+  rejoined: Rejoined,
+  verdict: Verdict,
+}
 
 // A confirmed rule that the sample contradicts would make a split invent rows.
 fn usable_rules(design: Design) -> List<Rule> {
@@ -63,7 +70,8 @@ pub fn try_proposal(design: Design) -> Trial {
     columns.is_in_sample(row, design.rows, all_columns(design.width()))
   }
 
-  Trial { tables, rules, rejoined, verdict: :guaranteed }
+  stored = tables.map(table => stored_rows(design.rows, table))
+  Trial { tables, stored, rules, rejoined, verdict: :guaranteed }
 }
 
 pub fn try_own_split(design: Design) -> Trial {
@@ -83,10 +91,17 @@ pub fn try_own_split(design: Design) -> Trial {
   }
 
   rules = usable_rules(design)
+  stored = design.split.map(table => stored_rows(design.rows, table))
   missing = missing_columns(design.split, design.width())
   if not missing.is_empty() {
     nothing = Rejoined { true_rows: [], false_rows: [], is_complete: false }
-    return Trial { tables: design.split, rules, rejoined: nothing, verdict: :leaves_out(missing) }
+    return Trial {
+      tables: design.split,
+      stored,
+      rules,
+      rejoined: nothing,
+      verdict: :leaves_out(missing),
+    }
   }
 
   rejoined = rejoin(design.rows, design.width(), design.split)
@@ -100,7 +115,7 @@ pub fn try_own_split(design: Design) -> Trial {
     :undecided
   }
 
-  Trial { tables: design.split, rules, rejoined, verdict }
+  Trial { tables: design.split, stored, rules, rejoined, verdict }
 }
 
 // Returns, for each table, the first row of the sample that supplies its piece of a rejoined row.

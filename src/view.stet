@@ -1,9 +1,10 @@
 // The whole screen, and the keys that work everywhere.
 import extra/term_ui as ui
 import extra/tui { Style }
-import ./app { App }
+import ./app { App, Screen }
 import ./rules_view
 import ./sample_view
+import ./split_view
 
 // This runs again after every key, so it changes the state only inside a handler.
 pub fn show(edit app: App) {
@@ -12,15 +13,34 @@ pub fn show(edit app: App) {
     app.typing is not none and sample_view.handle_typing(edit app, event)
   })
 
-  sample_screen(edit app)
+  title_line(app)
+  match app.screen {
+    :sample => sample_screen(edit app)
+    :proposal => split_view.show_proposal(edit app)
+  }
+
   notice_line(app)
   if app.typing is not none {
     ui.label("Enter done   Tab next column   Esc cancel", style: Style { dim: true })
   } else {
+    for at, screen in Screen.all {
+      if ui.is_pressed(:char(Char('1' + u8(at)))) { app.go_to(screen) }
+    }
+
     if ui.is_pressed(:char('u'), help: "undo") { app.undo() }
     if ui.is_pressed(:char('q'), help: "quit") { ui.quit() }
     ui.key_help()
   }
+}
+
+fn title_line(app: App) {
+  ui.row(gap: 1, children: () => {
+    for at, screen in Screen.all {
+      is_current = screen == app.screen
+      title = if is_current { "[{at + 1} {screen.title}]" } else { " {at + 1} {screen.title} " }
+      ui.label(title, style: if is_current { Style { color: :cyan, bold: true } } else { Style {} })
+    }
+  })
 }
 
 fn sample_screen(edit app: App) {

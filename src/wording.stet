@@ -2,6 +2,7 @@
 import ./design { Design }
 import ./review { Finding, News }
 import ./rules { Conflict, Rule }
+import ./trial { Trial }
 
 // A blank needs a mark, so that an empty row can be seen.
 pub fn cell(value: Str) -> Text {
@@ -79,4 +80,28 @@ pub fn news(latest: News, names: [Text]) -> Text {
   }
 
   sentences.join(" ")
+}
+
+pub fn verdict(trial: Trial, names: [Text]) -> Text {
+  rejoined = trial.rejoined
+  exact = if rejoined.is_complete {
+    "Rejoining gives back exactly the sample's {rejoined.true_rows.size.with_noun("distinct row", "distinct rows")}."
+  } else {
+    "The rejoin is too large to list in full, but it's exact."
+  }
+
+  match trial.verdict {
+    :leaves_out(missing) => "Not in any table yet: {columns(missing, names, ", ")}."
+    :invents_rows => {
+      count = rejoined.false_rows.size.with_noun("false row", "false rows")
+      if rejoined.is_complete {
+        "Rejoining invents {count}."
+      } else {
+        "Rejoining invents at least {count}. It's too large to list in full."
+      }
+    }
+    :guaranteed => "{exact} It will for any sample that keeps the confirmed rules."
+    :lucky => "{exact} That it always will is only a guess: the confirmed rules don't guarantee it."
+    :undecided => "The rejoin is too large to check, and the confirmed rules don't guarantee it."
+  }
 }

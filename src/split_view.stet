@@ -1,0 +1,140 @@
+// The screens that show a split: its smaller tables, and the rows that come of rejoining them.
+import extra/term_ui as ui
+import extra/tui { Run, Style }
+import ./app { App }
+import ./design { Design }
+import ./grid { Column, Grid }
+import ./proposal { key_of, rules_across_tables }
+import ./trial { Trial, Verdict }
+import ./wording
+
+const false_style = Style { color: :red, bold: true }
+const caution = Style { color: :yellow }
+
+table verdict_style(verdict: Verdict) -> Style {
+  :guaranteed                            => Style { color: :green }
+  :invents_rows                          => false_style
+  :lucky or :undecided or :leaves_out(_) => caution
+}
+
+pub fn show_proposal(edit app: App) {
+  trial = copy app.trial else panic("this screen has a trial")
+  ui.panel(
+    "Proposed tables, with their keys underlined",
+    height: :fill,
+    padding: (1, 0),
+    children: () => {
+      for note in proposal_notes(app, trial.value) { ui.text(note, style: caution) }
+      tables_grid(edit app, trial.value)
+      if ui.is_pressed(:tab, help: "rejoined rows") { ui.focus("rejoined") }
+    },
+  )
+
+  ui.panel("Rejoined", height: :fill, padding: (1, 0), children: () => {
+    verdict_line(trial.value, app.design())
+    rejoined_grid(edit app, trial.value)
+    if ui.is_pressed(:tab, help: "tables") { ui.focus("tables") }
+  })
+}
+
+fn proposal_notes(app: App, trial: Trial) -> List<Text> {
+  names = app.design().names
+  var notes = List<Text>()
+  left_out = app.review().findings.filter_map(finding => {
+    conflict = try finding.conflict
+    if finding.is_confirmed {
+      "{wording.rule(finding.rule, names)}, which {wording.rows(conflict)} break"
+    } else {
+      none
+    }
+  })
+
+  if not left_out.is_empty() { notes.push("Not used: {left_out.join("; ")}.") }
+
+  across = rules_across_tables(trial.tables, trial.rules).map(rule => wording.rule(rule, names))
+  if not across.is_empty() { notes.push("Only a join can check: {across.join("; ")}.") }
+
+  if app.design().confirmed.is_empty() {
+    notes.push("Guesses aren't enough to split on. Press 1 and Tab, and confirm a rule.")
+  } else if trial.tables.size == 1 and not trial.rules.is_empty() {
+    notes.push("The rules in use repeat no fact, so the table stays whole.")
+  }
+
+  notes
+}
+
+// Lays the tables side by side in one grid.
+fn tables_grid(edit app: App, trial: Trial) {
+  names = app.design().names
+  var columns = List<Column>(), places = List<(Size, Size)>()
+  for at, table in trial.tables {
+    key = key_of(table, trial.rules)
+    for position in table {
+      var column = Column.fitting(names[position], trial.stored[at], position)
+      column.heading = "Table {at + 1}"
+      column.title.style.underline = key.has(position)
+      if table.size == 1 { column.width = max(column.width, column.heading.size) }
+      columns.push(column)
+      places.push((at, position))
+    }
+  }
+
+  row_count = trial.stored.map(rows => rows.size).max() else 0
+  app.tables_cursor = grid.show(
+    "tables",
+    Grid { columns, row_count, label_width: 0 },
+    app.tables_cursor,
+    label: _ => Run { text: "" },
+    cell: (row, column) => {
+      (at, position) = places[column]
+      Run {
+        text: if trial.stored[at].get(row) is some(values) {
+          wording.cell(values[position])
+        } else {
+          ""
+        },
+      }
+    },
+  )
+}
+
+fn verdict_line(trial: Trial, design: Design) {
+  ui.text(wording.verdict(trial, design.names), style: verdict_style(trial.verdict))
+}
+
+// The false rows come first, each with the rows of the sample that it's made of.
+fn rejoined_grid(edit app: App, trial: Trial) {
+  design = app.design()
+  (false_rows, true_rows) = (trial.rejoined.false_rows[..], trial.rejoined.true_rows[..])
+  var columns =
+    List.filled_by(design.width(), at => Column.fitting(design.names[at], design.rows, at))
+  if not false_rows.is_empty() {
+    column = Column("made of rows", Style { dim: true })
+    widest = List.filled(trial.tables.size, "{design.rows.size}").join(" + ").size
+    columns.push(Column { ..column, width: max(column.width, widest) })
+  }
+
+  cursor = grid.show(
+    "rejoined",
+    Grid { columns, row_count: false_rows.size + true_rows.size, label_width: "false".size },
+    app.rejoin_cursor,
+    label: row => if row < false_rows.size {
+      Run { text: "false", style: false_style }
+    } else {
+      Run { text: "ok", style: Style { dim: true } }
+    },
+    cell: (row, column) => if false_rows.get(row) is some(values) {
+      Run { text: false_cell(trial, design, values, column), style: Style { color: :red } }
+    } else if true_rows[row - false_rows.size].get(column) is some(value) {
+      Run { text: wording.cell(value) }
+    } else {
+      Run { text: "" }
+    },
+  )
+  app.rejoin_cursor = cursor
+}
+
+fn false_cell(trial: Trial, design: Design, row: [Text], column: Size) -> Text {
+  if column < row.size { return wording.cell(row[column]) }
+  trial.sources(row, design.rows).map(source => "{source + 1}").join(" + ")
+}

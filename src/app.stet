@@ -3,7 +3,7 @@ import extra/tui { Editor }
 import ./design { Design }
 import ./grid { Cursor, title_row }
 import ./review { Finding, Review, review }
-import ./trial { Trial, try_proposal }
+import ./trial { Trial, try_own_split, try_proposal }
 import ./wording
 
 // The app is copied at every key, so what's large is frozen, and shared with the undo history.
@@ -25,6 +25,7 @@ pub type Notice = info(Text) | warning(Text)
 pub table Screen | title: Str {
   sample         | "Sample and rules"
   proposal       | "Proposal"
+  own_split      | "Your split"
 }
 
 pub type App {
@@ -34,6 +35,9 @@ pub type App {
   // The split that the screen shows. It's only worked out for a screen that has one.
   pub readonly trial: Frozen<Trial>? = none,
   pub cursor: Cursor = Cursor {},
+  pub split_cursor: Cursor = Cursor {},
+  // Whether her own split's screen shows its tables, in place of the rejoined rows.
+  pub shows_tables: Bool = false,
   pub tables_cursor: Cursor = Cursor {},
   pub rejoin_cursor: Cursor = Cursor {},
   pub selected_rule: Size = 0,
@@ -53,6 +57,7 @@ fn App.run_trial(edit self) {
   @trial = match @screen {
     :sample => none
     :proposal => Frozen.of(try_proposal(@design()))
+    :own_split => Frozen.of(try_own_split(@design()))
   }
 }
 
@@ -210,3 +215,31 @@ pub fn App.toggle_confirmed(edit self) {
 }
 
 pub fn App.clear_broken_guesses(edit self) { @show(Version(@design(), [])) }
+
+pub fn App.add_table(edit self) {
+  @split_cursor = Cursor { row: @design().split.size, column: 0 }
+  _ = @change(design => design.add_table())
+}
+
+// The table that the cursor is on, unless the split has none.
+fn App.cursor_table(self) -> Size? {
+  if @design().split.is_empty() { none } else { Size(@split_cursor.row) }
+}
+
+pub fn App.remove_table(edit self) {
+  at = @cursor_table() else return
+  _ = @change(design => design.remove_table(at))
+}
+
+pub fn App.toggle_in_table(edit self) {
+  at = @cursor_table() else return
+  column = @split_cursor.column
+  _ = @change(design => design.toggle_in_table(at, column))
+}
+
+pub fn App.copy_proposal(edit self) {
+  tables = try_proposal(@design()).tables
+  _ = @change(design => design.set_split(tables))
+  @go_to(:own_split)
+  @notice = :info("Your split is now a copy of the proposal. Press u to undo.")
+}

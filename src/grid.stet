@@ -36,6 +36,16 @@ pub fn Column.fitting(title: Str, rows: [List<Text>], at: Size) -> Column {
   column
 }
 
+pub fn checkbox_column(title: Str) -> Column { Column.fitting(title, [["[x]"]], 0) }
+
+pub fn checkbox(is_checked: Bool) -> Run {
+  if is_checked {
+    Run { text: "[x]", style: Style { bold: true } }
+  } else {
+    Run { text: "[ ]", style: Style { dim: true } }
+  }
+}
+
 // Returns the nearest place to the cursor that's in the grid, or its first row if it's empty.
 fn Grid.nearest(self, cursor: Cursor) -> Cursor {
   top = if @can_select_titles { title_row } else { 0 }

@@ -18,6 +18,7 @@ table verdict_style(verdict: Verdict) -> Style {
 }
 
 pub fn show_proposal(edit app: App) {
+  ui.autofocus("tables")
   trial = copy app.trial else panic("this screen has a trial")
   ui.panel(
     "Proposed tables, with their keys underlined",
@@ -35,6 +36,79 @@ pub fn show_proposal(edit app: App) {
     rejoined_grid(edit app, trial.value)
     if ui.is_pressed(:tab, help: "tables") { ui.focus("tables") }
   })
+
+  if ui.is_pressed(:char('p'), help: "copy to your split") { app.copy_proposal() }
+}
+
+pub fn show_own_split(edit app: App) {
+  ui.autofocus("split")
+  ui.with_size((_, rows) => {
+    height = min(max(app.design().split.size, 1) + 3, rows * 2 / 5)
+    ui.panel(
+      "Which columns go in which table",
+      height: :fixed(height),
+      padding: (1, 0),
+      children: () => { split_editor(edit app) },
+    )
+
+    own_results(edit app)
+  })
+
+  if ui.is_pressed(:char('a'), help: "add table") {
+    app.add_table()
+    ui.focus("split")
+  }
+
+  if ui.is_pressed(:char('p'), help: "copy the proposal") { app.copy_proposal() }
+  if ui.is_pressed(:char('v'), help: if app.shows_tables { "view rejoin" } else { "view tables" }) {
+    app.shows_tables = not app.shows_tables
+  }
+}
+
+fn split_editor(edit app: App) {
+  design = app.design()
+  cursor = grid.show(
+    "split",
+    Grid {
+      columns: design.names.map(name => grid.checkbox_column(name)),
+      row_count: design.split.size,
+      label_width: "Table {design.split.size}".size,
+    },
+    app.split_cursor,
+    label: at => Run { text: "Table {at + 1}", style: Style { color: :cyan } },
+    cell: (at, column) => grid.checkbox(design.split[at].has(column)),
+  )
+  app.split_cursor = cursor
+
+  if ui.is_pressed(:char(' '), help: "in or out") or ui.is_pressed(:enter) { app.toggle_in_table() }
+  if ui.is_pressed(:char('d'), help: "delete table") { app.remove_table() }
+  if ui.is_pressed(:tab, help: "results") {
+    ui.focus(if app.shows_tables { "tables" } else { "rejoined" })
+  }
+}
+
+fn own_results(edit app: App) {
+  trial = copy app.trial else panic("this screen has a trial")
+  ui.panel(
+    if app.shows_tables { "Your tables" } else { "Rejoined" },
+    height: :fill,
+    padding: (1, 0),
+    children: () => {
+      if trial.tables.is_empty() {
+        ui.text("Press a to add a table, or p to start from the proposal.")
+      } else {
+        verdict_line(trial.value, app.design())
+      }
+
+      if app.shows_tables {
+        tables_grid(edit app, trial.value)
+      } else {
+        rejoined_grid(edit app, trial.value)
+      }
+
+      if ui.is_pressed(:tab, help: "edit split") { ui.focus("split") }
+    },
+  )
 }
 
 fn proposal_notes(app: App, trial: Trial) -> List<Text> {

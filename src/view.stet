@@ -17,6 +17,7 @@ pub fn show(edit app: App) {
   match app.screen {
     :sample => sample_screen(edit app)
     :proposal => split_view.show_proposal(edit app)
+    :own_split => split_view.show_own_split(edit app)
   }
 
   notice_line(app)
@@ -44,6 +45,7 @@ fn title_line(app: App) {
 }
 
 fn sample_screen(edit app: App) {
+  ui.autofocus("sample")
   ui.with_size((_, rows) => {
     // The sample takes what it needs for its rows, titles and border, up to about half the room.
     sample_view.show(edit app, :fixed(min(app.design().rows.size + 3, rows * 3 / 5)))

@@ -1,8 +1,10 @@
 // The state of the interface, and what the learner can do to it. Nothing here draws or uses a port.
 import extra/tui { Editor }
+import ./columns { Columns, toggled, without }
 import ./design { Design }
 import ./grid { Cursor, title_row }
 import ./review { Finding, Review, review }
+import ./rules { Rule }
 import ./trial { Trial, try_own_split, try_proposal }
 import ./wording
 
@@ -21,6 +23,12 @@ pub data Typing { editor: Editor, before: Version }
 
 // A line about the last key, which the next one clears.
 pub type Notice = info(Text) | warning(Text)
+
+// A rule that's being written. The cursor's first row picks the given columns, and its second the
+// decided one.
+pub data Draft { given: Columns = [], decided: Size? = none, cursor: Cursor = Cursor {} }
+
+pub type Dialog = write_rule(Draft)
 
 pub table Screen | title: Str {
   sample         | "Sample and rules"
@@ -42,6 +50,7 @@ pub type App {
   pub rejoin_cursor: Cursor = Cursor {},
   pub selected_rule: Size = 0,
   pub readonly typing: Typing? = none,
+  pub dialog: Dialog? = none,
   pub notice: Notice? = none,
 }
 
@@ -67,12 +76,16 @@ pub fn App.go_to(edit self, screen: Screen) {
   @run_trial()
 }
 
+fn App.select(edit self, rule: Rule) {
+  if @review().findings.find_where(it => it.rule == rule) is some(at) { @selected_rule = at }
+}
+
 // The same rule stays selected if it's still listed.
 fn App.show(edit self, take version: Version) {
   selected = copy @selected_finding()?.rule
   @now = version
   @run_trial()
-  if @review().findings.find_where(it => it.rule == selected) is some(at) { @selected_rule = at }
+  if selected is some(rule) { @select(rule) }
 }
 
 // Shows the design that an edit has made from `before`, and says what that did to the rules.
@@ -83,7 +96,7 @@ fn App.show_edited(edit self, take design: Design, before: Version) {
   @show(Version(design, before.review.findings))
   news = @review().news_since(before.review.value)
   if news.broke.first() is some(broken) {
-    @selected_rule = @review().findings.find(broken) else panic("the news is from this list")
+    @select(broken.rule)
     @notice = :warning(wording.news(news, @design().names))
   } else {
     @notice = :info(wording.news(news, @design().names))
@@ -212,6 +225,28 @@ pub fn App.toggle_confirmed(edit self) {
   _ = @change(design => {
     if finding.is_confirmed { design.withdraw(finding.rule) } else { design.confirm(finding.rule) }
   })
+}
+
+// A column can only be on one side of a rule, so picking it takes it off the other.
+pub fn Draft.toggle_at_cursor(edit self) {
+  column = @cursor.column
+  if @cursor.row == 0 {
+    @given = toggled(@given, column)
+    if @decided == column { @decided = none }
+  } else {
+    @given = without(@given, column)
+    @decided = if @decided == column { none } else { column }
+  }
+}
+
+pub fn Draft.rule(self) -> Rule? {
+  if @given.is_empty() { none } else { Rule { given: @given, decided: try @decided } }
+}
+
+pub fn App.confirm_written(edit self, rule: Rule) {
+  @dialog = none
+  _ = @change(design => design.confirm(rule))
+  @select(rule)
 }
 
 pub fn App.clear_broken_guesses(edit self) { @show(Version(@design(), [])) }

@@ -1,7 +1,7 @@
 // All that the learner has made: her sample, the rules that she confirmed and her own split.
 import unicode
 import ./columns { Columns, Row, after_removing, all_have_width, toggled }
-import ./rules { Rule }
+import ./rules { Rule, fits }
 
 pub type Design {
   pub readonly names: List<Text>,
@@ -100,6 +100,16 @@ pub fn Design.confirm(edit self, rule: Rule) {
 }
 
 pub fn Design.withdraw(edit self, rule: Rule) { @confirmed.retain(other => other != rule) }
+
+// A confirmed rule that the sample contradicts would make a split invent rows.
+pub fn Design.usable_rules(self) -> List<Rule> {
+  claim every rule in result { @confirmed.has(rule) and fits(rule, @rows) }
+  claim every rule in @confirmed {
+    if fits(rule, @rows) { result.has(rule) }
+  }
+
+  @confirmed.filter(rule => rule.find_conflict(@rows) is none)
+}
 
 pub fn Design.set_split(edit self, take tables: List<Columns>) { @split = tables }
 

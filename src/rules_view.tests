@@ -50,3 +50,11 @@ test "the screen says when a table is too wide to search in full" {
   expect Learner(Design.new(List.filled_by(50, at => "c{at}"), rows))
     .sees("guesses stop at 1 column")
 }
+
+test "a guess that follows from confirmed rules says so" {
+  var learner = Learner()
+  learner.toggle_rule("customer → city")
+  learner.toggle_rule("order → customer")
+  learner.press("\t{down}")
+  expect learner.sees("guess order → city") and learner.sees("This follows from rules")
+}

@@ -4,7 +4,7 @@ import ./design { Design }
 import ./guarantee { is_guaranteed }
 import ./proposal { propose }
 import ./rejoin { Rejoined, rejoin, stored_rows }
-import ./rules { Rule, all_fit, fits }
+import ./rules { Rule }
 
 pub type Verdict =
   // These columns are in no table, so there's nothing to rejoin.
@@ -25,16 +25,6 @@ pub data Trial {
   rules: List<Rule>,
   rejoined: Rejoined,
   verdict: Verdict,
-}
-
-// A confirmed rule that the sample contradicts would make a split invent rows.
-fn usable_rules(design: Design) -> List<Rule> {
-  claim every rule in result { design.confirmed.has(rule) and fits(rule, design.rows) }
-  claim every rule in design.confirmed {
-    if fits(rule, design.rows) { result.has(rule) }
-  }
-
-  design.confirmed.filter(rule => rule.find_conflict(design.rows) is none)
 }
 
 // The rejoin is exactly the sample's distinct rows.
@@ -58,7 +48,7 @@ pub fn try_proposal(design: Design) -> Trial {
     every row in design.rows { result.rejoined.true_rows.has(row) }
   }
 
-  rules = usable_rules(design)
+  rules = design.usable_rules()
   tables = propose(design.width(), rules)
   rejoined = rejoin(design.rows, design.width(), tables)
   prove every row: Row {
@@ -90,7 +80,7 @@ pub fn try_own_split(design: Design) -> Trial {
     }
   }
 
-  rules = usable_rules(design)
+  rules = design.usable_rules()
   stored = design.split.map(table => stored_rows(design.rows, table))
   missing = missing_columns(design.split, design.width())
   if not missing.is_empty() {

@@ -1,7 +1,8 @@
 // The whole screen, and the keys that work everywhere.
 import extra/term_ui as ui
 import extra/tui { Style }
-import ./app { App, Screen }
+import ./app { App, Draft, Screen }
+import ./rule_dialog
 import ./rules_view
 import ./sample_view
 import ./split_view
@@ -32,6 +33,11 @@ pub fn show(edit app: App) {
     if ui.is_pressed(:char('q'), help: "quit") { ui.quit() }
     ui.key_help()
   }
+
+  match copy app.dialog {
+    some(:write_rule(draft)) => rule_dialog.show(edit app, draft)
+    none => {}
+  }
 }
 
 fn title_line(app: App) {
@@ -51,6 +57,10 @@ fn sample_screen(edit app: App) {
     sample_view.show(edit app, :fixed(min(app.design().rows.size + 3, rows * 3 / 5)))
     rules_view.show(edit app)
   })
+
+  if app.typing is none and ui.is_pressed(:char('w'), help: "write a rule") {
+    app.dialog = :write_rule(Draft {})
+  }
 }
 
 fn notice_line(app: App) {

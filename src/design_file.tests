@@ -1,0 +1,75 @@
+import system { FakeDisk }
+import tasks
+import ./samples { Mask, SmallRule, columns_of, rule_of }
+
+with Fs, Disk, FileInfo, FileControl = FakeDisk.new()
+
+type FewRules = List<SmallRule> where it.size <= 6
+
+test "a design comes back as it was saved" (
+  cells: List<[Text; 5]>,
+  picks: FewRules,
+  masks: List<Mask>,
+) {
+  var design = Design.new(["a", "b b", "\"c\"", "d\\", "é"], cells.map(row => copy row[..]))
+  for pick in picks {
+    design.confirm(rule_of(pick)) catch :decides_itself {}
+  }
+
+  design.set_split(masks.map(mask => columns_of(mask)))
+  design.add_table()
+  expect decode(encode(design)) == design
+}
+
+test "the file names the columns of its rules and tables" {
+  var design = Design.new(["order", "product", "price"], [["1", "PEN", "2.50"]])
+  design.confirm(Rule { given: [1], decided: 2 })
+  design.set_split([[0, 2]])
+  expect encode(design).words().list().join("")
+    == `{"columns":["order","product","price"],`
+      + `"rows":[["1","PEN","2.50"]],"confirmed":[{"given":["product"],"decided":"price"}],`
+      + `"proposal":[["order","product"],["product","price"]],"own_split":[["order","price"]]}`
+}
+
+test "a file that doesn't make sense is refused" {
+  (fields, reason) = each(
+    (`"columns":[],"rows":[]`, "The table needs at least one column."),
+    (`"columns":["a","A"],"rows":[]`, "Two columns can't have the same name."),
+    (`"columns":["a"],"rows":[["1","2"]]`, "Each row needs one value for each column."),
+    (`"columns":["a"],"rows":[],"own_split":[["b"]]`, `There's no column "b".`),
+    (
+      `"columns":["a"],"rows":[],"confirmed":[{"given":["a"],"decided":"a"}]`,
+      "A column always decides itself.",
+    ),
+  )
+  expect decode("\{{fields}}") fails Invalid { reason }
+}
+
+test "a field that a save would erase is refused" {
+  expect decode(`{"columns":["a"],"rows":[],"notes":"mine"}`) fails Invalid { .. }
+}
+
+test "two copies of the program don't overwrite each other unasked" {
+  var first = DesignFile.open("d.json"), second = DesignFile.open("d.json")
+  expect first.save(Design.example(), overwrites: false) == :saved
+  expect second.save(Design.blank(), overwrites: false) == :changed_elsewhere
+  expect DesignFile.open("d.json").design() == Design.example()
+
+  expect second.save(Design.blank(), overwrites: true) == :saved
+  expect second.save(Design.blank(), overwrites: false) == :saved
+  expect first.save(Design.example(), overwrites: false) == :changed_elsewhere
+}
+
+test "of two saves at the same time, one is kept and the other is told" {
+  run_as_written()
+  opened = DesignFile.open("d.json")
+  designs = [Design.example(), Design.blank()]
+  results = tasks.map(designs, design => {
+    var file = copy opened
+    file.save(design, overwrites: false)
+  })
+
+  expect results.count(result => result is :changed_elsewhere) == 1
+  expect DesignFile.open("d.json").design()
+    == designs[results.find(:saved) else panic("none saved")]
+}

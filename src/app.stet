@@ -2,6 +2,7 @@
 import extra/tui { Editor }
 import ./columns { Columns, toggled, without }
 import ./design { Design }
+import ./design_file { SaveResult }
 import ./grid { Cursor, title_row }
 import ./review { Finding, Review, review }
 import ./rules { Rule }
@@ -28,7 +29,7 @@ pub type Notice = info(Text) | warning(Text)
 // decided one.
 pub data Draft { given: Columns = [], decided: Size? = none, cursor: Cursor = Cursor {} }
 
-pub type Dialog = write_rule(Draft)
+pub type Dialog = write_rule(Draft) | quit_unsaved | overwrite
 
 pub table Screen | title: Str {
   sample         | "Sample and rules"
@@ -39,6 +40,9 @@ pub table Screen | title: Str {
 pub type App {
   now: Version,
   past: List<Version> = [],
+  pub readonly file_name: Text,
+  // The design as it was last saved, or else as it started.
+  saved: Frozen<Design>,
   pub readonly screen: Screen = :sample,
   // The split that the screen shows. It's only worked out for a screen that has one.
   pub readonly trial: Frozen<Trial>? = none,
@@ -54,7 +58,10 @@ pub type App {
   pub notice: Notice? = none,
 }
 
-pub fn App.new(take design: Design) -> App { App { now: Version(design, []) } }
+pub fn App.new(take design: Design, file_name: Str) -> App {
+  now = Version(design, [])
+  App { saved: now.design, now, file_name }
+}
 
 pub fn App.design(self) -> read Design { @now.design.value }
 
@@ -277,4 +284,23 @@ pub fn App.copy_proposal(edit self) {
   _ = @change(design => design.set_split(tables))
   @go_to(:own_split)
   @notice = :info("Your split is now a copy of the proposal. Press u to undo.")
+}
+
+pub fn App.has_unsaved_changes(self) -> Bool { @design() != @saved.value }
+
+pub fn App.record_save(edit self, outcome: SaveResult) {
+  @dialog = none
+  match outcome {
+    :saved => {
+      @saved = @now.design
+      @notice = :info("Saved in {@file_name}.")
+    }
+    :changed_elsewhere => @dialog = :overwrite
+    :failed(reason) => @notice = :warning("Not saved: {reason}")
+  }
+}
+
+pub fn App.ask_before_quitting(edit self) {
+  if not @finish_typing() { @cancel_typing() }
+  @dialog = :quit_unsaved
 }

@@ -17,14 +17,21 @@ pub const escape = "\x1b"
 pub type Learner { pub app: App, pub session: ui.Session, pub frame: Frame }
 
 pub fn Learner.new(take design: Design = Design.example(), size: (Int, Int) = (80, 24)) -> Learner {
-  var learner = Learner { app: App(design), session: ui.Session.new(size), frame: Frame.new(size) }
+  var learner = Learner {
+    app: App(design, "d.json"),
+    session: ui.Session.new(size),
+    frame: Frame.new(size),
+  }
+
   learner.press("")
   learner
 }
 
 pub fn Learner.press(edit self, keys: Str) {
   @session.send_keys(keys, uses_alt: false)
-  @frame = @session.render((edit provider) => with ui.View = edit provider { view.show(edit @app) })
+  @frame = @session.render((edit provider) => with ui.View = edit provider {
+    view.show(edit @app, (_, _) => :failed("there's no disk"))
+  })
 }
 
 // Whether the text is on the screen, where a run of spaces counts as one.

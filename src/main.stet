@@ -1,17 +1,26 @@
-// columns
+// columns [--blank] [FILE]
 //
 // Finds which columns of a sample decide which, and shows how to split it.
 import cli
 import io
 import screen_io { ScreenIo }
+import system
 import terminal
 import extra/term_ui as ui
 import ./app { App }
 import ./design { Design }
+import ./design_file { DesignFile }
 import ./view
 
 // Finds which columns of a sample decide which, and shows how to split it.
-data Options is cli.Cli {}
+data Options {
+  file: cli.File?,  // the design to open or start, design.json by default
+  blank: Bool,      // start a new design with an empty table, and not the example
+}
+
+Options is cli.Cli { file as "FILE" }
+
+type State { app: App, file: DesignFile }
 
 // How long the program has to finish after a signal such as SIGTERM.
 const time_to_stop = 5s
@@ -21,10 +30,10 @@ const time_to_stop = 5s
 const screen_options = ui.Options { uses_mouse: false, uses_alt: false }
 
 // Takes over the terminal, runs the view until it ends, and then puts the terminal back.
-fn run_on_screen(edit app: App) -> ui.Ending {
+fn run_on_screen(edit state: State) -> ui.Ending {
   (ending, received) = terminal.full_screen(time_to_stop, screen => with ScreenIo = screen.io() {
-    ui.run(edit app, screen_options, (edit draft, edit provider) => with ui.View = edit provider {
-      view.show(edit draft)
+    ui.run(edit state, screen_options, (edit draft, edit provider) => with ui.View = edit provider {
+      view.show(edit draft.app, (design, overwrites) => draft.file.save(design, overwrites))
     })
   })
 
@@ -33,14 +42,29 @@ fn run_on_screen(edit app: App) -> ui.Ending {
   ending
 }
 
+fn open(path: Path, starts_blank: Bool) -> State {
+  file = DesignFile.open(path)
+  design = file.design() else if starts_blank { Design.blank() } else { Design.example() }
+  State { app: App(design, path.display()), file }
+}
+
 fn main() -> u8 {
-  _ = cli.read<Options>("columns") catch e { return cli.report(e) }
-  var app = App.new(Design.example())
-  ending = run_on_screen(edit app) catch e {
+  options = cli.read<Options>("columns") catch e { return cli.report(e) }
+  path: Path = options.file?.path() else "design.json"
+  var state = open(path, options.blank) catch e {
+    return match e {
+      io.Error(problem) => io.report(1, "columns: can't read {problem}")
+      design_file.Invalid(invalid) => io.report(
+        1,
+        "columns: {path.display()} isn't a design. {system.unquoted_line(invalid.reason)}",
+      )
+    }
+  }
+
+  ending = run_on_screen(edit state) catch e {
     return io.report(1, "columns: can't use the terminal: {e}")
   }
 
-  // Save the user's work however it ended, but act on what they chose only after a quit.
   match ending {
     :quit => 0
     :interrupted => 130  // as a shell reports Ctrl-C

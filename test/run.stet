@@ -25,14 +25,16 @@ fn main() {
     input_permit: exec.any_input(),
   }
 
-  // To pass arguments, write "{program} ARG" in place of `program`.
-  :started(child) = exec.start(program, options) else panic("it didn't start")
+  // Nothing is saved, so this file is never made.
+  :started(child) = exec.start("{program} unsaved.json", options) else panic("it didn't start")
   terminal = Exec.stream(child, :input) else panic("it has no terminal")
   var screen = tui.Pane.new(80, 24, 0)
   wait_for(terminal, edit screen, "customer")
   terminal.add("\rx\r".bytes)
   wait_for(terminal, edit screen, "1001x")
   terminal.add("q".bytes)
+  wait_for(terminal, edit screen, "aren't saved")
+  terminal.add("d".bytes)
 
   // Read to the end, since it can't end while the terminal's buffer is full.
   while tasks.limit_waits(10s, () => terminal.next()) is not none {}

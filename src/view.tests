@@ -1,0 +1,53 @@
+import ./samples
+import ./trial
+import ./learner { Learner, backspace, down, escape, left, right, up }
+
+const end = "\x1b[F"
+const page_up = "\x1b[5~"
+const shift_tab = "\x1b[Z"
+const confirm_a_rule = "\t\r\t"
+
+const keys: List<Text> = "123acdADuwxpvsé日 \r\t\x15".char_list().map(char => "{char}")
+  + [up, down, left, right, backspace, escape, end, page_up, shift_tab, confirm_a_rule]
+
+test "any keys leave a design that can be saved and undone" (
+  choices: List<u8>,
+  columns: u8,
+  rows: u8,
+) {
+  var learner = Learner(Design.example(), (columns % 100, rows % 30))
+  for choice in choices {
+    learner.press(keys[choice % keys.size])
+    design = learner.app.design()
+    expect design_file.decode(design_file.encode(design)) == design
+    expect learner.app.review().findings.all(finding => {
+      finding.is_broken() != samples.plainly_fits(finding.rule, design.rows)
+    })
+
+    // The split on the screen is never left over from an earlier design.
+    expect learner.app.trial?.value == match learner.app.screen {
+      :sample => none
+      :proposal => trial.try_proposal(design)
+      :own_split => trial.try_own_split(design)
+    }
+  }
+
+  learner.press(escape)
+  learner.press("u".repeat(choices.size * 2))
+  expect learner.app.design() == Design.example()
+}
+
+test "Ctrl-C in the middle of a cell keeps what was typed, and asks" {
+  var learner = Learner()
+  learner.press("\rx\x03")
+  expect learner.sees("aren't saved") and not learner.session.has_quit()
+  learner.press(escape)
+  expect learner.app.design().rows[0][0] == "1001x" and learner.sees("d.json (unsaved)")
+}
+
+test "a control character in a file's value can't reach the terminal" {
+  var learner = Learner(Design.new(["a\x1b[2J", "b"], [["\x1b]0;x\x07", "1\n2"], ["\t", "\u{9b}"]]))
+  learner.press(each("", "\r", "2", "3p", "w"))
+  expect learner.frame.text().lines().size <= 24
+  expect not learner.frame.text().chars.any(char => char != '\n' and char.is_unsafe_to_print())
+}

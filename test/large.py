@@ -1,0 +1,92 @@
+#!/usr/bin/env python3
+# Opens samples far larger than anyone would type in the built program, PROGRAM, and goes through
+# each screen. It prints how long each step took.
+import fcntl
+import json
+import os
+import pty
+import random
+import select
+import struct
+import subprocess
+import tempfile
+import termios
+import time
+
+PATIENCE_SECONDS = 60
+
+
+def orders(count):
+    """Twelve columns, of which four follow from others and five are noise."""
+    rng = random.Random(1)
+    rows = []
+    for line in range(count):
+        order, product = line // 3, rng.randrange(50)
+        customer = order % 40
+        facts = [order, customer, customer % 7, product, product % 20, product % 5, line]
+        rows.append([str(value) for value in facts + [rng.randrange(3) for _ in range(5)]])
+    names = "order customer city product price shelf line a b c d e".split()
+    rules = [("order", "customer"), ("customer", "city"), ("product", "price"), ("price", "shelf")]
+    return {
+        "columns": names,
+        "rows": rows,
+        "confirmed": [{"given": [given], "decided": decided} for given, decided in rules],
+        "own_split": [[name] for name in names],
+    }
+
+
+def wide(width, count):
+    """Each even column decides the next."""
+    rng = random.Random(2)
+    names = [f"c{at}" for at in range(width)]
+    pairs = [[rng.randrange(9) for _ in range(width // 2)] for _ in range(count)]
+    return {
+        "columns": names,
+        "rows": [[str(value) for key in row for value in (key, key % 4)] for row in pairs],
+        "confirmed": [{"given": [names[at]], "decided": names[at + 1]} for at in range(0, width, 2)],
+        "own_split": [[name] for name in names],
+    }
+
+
+def press(terminal, keys, expected):
+    started, output = time.monotonic(), b""
+    os.write(terminal, keys.encode())
+    while expected.encode() not in output:
+        ready, _, _ = select.select([terminal], [], [], PATIENCE_SECONDS)
+        assert ready, f"after {keys!r}, it didn't show {expected!r}"
+        output += os.read(terminal, 1 << 16)
+    print(f"  {keys!r}: {time.monotonic() - started:.3f} s")
+
+
+def go_through(design, folder):
+    print(f"{len(design['columns'])} columns, {len(design['rows'])} rows")
+    path = os.path.join(folder, "large.json")
+    with open(path, "w") as file:
+        json.dump(design, file)
+
+    terminal, child_side = pty.openpty()
+    fcntl.ioctl(terminal, termios.TIOCSWINSZ, struct.pack("HHHH", 40, 120, 0, 0))
+    program = subprocess.Popen(
+        [os.environ["PROGRAM"], path], stdin=child_side, stdout=child_side, stderr=child_side
+    )
+    try:
+        press(terminal, "", "confirmed")
+        press(terminal, "\rzz\r", "zz")
+        press(terminal, "2", f"exactly the sample's {len(design['rows']):,} distinct rows")
+        press(terminal, "3", "invents at least")
+        press(terminal, "s", "Saved")
+        os.write(terminal, b"q")
+        assert program.wait(PATIENCE_SECONDS) == 0
+    finally:
+        program.kill()
+
+    with open(path) as file:
+        saved = json.load(file)
+    design["rows"][0][0] += "zz"
+    assert all(saved[field] == design[field] for field in design)
+    assert len(saved["proposal"]) == len(design["confirmed"]) + 1
+
+
+with tempfile.TemporaryDirectory() as folder:
+    for design in [orders(30), orders(1000), wide(40, 30)]:
+        go_through(design, folder)

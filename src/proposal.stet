@@ -56,7 +56,10 @@ pub fn key_of(table: [Size], rules: [Rule]) -> Columns {
 // that have moved to another table. A partial key lacks a column of every key, so the search drops
 // each of a key's columns in turn.
 fn search_for_partial_key(rules: [Rule], table: [Size]) -> Columns? {
-  var waiting: List<Columns> = [copy table], seen = Set<Columns>()
+  // A partial key never sets off a rule that's given a key, so it only needs the others' columns.
+  useful = rules.map(rule => rule.given).filter(given => not is_key(rules, given, table))
+  start = table.filter(column => useful.any(given => given.has(column)))
+  var waiting: List<Columns> = [start], seen = Set<Columns>()
   while waiting.pop() is some(columns) {
     if is_key(rules, columns, table) {
       for column in shrink(columns, given => is_key(rules, given, table)) {

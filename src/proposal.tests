@@ -33,6 +33,16 @@ test "a fact that only a chain of rules reveals is found" {
   expect partial_keys(rules, [0, 2, 3, 4]) == [[0, 2]]
 }
 
+test "a table with many keys doesn't have all their combinations searched" {
+  // Column 0 is a key, and so is each of twenty pairs.
+  var rules = List<Rule>()
+  for first in 1..41 by 2 {
+    rules.extend([rule([first, first + 1], 0), rule([0], first), rule([0], first + 1)])
+  }
+
+  expect propose(41, rules).size == 1
+}
+
 test "each fact is stored once" (picks: FewRules) {
   rules = picks.map(rule_of)
   tables = propose(samples.width, rules)

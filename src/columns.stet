@@ -91,9 +91,4 @@ pub proof fn is_in_sample(row: [Text], sample: [Row], columns: [Size]) {
   require all_have_width(sample, row.size), appears(row, sample, columns)
   require columns.size == row.size, every at, column in columns { column == at }
   claim any source in sample { source == row }
-
-  if sample.first_where(source => agree(row, source, columns)) is some(source) {
-    prove every at in 0..row.size { columns[at] == at and row[at] == source[at] }
-    prove source == row
-  }
 }

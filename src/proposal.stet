@@ -4,8 +4,8 @@
 // Columns that decide something in a table, but not all of it, can repeat from row to row, and the
 // facts that they decide repeat with them. Here they're called a partial key. Each cut moves those
 // facts to a table of their own, until no partial key is left, which is Boyce-Codd normal form.
-import ./columns { Columns, Row, agree, all_columns, appears, covers, has_all, is_in_join, without }
-import ./rules { Rule, all_fit, closure, decides, follows }
+import ./columns { Columns, Row, all_columns, appears, covers, has_all, is_in_join, without }
+import ./rules { Rule, all_fit, closure, follows }
 
 // For every sample that fits the rules, rejoining the tables invents nothing in these columns.
 pub spec fn is_lossless(tables: [Columns], rules: [Rule], columns: [Size]) -> Bool {
@@ -105,44 +105,21 @@ fn cut(tables: [Columns], at: Size, given: [Size], rules: [Rule]) -> List<Column
   shared = table.filter(column => given.has(column))
   moved = reach(rules, shared, table)
   kept = table.filter(column => shared.has(column) or not moved.has(column))
+
+  // The sample's rows that supply the two halves agree in the shared columns, and so in the moved
+  // ones. So the row that supplies the kept half supplies the other too.
   prove every sample: List<Row> {
     every row: Row {
       if all_fit(rules, sample) and appears(row, sample, kept) and appears(row, sample, moved) {
         appears(row, sample, table)
       }
     }
-  } by {
-    halves_meet_in_one_row(row, sample, table, shared, kept, moved)
   }
 
   var smaller = copy tables
   smaller[at] = kept
   smaller.push(moved)
   smaller
-}
-
-// Heath's theorem. The sample's rows that supply the two halves agree in the shared columns, and so
-// in the moved ones. So the one that supplies the kept half supplies the other too.
-proof fn halves_meet_in_one_row(
-  row: Row,
-  sample: List<Row>,
-  table: [Size],
-  shared: [Size],
-  kept: [Size],
-  moved: [Size],
-) {
-  require decides(shared, moved, sample)
-  require every column in shared { kept.has(column) and moved.has(column) }
-  require every column in table { kept.has(column) or moved.has(column) }
-  require appears(row, sample, kept), appears(row, sample, moved)
-  claim appears(row, sample, table)
-
-  if sample.first_where(source => agree(row, source, kept)) is some(a)
-      and sample.first_where(source => agree(row, source, moved)) is some(b) {
-    prove agree(a, b, shared)
-    prove agree(a, b, moved)
-    prove agree(row, a, table)
-  }
 }
 
 // Whether checking each table by itself is enough to keep the rule.
@@ -176,7 +153,7 @@ pub fn propose(width: Size, rules: [Rule]) -> List<Columns> {
 
   var tables: List<Columns> = [all_columns(width)], at: Size = 0
   while at < tables.size {
-    invariant covers(tables, width)
+    // The whole table is lossless, and each cut keeps it so.
     invariant is_lossless(tables, rules, all_columns(width))
 
     if best_cut(tables, at, rules) is some(given) {

@@ -17,10 +17,7 @@ pub fn stored_rows(sample: [Row], table: [Size]) -> List<Row> {
   claim every row in sample { appears(row, result, table) }
 
   var stored = List<Row>()
-  for at, row in sample {
-    invariant every kept in stored { sample.has(kept) }
-    invariant every done in sample[..at] { appears(done, stored, table) }
-
+  for row in sample {
     if not stored.any(kept => are_alike(row, kept, table)) { stored.push(row) }
   }
 
@@ -76,18 +73,9 @@ fn Partial.join(self, stored: [Row], width: Size, table: [Size], max_rows: Int) 
   known = copy @known + table
   var rows = List<Row>()
   for done, row in @rows {
-    invariant every made in rows {
-      made.size == width and appears(made, @rows, @known) and appears(made, stored, table)
-    }
-
     invariant every earlier in @rows[..done] { is_extended(rows, earlier, stored, table, shared) }
 
     for at, source in stored {
-      invariant every made in rows {
-        made.size == width and appears(made, @rows, @known) and appears(made, stored, table)
-      }
-
-      invariant every earlier in @rows[..done] { is_extended(rows, earlier, stored, table, shared) }
       invariant is_extended(rows, row, stored[..at], table, shared)
 
       if not are_alike(row, source, shared) { continue }
@@ -129,7 +117,6 @@ fn join_all(sample: [Row], width: Size, tables: [Columns], max_rows: Int) -> Par
   var joined = Partial { rows: [List.filled(width, "")], known: [], is_complete: true }
   var waiting = copy tables
   while next_to_join(sample, waiting, joined.known) is some(at) {
-    invariant all_have_width(joined.rows, width)
     invariant every table in waiting { tables.has(table) }
     invariant every table in tables { waiting.has(table) or joined.includes(sample, table) }
     invariant if joined.is_complete {

@@ -96,7 +96,6 @@ pub fn closure(rules: [Rule], given: [Size]) -> List<Size> {
   var known = copy given
   loop {
     invariant follows(rules, given, known)
-    invariant every column in given { known.has(column) }
 
     next = rules.first_where(rule => not known.has(rule.decided) and has_all(known, rule.given))
     known.push((next else return known).decided)

@@ -13,3 +13,18 @@
 5. The proposed tables store each confirmed fact once.
 6. When I try my own split, a row that's called false really comes out of the rejoin and isn't in my sample, and I'm never told that there are none when there are some.
 7. A design that I saved comes back as I left it, and saving never destroys a file without asking.
+
+## Other rules
+- Values are compared as text, so `2.5` isn't `2.50` and `pen` isn't `PEN`. Spaces at either end of a typed value are dropped.
+- Column names can't be blank, and can't differ only in case. A name that's left empty stays as it was.
+- A rule has at least one column before its arrow, and one after it. So a column that never varies is guessed to follow from each other column.
+- It takes two different rows to suggest a guess. A guess is marked untested if no two different rows agree in the columns before its arrow, and those are listed last.
+- A guess isn't listed if it would still fit with a column less.
+- Guesses are complete for up to 12 columns. In a wider table the search stops before any size of rule that has over 1,000 sets of columns to try, and the screen says so. Any rule can still be written by hand.
+- A guess that breaks stays listed until it fits again, x is pressed, a column is deleted or the program ends.
+- Deleting a column drops the confirmed rules that mention it, and takes it out of the learner's split.
+- A split that leaves out a column isn't rejoined.
+- A rejoin stops once it has 10,000 more rows than the sample, and the screen says so. If it has found no false row by then and the confirmed rules don't guarantee the split, it gives no verdict.
+- A saved design is a JSON file with the sample, the confirmed rules, the proposal and the learner's split. The proposal in it is for readers, and is worked out again when the file is opened.
+- Nothing is saved until the learner asks. With unsaved changes, q and Ctrl-C ask first. A second Ctrl-C, a signal or a closed terminal drops them.
+- A file that isn't a design is refused and left alone. If the file has changed since it was opened or last saved, saving asks before it overwrites.

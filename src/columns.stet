@@ -89,6 +89,6 @@ pub fn after_removing(columns: [Size], removed: Size) -> Columns {
 
 pub proof fn is_in_sample(row: [Text], sample: [Row], columns: [Size]) {
   require all_have_width(sample, row.size), appears(row, sample, columns)
-  require columns.size == row.size, every at, column in columns { column == at }
+  require columns.size == row.size, every at in 0..row.size { columns[at] == at }
   claim any source in sample { source == row }
 }

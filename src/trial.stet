@@ -1,5 +1,5 @@
 // Puts a split to the test, whether it's the proposal or the learner's own.
-import ./columns { Columns, Row, agree, all_columns, appears, is_in_join, missing_columns }
+import ./columns { Columns, Row, all_columns, all_have_width, appears, is_in_join, missing_columns }
 import ./design { Design }
 import ./guarantee { is_guaranteed }
 import ./proposal { propose }
@@ -57,6 +57,7 @@ pub fn try_proposal(design: Design) -> Trial {
     }
   } by {
     prove appears(row, design.rows, all_columns(design.width()))
+    prove all_have_width(design.rows, row.size)
     columns.is_in_sample(row, design.rows, all_columns(design.width()))
   }
 

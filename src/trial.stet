@@ -1,5 +1,5 @@
 // Puts a split to the test, whether it's the proposal or the learner's own.
-import ./columns { Columns, Row, all_columns, all_have_width, appears, is_in_join, missing_columns }
+import ./columns { Columns, Row, all_columns, is_in_join, missing_columns }
 import ./design { Design }
 import ./guarantee { is_guaranteed }
 import ./proposal { propose }
@@ -56,8 +56,6 @@ pub fn try_proposal(design: Design) -> Trial {
       design.rows.has(row)
     }
   } by {
-    prove appears(row, design.rows, all_columns(design.width()))
-    prove all_have_width(design.rows, row.size)
     columns.is_in_sample(row, design.rows, all_columns(design.width()))
   }
 

@@ -6,7 +6,7 @@ import ./design_file { SaveResult }
 import ./grid { Cursor, title_row }
 import ./review { Finding, Review, review }
 import ./rules { Rule }
-import ./trial { Trial, try_own_split, try_proposal }
+import ./trial { Trial, proposed_tables, try_own_split, try_proposal }
 import ./wording
 
 // The app is copied at every key, so what's large is frozen, and shared with the undo history.
@@ -280,7 +280,7 @@ pub fn App.toggle_in_table(edit self) {
 }
 
 pub fn App.copy_proposal(edit self) {
-  tables = try_proposal(@design()).tables
+  tables = proposed_tables(@design())
   _ = @change(design => design.set_split(tables))
   @go_to(:own_split)
   @notice = :info("Your split is now a copy of the proposal. Press u to undo.")

@@ -54,6 +54,13 @@ pub spec fn is_in_join(row: [Text], sample: [Row], tables: [Columns]) -> Bool {
   every table in tables { appears(row, sample, table) }
 }
 
+// The rejoin is exactly the sample's distinct rows.
+pub spec fn rejoins_exactly(tables: [Columns], sample: [Row], width: Int) -> Bool {
+  every row: Row {
+    if row.size == width { is_in_join(row, sample, tables) == sample.has(row) }
+  }
+}
+
 pub spec fn all_have_width(rows: [Row], width: Int) -> Bool {
   every row in rows { row.size == width }
 }

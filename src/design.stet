@@ -101,8 +101,12 @@ pub fn Design.confirm(edit self, rule: Rule) {
 
 pub fn Design.withdraw(edit self, rule: Rule) { @confirmed.retain(other => other != rule) }
 
+// The confirmed rules that the sample keeps.
+pub spec fn Design.kept_rules(self) -> List<Rule> { @confirmed.filter(rule => fits(rule, @rows)) }
+
 // A confirmed rule that the sample contradicts would make a split invent rows.
 pub fn Design.usable_rules(self) -> List<Rule> {
+  claim result == @kept_rules()
   claim every rule in result { @confirmed.has(rule) and fits(rule, @rows) }
   claim every rule in @confirmed {
     if fits(rule, @rows) { result.has(rule) }

@@ -2,10 +2,10 @@
 import file_changes { Snapshot }
 import io
 import json { Json }
-import ./columns { Columns }
+import ./columns { Columns, project, values_in }
 import ./design { Design }
-import ./proposal { propose }
 import ./rules { Rule }
+import ./trial { proposed_tables }
 
 data SavedRule { given: List<Text>, decided: Text }
 
@@ -22,19 +22,37 @@ Saved is Json { is_saved = true }
 
 pub data Invalid { reason: Text }
 
+// The saved tables are these tables, with each column given by its name.
+spec fn spell_out(saved: [List<Text>], tables: [Columns], names: [Text]) -> Bool {
+  saved.size == tables.size and every at, table in tables { saved[at] == values_in(names, table) }
+}
+
+spec fn SavedRule.spells_out(self, rule: Rule, names: [Text]) -> Bool {
+  @given == values_in(names, rule.given) and names.get(rule.decided) == @decided
+}
+
+// All that the learner made is in the file.
+spec fn Saved.records(self, design: Design) -> Bool {
+  @columns == design.names
+    and @rows == design.rows
+    and spell_out(@own_split, design.split, design.names)
+    and @confirmed.size == design.confirmed.size
+    and every at, rule in design.confirmed { @confirmed[at].spells_out(rule, design.names) }
+}
+
 pub fn encode(design: Design) -> Text {
+  claim json.try_decode<Saved>(result) is some(saved)
+    and saved.records(design)
+    and spell_out(saved.proposal, proposed_tables(design), design.names)
+
   saved = Saved {
     columns: design.names,
     rows: design.rows,
     confirmed: design.confirmed.map(rule => {
-      SavedRule {
-        given: columns.project(design.names, rule.given),
-        decided: design.names[rule.decided],
-      }
+      SavedRule { given: project(design.names, rule.given), decided: design.names[rule.decided] }
     }),
-    proposal: propose(design.width(), design.usable_rules())
-      .map(table => columns.project(design.names, table)),
-    own_split: design.split.map(table => columns.project(design.names, table)),
+    proposal: proposed_tables(design).map(table => project(design.names, table)),
+    own_split: design.split.map(table => project(design.names, table)),
   }
 
   json.pretty(json.encode(saved)) + "\n"

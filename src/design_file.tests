@@ -1,6 +1,6 @@
 import system { FakeDisk }
 import tasks
-import ./samples { Mask, SmallRule, columns_of, rule_of }
+import ./samples { Mask, SmallRow, SmallRule, columns_of, parse_rows, rule_of }
 
 with Fs, Disk, FileInfo, FileControl = FakeDisk.new()
 
@@ -29,6 +29,20 @@ test "the file names the columns of its rules and tables" {
     == `{"columns":["order","product","price"],`
       + `"rows":[["1","PEN","2.50"]],"confirmed":[{"given":["product"],"decided":"price"}],`
       + `"proposal":[["order","product"],["product","price"]],"own_split":[["order","price"]]}`
+}
+
+test "the saved proposal doesn't rely on a rule that the sample breaks" {
+  var design = Design.new(["order", "product", "price"], parse_rows("1 PEN 2.50, 2 PEN 2.75"))
+  design.confirm(Rule { given: [1], decided: 2 })
+  saved = json.decode<Saved>(encode(design))
+  expect saved.proposal == [["order", "product", "price"]]
+  expect saved.confirmed == [SavedRule { given: ["product"], decided: "price" }]
+}
+
+test "the tables in a file rejoin to exactly its rows" (small: List<SmallRow>, picks: FewRules) {
+  saved = json.decode<Saved>(encode(samples.design_of(small, picks)))
+  tables = saved.proposal.map(table => positions(table, saved.columns))
+  expect samples.plain_join(saved.rows, tables) == Set.of(saved.rows)
 }
 
 test "a file that doesn't make sense is refused" {

@@ -5,10 +5,10 @@
 // facts that they decide repeat with them. Here they're called a partial key. Each cut moves those
 // facts to a table of their own, until no partial key is left, which is Boyce-Codd normal form.
 import ./columns { Columns, Row, all_columns, appears, covers, has_all, is_in_join, without }
-import ./rules { Rule, all_fit, closure, follows }
+import ./rules { Rule, all_fit, closure, follows, is_safe }
 
 // For every sample that fits the rules, rejoining the tables invents nothing in these columns.
-pub spec fn is_lossless(tables: [Columns], rules: [Rule], columns: [Size]) -> Bool {
+spec fn is_lossless(tables: [Columns], rules: [Rule], columns: [Size]) -> Bool {
   every sample: List<Row> {
     every row: Row {
       if all_fit(rules, sample) and is_in_join(row, sample, tables) {
@@ -149,7 +149,7 @@ fn best_cut(tables: [Columns], at: Size, rules: [Rule]) -> Columns? {
 
 pub fn propose(width: Size, rules: [Rule]) -> List<Columns> {
   claim covers(result, width)
-  claim is_lossless(result, rules, all_columns(width))
+  claim is_safe(result, rules, width)
 
   var tables: List<Columns> = [all_columns(width)], at: Size = 0
   while at < tables.size {
@@ -161,6 +161,19 @@ pub fn propose(width: Size, rules: [Rule]) -> List<Columns> {
     } else {
       at += 1
     }
+  }
+
+  prove every sample: List<Row> {
+    every row: Row {
+      if row.size == width
+          and columns.all_have_width(sample, width)
+          and all_fit(rules, sample)
+          and is_in_join(row, sample, tables) {
+        sample.has(row)
+      }
+    }
+  } by {
+    columns.is_in_sample(row, sample, all_columns(width))
   }
 
   tables

@@ -1,5 +1,7 @@
 // A rule says that some columns decide another. Two rows are enough to contradict one.
-import ./columns { Columns, Row, after_removing, agree, has_all, project, values_in }
+import ./columns {
+  Columns, Row, after_removing, agree, all_have_width, has_all, project, rejoins_exactly, values_in,
+}
 
 // Rows that agree in the `given` columns also agree in the `decided` one.
 pub data Rule { given: Columns, decided: Size }
@@ -71,6 +73,15 @@ pub fn Rule.find_conflict(self, rows: [Row]) -> Conflict? {
 
 pub spec fn all_fit(rules: [Rule], rows: [Row]) -> Bool {
   every rule in rules { fits(rule, rows) }
+}
+
+// The split rejoins exactly for every sample that fits the rules.
+pub spec fn is_safe(tables: [Columns], rules: [Rule], width: Int) -> Bool {
+  every sample: List<Row> {
+    if all_have_width(sample, width) and all_fit(rules, sample) {
+      rejoins_exactly(tables, sample, width)
+    }
+  }
 }
 
 pub spec fn decides(given: [Size], decided: [Size], rows: [Row]) -> Bool {

@@ -1,6 +1,7 @@
-// Small samples for tests, and plain versions of the spec's terms. These call none of the
-// program's code.
+// Small samples for tests, and plain versions of the spec's terms. The plain versions call none
+// of the program's code.
 import ./columns { Columns, Row }
+import ./design { Design }
 import ./rules { Rule }
 
 pub const width = 5
@@ -27,6 +28,16 @@ pub fn columns_of(mask: Int) -> Columns {
 
 pub fn rule_of(small: SmallRule) -> Rule {
   Rule { given: columns_of(small.given), decided: small.decided }
+}
+
+// Confirms each rule that can be, whether or not the rows keep it.
+pub fn design_of(small: [SmallRow], picks: [SmallRule]) -> Design {
+  var design = Design.new(["a", "b", "c", "d", "e"], rows_of(small))
+  for pick in picks {
+    design.confirm(rule_of(pick)) catch :decides_itself {}
+  }
+
+  design
 }
 
 // Reads rows such as "a 1, b 2".

@@ -1,10 +1,10 @@
 // Puts a split to the test, whether it's the proposal or the learner's own.
-import ./columns { Columns, Row, all_columns, is_in_join, missing_columns }
+import ./columns { Columns, Row, covers, is_in_join, missing_columns, rejoins_exactly }
 import ./design { Design }
 import ./guarantee { is_guaranteed }
 import ./proposal { propose }
 import ./rejoin { Rejoined, rejoin, stored_rows }
-import ./rules { Rule }
+import ./rules { Rule, is_safe }
 
 pub type Verdict =
   // These columns are in no table, so there's nothing to rejoin.
@@ -29,17 +29,28 @@ pub data Trial {
 
 // The rejoin is exactly the sample's distinct rows.
 pub spec fn is_exact(tables: [Columns], design: Design) -> Bool {
-  every row: Row {
-    if row.size == design.names.size {
-      is_in_join(row, design.rows, tables) == design.rows.has(row)
-    }
-  }
+  rejoins_exactly(tables, design.rows, design.names.size)
+}
+
+// What the proposal owes the learner, wherever she meets it.
+pub spec fn is_good_proposal(tables: [Columns], design: Design) -> Bool {
+  covers(tables, design.names.size)
+    and is_exact(tables, design)
+    and is_safe(tables, design.kept_rules(), design.names.size)
+}
+
+// The screen and a saved file both take the proposal from here.
+pub fn proposed_tables(design: Design) -> List<Columns> {
+  claim is_good_proposal(result, design)
+
+  propose(design.width(), design.usable_rules())
 }
 
 pub fn try_proposal(design: Design) -> Trial {
-  claim every rule in result.rules { design.confirmed.has(rule) }
+  claim result.rules == design.kept_rules()
   claim result.tables == propose(design.width(), result.rules)
-  claim is_exact(result.tables, design)
+  claim result.tables == proposed_tables(design)
+  claim is_good_proposal(result.tables, design)
 
   // What's shown as the rejoin is that too.
   claim result.rejoined.false_rows.is_empty()
@@ -48,19 +59,10 @@ pub fn try_proposal(design: Design) -> Trial {
     every row in design.rows { result.rejoined.true_rows.has(row) }
   }
 
-  rules = design.usable_rules()
-  tables = propose(design.width(), rules)
+  tables = proposed_tables(design)
   rejoined = rejoin(design.rows, design.width(), tables)
-  prove every row: Row {
-    if row.size == design.names.size and is_in_join(row, design.rows, tables) {
-      design.rows.has(row)
-    }
-  } by {
-    columns.is_in_sample(row, design.rows, all_columns(design.width()))
-  }
-
   stored = tables.map(table => stored_rows(design.rows, table))
-  Trial { tables, stored, rules, rejoined, verdict: :guaranteed }
+  Trial { tables, stored, rules: design.usable_rules(), rejoined, verdict: :guaranteed }
 }
 
 pub fn try_own_split(design: Design) -> Trial {

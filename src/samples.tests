@@ -97,3 +97,16 @@ pub fn rows_fitting(rules: [Rule], rows: [Row]) -> List<Row> {
 
   kept
 }
+
+// Most rows share a 0, so joining any two tables makes many rows, and the third table then discards
+// most of it.
+pub fn too_large_to_check() -> Design {
+  var rows: List<Row> = [["0", "0", "0"]]
+  for n in 1..=150 {
+    rows.extend([["{n}", "0", "0"], ["0", "{n}", "0"], ["0", "0", "{n}"]])
+  }
+
+  var design = Design.new(["a", "b", "c"], rows)
+  design.set_split([[0, 1], [1, 2], [0, 2]])
+  design
+}

@@ -1,5 +1,6 @@
 import ./learner { Learner, backspace, down, left, right }
 import ./rules { Rule }
+import ./samples
 
 fn with_intended_rules() -> Learner {
   var learner = Learner()
@@ -98,6 +99,12 @@ test "a rejoin that's too large to list says so" {
   var learner = Learner(design)
   learner.press("3")
   expect learner.sees("Rejoining invents at least 10,009 false rows.")
+}
+
+test "a rejoin that's too large to check isn't called exact" {
+  var learner = Learner(samples.too_large_to_check())
+  learner.press("3")
+  expect learner.sees("The rejoin is too large to check") and not learner.sees("exact")
 }
 
 test "each screen opens on its first panel" {

@@ -66,13 +66,28 @@ pub fn try_proposal(design: Design) -> Trial {
 }
 
 pub fn try_own_split(design: Design) -> Trial {
-  claim result.tables == design.split
+  claim result.tables == design.split and result.rules == design.kept_rules()
   claim every row in result.rejoined.false_rows {
     is_in_join(row, design.rows, design.split) and not design.rows.has(row)
   }
 
   claim (result.verdict is :invents_rows) == (result.rejoined.false_rows.size > 0)
-  claim if result.verdict is :lucky { is_exact(design.split, design) }
+  claim if result.verdict is :guaranteed | :lucky { is_exact(design.split, design) }
+
+  // It's called safe for any sample just when it is.
+  claim (result.verdict is :guaranteed)
+    == (covers(design.split, design.names.size)
+      and is_safe(design.split, design.kept_rules(), design.names.size))
+  claim (result.verdict is :leaves_out(_)) == not covers(design.split, design.names.size)
+  claim if result.verdict is :lucky | :undecided {
+    result.rejoined.is_complete == (result.verdict is :lucky)
+  }
+
+  claim every row in result.rejoined.true_rows { design.rows.has(row) }
+  claim if result.rejoined.is_complete {
+    every row in design.rows { result.rejoined.true_rows.has(row) }
+  }
+
   claim if result.rejoined.is_complete {
     every row: Row {
       if row.size == design.names.size and is_in_join(row, design.rows, design.split) {

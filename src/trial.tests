@@ -1,3 +1,5 @@
+import ./samples
+
 const product_decides_price = Rule { given: [3], decided: 4 }
 
 fn example_split(take tables: List<Columns>) -> Design {
@@ -41,14 +43,5 @@ test "a split that leaves out columns isn't rejoined" {
 }
 
 test "a join that's cut short before any false row is undecided" {
-  // Most rows share a 0, so joining any two tables makes many rows, and the third table then
-  // discards most of it.
-  var rows: List<Row> = [["0", "0", "0"]]
-  for n in 1..=150 {
-    rows.extend([["{n}", "0", "0"], ["0", "{n}", "0"], ["0", "0", "{n}"]])
-  }
-
-  var design = Design.new(["a", "b", "c"], rows)
-  design.set_split([[0, 1], [1, 2], [0, 2]])
-  expect try_own_split(design).verdict == :undecided
+  expect try_own_split(samples.too_large_to_check()).verdict == :undecided
 }

@@ -40,7 +40,13 @@ pub fn without(columns: [Size], removed: Size) -> Columns {
 // Keeps the first of each group of equal rows.
 pub fn distinct_rows(rows: [Row]) -> List<Row> { Set.of(rows).keys() }
 
+pub spec fn includes(columns: [Size], wanted: [Size]) -> Bool {
+  every column in wanted { columns.has(column) }
+}
+
 pub fn has_all(columns: [Size], wanted: [Size]) -> Bool {
+  claim result == includes(columns, wanted)
+
   wanted.all(column => columns.has(column))
 }
 

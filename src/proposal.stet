@@ -4,8 +4,14 @@
 // Columns that decide something in a table, but not all of it, can repeat from row to row, and the
 // facts that they decide repeat with them. Here they're called a partial key. Each cut moves those
 // facts to a table of their own, until no partial key is left, which is Boyce-Codd normal form.
-import ./columns { Columns, Row, all_columns, appears, covers, has_all, is_in_join, without }
-import ./rules { Rule, all_fit, closure, follows, is_safe }
+import ./columns {
+  Columns, Row, all_columns, appears, covers, has_all, includes, is_in_join, without,
+}
+import ./normal_form {
+  are_apart, decides_all, hide_repeat, holds_fact, is_normal, repeats_fact, share_no_fact,
+  store_each_fact_once,
+}
+import ./rules { Rule, all_fit, closure, follows, implies, is_safe, more_implies_more }
 
 // For every sample that fits the rules, rejoining the tables invents nothing in these columns.
 spec fn is_lossless(tables: [Columns], rules: [Rule], columns: [Size]) -> Bool {
@@ -30,18 +36,27 @@ fn reach(rules: [Rule], given: [Size], table: [Size]) -> Columns {
 }
 
 fn is_key(rules: [Rule], given: [Size], table: [Size]) -> Bool {
+  claim result == decides_all(given, table, rules)
+
   has_all(closure(rules, given), table)
 }
 
 fn is_partial_key(rules: [Rule], given: [Size], table: [Size]) -> Bool {
-  has_all(table, given) and given.size < reach(rules, given, table).size < table.size
+  claim result == repeats_fact(table, given, rules)
+
+  if not has_all(table, given) { return false }
+  decided = closure(rules, given)
+  table.any(column => decided.has(column) and not given.has(column)) and not has_all(decided, table)
 }
 
 // Drops columns one at a time, the last first, for as long as what's left passes the test.
 fn shrink(columns: [Size], passes: fn([Size]) -> Bool) -> Columns {
   var kept = copy columns
   while kept.find_last_where(column => passes(without(kept, column))) is some(spare) {
-    _ = kept.remove(spare)
+    invariant includes(columns, kept)
+    invariant kept == columns or passes(kept)
+
+    kept = without(kept, kept[spare])
   }
 
   kept
@@ -49,28 +64,125 @@ fn shrink(columns: [Size], passes: fn([Size]) -> Bool) -> Columns {
 
 // Returns columns that are enough to pick out one row of the table, with none to spare.
 pub fn key_of(table: [Size], rules: [Rule]) -> Columns {
+  claim includes(table, result) and decides_all(result, table, rules)
+  claim every column in result { not decides_all(without(result, column), table, rules) }
+
   shrink(table, given => is_key(rules, given, table))
 }
 
-// Finds a partial key even if no rule names it, as when its chain of rules leads through columns
-// that have moved to another table. A partial key lacks a column of every key, so the search drops
-// each of a key's columns in turn.
-fn search_for_partial_key(rules: [Rule], table: [Size]) -> Columns? {
-  // A partial key never sets off a rule that's given a key, so it only needs the others' columns.
+// A partial key never sets off a rule that's given a key, so it only needs the others' columns.
+fn columns_worth_searching(rules: [Rule], table: [Size]) -> Columns {
+  claim includes(table, result)
+  claim is_normal(table, rules) or hide_repeat(result, table, rules)
+
   useful = rules.map(rule => rule.given).filter(given => not is_key(rules, given, table))
   start = table.filter(column => useful.any(given => given.has(column)))
-  var waiting: List<Columns> = [start], seen = Set<Columns>()
+  prove normal_form.has_useful_columns(start, table, rules)
+  prove every given: Columns {
+    if repeats_fact(table, given, rules) { hide_repeat(start, table, rules) }
+  } by {
+    normal_form.useful_columns_hide_repeat(start, given, table, rules)
+  }
+
+  start
+}
+
+// A partial key lacks a column of every key, so if the columns hide one, so does one of these.
+fn without_part_of_key(rules: [Rule], columns: [Size], table: [Size]) -> List<Columns> {
+  proved require decides_all(columns, table, rules)
+  claim every rest in result { rest.size < columns.size and includes(columns, rest) }
+  claim if hide_repeat(columns, table, rules) {
+    any rest in result { hide_repeat(rest, table, rules) }
+  }
+
+  key = shrink(columns, given => is_key(rules, given, table))
+  smaller = key.map(column => without(columns, column))
+  prove every given: Columns {
+    if repeats_fact(table, given, rules) { not includes(given, key) }
+  } by {
+    if includes(given, key) { more_implies_more(rules, key, given) }
+  }
+
+  prove every given: Columns {
+    if includes(columns, given) and repeats_fact(table, given, rules) {
+      any rest in smaller { includes(rest, given) }
+    }
+  }
+
+  smaller
+}
+
+// If columns that aren't a key hide a partial key, they're one themselves without what it decides.
+fn partial_key_among(rules: [Rule], columns: [Size], table: [Size]) -> Columns? {
+  proved require includes(table, columns), not decides_all(columns, table, rules)
+  claim if result is some(given) {
+    repeats_fact(table, given, rules)
+  } else {
+    not hide_repeat(columns, table, rules)
+  }
+
+  for at, column in table {
+    invariant every given: Columns {
+      every decided in table[..at] {
+        not (includes(columns, given) and holds_fact(table, given, decided, rules))
+      }
+    }
+
+    rest = without(columns, column)
+    if is_partial_key(rules, rest, table) { return rest }
+    proof more_implies_more(rules, rest, columns)
+    prove every given: Columns {
+      if includes(columns, given) and not given.has(column) {
+        not holds_fact(table, given, column, rules)
+      }
+    } by {
+      more_implies_more(rules, given, rest)
+    }
+  }
+
+  none
+}
+
+// If these columns hide a partial key, so does a set that's still waiting, and is no larger.
+spec fn is_pursued(columns: [Size], waiting: [Columns], table: [Size], rules: [Rule]) -> Bool {
+  if hide_repeat(columns, table, rules) {
+    any next in waiting {
+      next.size <= columns.size and hide_repeat(next, table, rules)
+    }
+  }
+}
+
+// Finds a partial key even if no rule names it, as when its chain of rules leads through columns
+// that have moved to another table.
+fn search_for_partial_key(rules: [Rule], table: [Size]) -> Columns? {
+  claim if result is some(given) {
+    repeats_fact(table, given, rules)
+  } else {
+    is_normal(table, rules)
+  }
+
+  start = columns_worth_searching(rules, table)
+  var waiting: List<Columns> = [copy start], seen = Set.of(waiting)
   while waiting.pop() is some(columns) {
+    invariant seen.has(start)
+    invariant every each_set in waiting { includes(table, each_set) }
+    invariant every each_set in seen { is_pursued(each_set, waiting, table, rules) }
+
     if is_key(rules, columns, table) {
-      for column in shrink(columns, given => is_key(rules, given, table)) {
-        rest = without(columns, column)
-        if seen.add(rest) { waiting.push(rest) }
+      smaller = without_part_of_key(rules, columns, table)
+      spec earlier = waiting
+      waiting.append(smaller.filter(rest => not seen.has(rest)))
+      prove every each_set in earlier { waiting.has(each_set) }
+      prove every rest in smaller {
+        if seen.has(rest) { is_pursued(rest, earlier, table, rules) } else { waiting.has(rest) }
       }
-    } else {
-      for column in table {
-        rest = without(columns, column)
-        if is_partial_key(rules, rest, table) { return rest }
-      }
+
+      prove every rest in smaller { is_pursued(rest, waiting, table, rules) }
+      prove is_pursued(columns, waiting, table, rules)
+      prove every each_set in seen { is_pursued(each_set, waiting, table, rules) }
+      seen.extend(smaller)
+    } else if partial_key_among(rules, columns, table) is some(given) {
+      return given
     }
   }
 
@@ -79,9 +191,23 @@ fn search_for_partial_key(rules: [Rule], table: [Size]) -> Columns? {
 
 // Each has no spare column, or else two of the proposed tables could hold the same fact.
 fn partial_keys(rules: [Rule], table: [Size]) -> List<Columns> {
+  claim if result.is_empty() { is_normal(table, rules) }
+  claim every given in result { share_no_fact(given, given, rules) }
+
   var found = rules.map(rule => rule.given).filter(given => is_partial_key(rules, given, table))
   if found.is_empty() and search_for_partial_key(rules, table) is some(given) { found.push(given) }
-  Set.of(found.map(start => shrink(start, given => is_partial_key(rules, given, table)))).keys()
+  Set.of(found.map(start => without_spares(rules, start, table))).keys()
+}
+
+fn without_spares(rules: [Rule], partial_key: [Size], table: [Size]) -> Columns {
+  claim if repeats_fact(table, partial_key, rules) { share_no_fact(result, result, rules) }
+
+  least = shrink(partial_key, given => is_partial_key(rules, given, table))
+  prove if repeats_fact(table, partial_key, rules) { repeats_fact(table, least, rules) }
+  prove every column in least { not repeats_fact(table, without(least, column), rules) }
+
+  proof normal_form.least_holds_no_fact(least, table, rules)
+  least
 }
 
 // Returns the tables after the facts that `given` decides have moved out of the one at `at`.
@@ -101,6 +227,11 @@ fn cut(tables: [Columns], at: Size, given: [Size], rules: [Rule]) -> List<Column
     }
   }
 
+  claim result.size == tables.size + 1 and result[..at] == tables[..at]
+  claim if are_apart(tables, rules) and share_no_fact(given, given, rules) {
+    are_apart(result, rules)
+  }
+
   table = tables[at]
   shared = table.filter(column => given.has(column))
   moved = reach(rules, shared, table)
@@ -116,6 +247,8 @@ fn cut(tables: [Columns], at: Size, given: [Size], rules: [Rule]) -> List<Column
     }
   }
 
+  prove if share_no_fact(given, given, rules) { share_no_fact(kept, moved, rules) }
+  proof normal_form.stay_apart(tables, at, kept, moved, rules)
   var smaller = copy tables
   smaller[at] = kept
   smaller.push(moved)
@@ -142,6 +275,12 @@ pub fn rules_across_tables(tables: [Columns], rules: [Rule]) -> List<Rule> {
 
 // Where there's a choice of cuts, it takes the one that spreads the fewest rules across tables.
 fn best_cut(tables: [Columns], at: Size, rules: [Rule]) -> Columns? {
+  claim if result is some(given) {
+    share_no_fact(given, given, rules)
+  } else {
+    is_normal(tables[at], rules)
+  }
+
   partial_keys(rules, tables[at]).min_by(given => {
     rules_across_tables(cut(tables, at, given, rules), rules).size
   })
@@ -150,11 +289,14 @@ fn best_cut(tables: [Columns], at: Size, rules: [Rule]) -> Columns? {
 pub fn propose(width: Size, rules: [Rule]) -> List<Columns> {
   claim covers(result, width)
   claim is_safe(result, rules, width)
+  claim store_each_fact_once(result, rules)
 
   var tables: List<Columns> = [all_columns(width)], at: Size = 0
   while at < tables.size {
     // The whole table is lossless, and each cut keeps it so.
     invariant is_lossless(tables, rules, all_columns(width))
+    invariant at <= tables.size and are_apart(tables, rules)
+    invariant every table in tables[..at] { is_normal(table, rules) }
 
     if best_cut(tables, at, rules) is some(given) {
       tables = cut(tables, at, given, rules)

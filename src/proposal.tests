@@ -1,3 +1,4 @@
+import random
 import ./samples { SmallRule, columns_of, plainly_implies, rule_of }
 
 type FewRules = List<SmallRule> where it.size <= 6
@@ -66,4 +67,72 @@ test "a table's key decides it, and has no spare column" (picks: FewRules, mask:
   key = key_of(table, rules)
   expect table.all(column => plainly_implies(rules, rule(key, column)))
   expect key.all(spare => not plainly_implies(rules, rule(key.filter(at => at != spare), spare)))
+}
+
+// The tests below use nine columns, which is enough for long chains of rules. A set of columns is a
+// number with a bit for each.
+const wide = 9
+
+fn bits_of(columns: [Size]) -> Int { columns.sum(column => 1 << column) }
+
+fn is_within(part: Int, whole: Int) -> Bool { (part & whole) == part }
+
+// Returns up to 16 rules, each given one to three columns.
+fn random_rules(seed: u64) -> List<Rule> {
+  var rng = random.new(seed), rules = List<Rule>()
+  for _ in 0..rng.below(17) {
+    var columns = all_columns(wide)
+    rng.shuffle(edit columns)
+    rules.push(rule(columns[1..2 + rng.below(3)].sorted(), columns[0]))
+  }
+
+  rules
+}
+
+// For each set of columns, all that two rows have to agree in if they agree in those.
+fn plain_closures(rules: [Rule]) -> List<Int> {
+  var closures = List.filled(1 << wide, (1 << wide) - 1)
+  for agreed in 0..1 << wide {
+    keeps_rules = rules.all(
+      it => not is_within(bits_of(it.given), agreed) or is_within(1 << it.decided, agreed)
+    )
+    if not keeps_rules { continue }
+    for given, edit decided in closures {
+      if is_within(given, agreed) { decided &= agreed }
+    }
+  }
+
+  closures
+}
+
+test "in a wider table, no fact repeats, and no table is part of another" (seed: u64) {
+  rules = random_rules(seed)
+  closures = plain_closures(rules)
+  tables = propose(wide, rules).map(table => bits_of(table))
+  for at, table in tables {
+    expect tables.count(other => is_within(table, other)) == 1
+    for given, closure in closures {
+      decided = closure & table
+      if not is_within(given, table) or decided == given { continue }
+      expect decided == table
+      expect tables[..at].all(other => not is_within(given, other) or (decided & other) == given)
+    }
+  }
+}
+
+test "a rule needs a join just if two rows could break it while each table looks right" (
+  seed: u64,
+) {
+  rules = random_rules(seed)
+  closures = plain_closures(rules)
+  tables = propose(wide, rules)
+  unnoticed = List.filled_by(1 << wide, agreed => agreed).filter(agreed => {
+    tables.all(table => is_within(closures[agreed & bits_of(table)] & bits_of(table), agreed))
+  })
+
+  expect rules_across_tables(tables, rules) == rules.filter(it => {
+    unnoticed.any(
+      agreed => is_within(bits_of(it.given), agreed) and not is_within(1 << it.decided, agreed)
+    )
+  })
 }

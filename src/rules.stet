@@ -1,6 +1,7 @@
 // A rule says that some columns decide another. Two rows are enough to contradict one.
 import ./columns {
-  Columns, Row, after_removing, agree, all_have_width, has_all, project, rejoins_exactly, values_in,
+  Columns, Row, after_removing, agree, all_have_width, has_all, includes, project, rejoins_exactly,
+  values_in,
 }
 
 // Rows that agree in the `given` columns also agree in the `decided` one.
@@ -99,16 +100,44 @@ pub spec fn follows(rules: [Rule], given: [Size], decided: [Size]) -> Bool {
   }
 }
 
+// The columns in which two rows agree.
+pub spec data Agreement { columns: List<Size> }
+
+pub spec fn Agreement.keeps(self, rules: [Rule]) -> Bool {
+  every rule in rules {
+    if includes(@columns, rule.given) { @columns.has(rule.decided) }
+  }
+}
+
+// Any two rows that keep the rules and agree in `given` also agree in `decided`.
+pub spec fn implies(rules: [Rule], given: [Size], decided: Size) -> Bool {
+  opaque
+  every pair: Agreement {
+    if pair.keeps(rules) and includes(pair.columns, given) { pair.columns.has(decided) }
+  }
+}
+
+pub proof fn more_implies_more(rules: [Rule], fewer: [Size], more: [Size]) {
+  require includes(more, fewer)
+  claim every column: Size {
+    if implies(rules, fewer, column) { implies(rules, more, column) }
+  }
+}
+
 // Returns the given columns and all that they decide, through any chain of rules, in no order.
 pub fn closure(rules: [Rule], given: [Size]) -> List<Size> {
   claim follows(rules, given, result)
   claim every column in given { result.has(column) }
+  claim every column: Size { result.has(column) == implies(rules, given, column) }
 
   var known = copy given
   loop {
     invariant follows(rules, given, known)
+    invariant includes(known, given)
+    invariant every column in known { implies(rules, given, column) }
 
     next = rules.first_where(rule => not known.has(rule.decided) and has_all(known, rule.given))
+    prove if next is none { Agreement { columns: known }.keeps(rules) }
     known.push((next else return known).decided)
   }
 }

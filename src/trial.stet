@@ -2,6 +2,7 @@
 import ./columns { Columns, Row, covers, is_in_join, missing_columns, rejoins_exactly }
 import ./design { Design }
 import ./guarantee { is_guaranteed }
+import ./normal_form { store_each_fact_once }
 import ./proposal { propose }
 import ./rejoin { Rejoined, rejoin, stored_rows }
 import ./rules { Rule, is_safe }
@@ -37,6 +38,7 @@ pub spec fn is_good_proposal(tables: [Columns], design: Design) -> Bool {
   covers(tables, design.names.size)
     and is_exact(tables, design)
     and is_safe(tables, design.kept_rules(), design.names.size)
+    and store_each_fact_once(tables, design.kept_rules())
 }
 
 // The screen and a saved file both take the proposal from here.

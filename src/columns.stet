@@ -55,6 +55,19 @@ pub spec fn appears(row: [Text], sample: [Row], columns: [Size]) -> Bool {
   any source in sample { agree(row, source, columns) }
 }
 
+// No two of the rows have the same values in these columns.
+pub spec fn are_distinct_in(rows: [Row], columns: [Size]) -> Bool {
+  every a in 0..rows.size {
+    every b in 0..a { not agree(rows[a], rows[b], columns) }
+  }
+}
+
+pub spec fn has_no_repeats(rows: [Row]) -> Bool {
+  every a in 0..rows.size {
+    every b in 0..a { rows[a] != rows[b] }
+  }
+}
+
 // What it means to rejoin a split: a row comes out if each table holds its piece of that row.
 pub spec fn is_in_join(row: [Text], sample: [Row], tables: [Columns]) -> Bool {
   every table in tables { appears(row, sample, table) }

@@ -1,6 +1,6 @@
 // What it means for tables to store each fact once. This is all for proofs, and none of it runs.
-import ./columns { Columns, includes }
-import ./rules { Agreement, Rule, implies, more_implies_more }
+import ./columns { Columns, Row, agree, are_distinct_in, includes }
+import ./rules { Agreement, Rule, all_fit, contradict, implies, more_implies_more }
 
 // The table holds both sides of a rule that follows from the others.
 pub spec fn holds_fact(table: [Size], given: [Size], decided: Size, rules: [Rule]) -> Bool {
@@ -169,5 +169,40 @@ pub proof fn stay_apart(tables: [Columns], at: Size, kept: Columns, moved: Colum
     prove every other in 0..tables.size {
       other == at or share_no_fact(moved, tables[other], rules)
     }
+  }
+}
+
+// What the rules imply is true of real rows.
+proof fn key_decides_row(a: Row, b: Row, key: [Size], table: [Size], rules: [Rule]) {
+  require decides_all(key, table, rules), every rule in rules { not contradict(a, b, rule) }
+  claim if agree(a, b, key) { agree(a, b, table) }
+
+  pair = Agreement {
+    columns: (key + rules.map(rule => rule.decided)).filter(at => a.get(at) == b.get(at)),
+  }
+
+  prove pair.keeps(rules)
+  prove if agree(a, b, key) {
+    includes(pair.columns, key) and includes(pair.columns, table)
+  }
+}
+
+// In a normal table, the columns that a rule is given are a key, so their values don't repeat.
+pub proof fn is_stored_once(rule: Rule, table: [Size], stored: [Row], rules: [Rule]) {
+  require is_normal(table, rules), are_distinct_in(stored, table), all_fit(rules, stored)
+  require rules.has(rule),
+    includes(table, rule.given),
+    table.has(rule.decided),
+    not rule.given.has(rule.decided)
+  claim are_distinct_in(stored, rule.given)
+
+  prove holds_fact(table, rule.given, rule.decided, rules)
+  prove decides_all(rule.given, table, rules)
+  prove every a in stored {
+    every b in stored {
+      if agree(a, b, rule.given) { agree(a, b, table) }
+    }
+  } by {
+    key_decides_row(a, b, rule.given, table, rules)
   }
 }

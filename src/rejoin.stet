@@ -1,5 +1,8 @@
 // Splits a sample into tables and joins them again, to see which rows come out.
-import ./columns { Columns, Row, agree, all_have_width, appears, are_alike, covers, is_in_join }
+import ./columns {
+  Columns, Row, agree, all_have_width, appears, are_alike, are_distinct_in, covers, has_no_repeats,
+  is_in_join,
+}
 
 // Ten rows in ten tables of one column rejoin to ten billion, so a join has to stop somewhere. It
 // stops when it has this many more rows than the sample.
@@ -11,10 +14,16 @@ pub data Rejoined { true_rows: List<Row>, false_rows: List<Row>, is_complete: Bo
 // The join of some of the tables. Its rows are blank outside the `known` columns.
 data Partial { rows: List<Row>, known: List<Size>, is_complete: Bool }
 
+// The table holds its piece of each row of the sample, just once, and nothing else.
+pub spec fn stores(table: [Size], stored: [Row], sample: [Row]) -> Bool {
+  (every row in stored { sample.has(row) })
+    and (every row in sample { appears(row, stored, table) })
+    and are_distinct_in(stored, table)
+}
+
 // Returns the first row of the sample for each row that the table stores.
 pub fn stored_rows(sample: [Row], table: [Size]) -> List<Row> {
-  claim every row in result { sample.has(row) }
-  claim every row in sample { appears(row, result, table) }
+  claim stores(table, result, sample)
 
   var stored = List<Row>()
   for row in sample {
@@ -58,6 +67,10 @@ fn Partial.join(self, stored: [Row], width: Size, table: [Size], max_rows: Int) 
   claim result.known == @known + table
   claim all_have_width(result.rows, width)
   claim every row in result.rows { appears(row, @rows, @known) and appears(row, stored, table) }
+  claim if are_distinct_in(@rows, @known) and are_distinct_in(stored, table) {
+    are_distinct_in(result.rows, result.known)
+  }
+
   claim if result.is_complete { @is_complete }
   claim if result.is_complete {
     every wanted: Row {
@@ -72,16 +85,33 @@ fn Partial.join(self, stored: [Row], width: Size, table: [Size], max_rows: Int) 
   shared = table.filter(column => @known.has(column))
   known = copy @known + table
   var rows = List<Row>()
+  spec starts_distinct = are_distinct_in(@rows, @known) and are_distinct_in(stored, table)
   for done, row in @rows {
+    invariant every made in rows { appears(made, @rows[..done], @known) }
+    invariant if starts_distinct { are_distinct_in(rows, known) }
     invariant every earlier in @rows[..done] { is_extended(rows, earlier, stored, table, shared) }
 
     for at, source in stored {
+      invariant every made in rows {
+        appears(made, @rows[..done], @known)
+          or (agree(made, row, @known) and appears(made, stored[..at], table))
+      }
+
+      invariant if starts_distinct { are_distinct_in(rows, known) }
       invariant is_extended(rows, row, stored[..at], table, shared)
 
       if not are_alike(row, source, shared) { continue }
       if rows.size >= max_rows { return Partial { rows, known, is_complete: false } }
 
-      rows.push(merge(row, source, table))
+      merged = merge(row, source, table)
+      prove agree(merged, row, @known) and agree(merged, source, table)
+      prove if starts_distinct {
+        every made in rows {
+          not agree(merged, made, @known) or not agree(merged, made, table)
+        }
+      }
+
+      rows.push(merged)
     }
   }
 
@@ -107,6 +137,7 @@ spec fn Partial.includes(self, sample: [Row], table: [Size]) -> Bool {
 
 fn join_all(sample: [Row], width: Size, tables: [Columns], max_rows: Int) -> Partial {
   proved require all_have_width(sample, width), covers(tables, width)
+  claim has_no_repeats(result.rows)
   claim every row in result.rows { row.size == width and is_in_join(row, sample, tables) }
   claim if result.is_complete {
     every row: Row {
@@ -117,6 +148,7 @@ fn join_all(sample: [Row], width: Size, tables: [Columns], max_rows: Int) -> Par
   var joined = Partial { rows: [List.filled(width, "")], known: [], is_complete: true }
   var waiting = copy tables
   while next_to_join(sample, waiting, joined.known) is some(at) {
+    invariant are_distinct_in(joined.rows, joined.known)
     invariant every table in waiting { tables.has(table) }
     invariant every table in tables { waiting.has(table) or joined.includes(sample, table) }
     invariant if joined.is_complete {
@@ -140,6 +172,9 @@ pub fn rejoin(sample: [Row], width: Size, tables: [Columns]) -> Rejoined {
   claim every row in result.false_rows {
     row.size == width and is_in_join(row, sample, tables) and not sample.has(row)
   }
+
+  // So the rows can be counted.
+  claim has_no_repeats(result.true_rows) and has_no_repeats(result.false_rows)
 
   // No row of the sample is lost, and no false row goes unreported.
   claim if result.is_complete {

@@ -1,10 +1,13 @@
 // Puts a split to the test, whether it's the proposal or the learner's own.
-import ./columns { Columns, Row, covers, is_in_join, missing_columns, rejoins_exactly }
+import ./columns {
+  Columns, Row, agree, are_distinct_in, covers, has_no_repeats, includes, is_in_join,
+  missing_columns, rejoins_exactly,
+}
 import ./design { Design }
 import ./guarantee { is_guaranteed }
 import ./normal_form { store_each_fact_once }
 import ./proposal { propose }
-import ./rejoin { Rejoined, rejoin, stored_rows }
+import ./rejoin { Rejoined, rejoin, stored_rows, stores }
 import ./rules { Rule, is_safe }
 
 pub type Verdict =
@@ -33,6 +36,22 @@ pub spec fn is_exact(tables: [Columns], design: Design) -> Bool {
   rejoins_exactly(tables, design.rows, design.names.size)
 }
 
+// What's shown of a split is true of the sample: its smaller tables, and the rows of its rejoin.
+pub spec fn Trial.is_about(self, sample: [Row]) -> Bool {
+  (true_rows, false_rows) = (@rejoined.true_rows, @rejoined.false_rows)
+  @stored.size == @tables.size
+    and (every at, table in @tables { stores(table, @stored[at], sample) })
+    and has_no_repeats(true_rows)
+    and has_no_repeats(false_rows)
+    and (every row in true_rows { sample.has(row) })
+    and (every row in false_rows { is_in_join(row, sample, @tables) and not sample.has(row) })
+    and if @rejoined.is_complete {
+      every row in sample { true_rows.has(row) }
+    } else {
+      true
+    }
+}
+
 // What the proposal owes the learner, wherever she meets it.
 pub spec fn is_good_proposal(tables: [Columns], design: Design) -> Bool {
   covers(tables, design.names.size)
@@ -54,25 +73,41 @@ pub fn try_proposal(design: Design) -> Trial {
   claim result.tables == proposed_tables(design)
   claim is_good_proposal(result.tables, design)
 
-  // What's shown as the rejoin is that too.
-  claim result.rejoined.false_rows.is_empty()
-  claim every row in result.rejoined.true_rows { design.rows.has(row) }
-  claim if result.rejoined.is_complete {
-    every row in design.rows { result.rejoined.true_rows.has(row) }
+  claim result.is_about(design.rows) and result.rejoined.false_rows.is_empty()
+  claim result.verdict is :guaranteed
+
+  // A table that has products and their prices has just one row for each product.
+  claim every at, table in result.tables {
+    every rule in design.kept_rules() {
+      if includes(table, rule.given)
+          and table.has(rule.decided)
+          and not rule.given.has(rule.decided) {
+        are_distinct_in(result.stored[at], rule.given)
+      }
+    }
   }
 
   tables = proposed_tables(design)
   rejoined = rejoin(design.rows, design.width(), tables)
   stored = tables.map(table => stored_rows(design.rows, table))
+  prove every at, table in tables {
+    every rule in design.kept_rules() {
+      if includes(table, rule.given)
+          and table.has(rule.decided)
+          and not rule.given.has(rule.decided) {
+        are_distinct_in(stored[at], rule.given)
+      }
+    }
+  } by {
+    normal_form.is_stored_once(rule, table, stored[at], design.kept_rules())
+  }
+
   Trial { tables, stored, rules: design.usable_rules(), rejoined, verdict: :guaranteed }
 }
 
 pub fn try_own_split(design: Design) -> Trial {
   claim result.tables == design.split and result.rules == design.kept_rules()
-  claim every row in result.rejoined.false_rows {
-    is_in_join(row, design.rows, design.split) and not design.rows.has(row)
-  }
-
+  claim result.is_about(design.rows)
   claim (result.verdict is :invents_rows) == (result.rejoined.false_rows.size > 0)
   claim if result.verdict is :guaranteed | :lucky { is_exact(design.split, design) }
 
@@ -83,11 +118,6 @@ pub fn try_own_split(design: Design) -> Trial {
   claim (result.verdict is :leaves_out(_)) == not covers(design.split, design.names.size)
   claim if result.verdict is :lucky | :undecided {
     result.rejoined.is_complete == (result.verdict is :lucky)
-  }
-
-  claim every row in result.rejoined.true_rows { design.rows.has(row) }
-  claim if result.rejoined.is_complete {
-    every row in design.rows { result.rejoined.true_rows.has(row) }
   }
 
   claim if result.rejoined.is_complete {
@@ -128,6 +158,11 @@ pub fn try_own_split(design: Design) -> Trial {
 
 // Returns, for each table, the first row of the sample that supplies its piece of a rejoined row.
 pub fn Trial.sources(self, row: [Text], sample: [Row]) -> List<Size> {
+  claim result.size == @tables.size
+  claim every at, source in result {
+    source < sample.size and agree(row, sample[source], @tables[at])
+  }
+
   @tables.map(table => {
     sample.find_where(source => columns.are_alike(row, source, table))
       else panic("a rejoined row is made of the sample's rows")

@@ -13,7 +13,7 @@ pub spec fn is_fair(finding: Finding, design: Design) -> Bool {
     and if finding.conflict is some(conflict) {
       refutes(conflict, finding.rule, design.rows)
     } else {
-      not finding.is_confirmed or fits(finding.rule, design.rows)
+      fits(finding.rule, design.rows)
     }
 }
 
@@ -37,6 +37,7 @@ fn confirmed_findings(design: Design) -> List<Finding> {
 }
 
 fn fitting_guesses(design: Design, guesses: [Guess]) -> List<Finding> {
+  proved require every guess in guesses { fits(guess.rule, design.rows) }
   claim every finding in result { is_fair(finding, design) }
 
   guesses.filter(guess => not design.confirmed.has(guess.rule)).map(guess => {

@@ -228,6 +228,8 @@ pub fn App.cancel_typing(edit self) {
 
 // Confirms the selected rule, or makes it a guess again.
 pub fn App.toggle_confirmed(edit self) {
+  claim before Design.confirm(_, rule) { (old self).selected_finding()?.rule == rule }
+
   finding = copy @selected_finding() else return
   _ = @change(design => {
     if finding.is_confirmed { design.withdraw(finding.rule) } else { design.confirm(finding.rule) }
@@ -251,6 +253,8 @@ pub fn Draft.rule(self) -> Rule? {
 }
 
 pub fn App.confirm_written(edit self, rule: Rule) {
+  claim before Design.confirm(_, confirmed) { confirmed == rule }
+
   @dialog = none
   _ = @change(design => design.confirm(rule))
   @select(rule)

@@ -108,8 +108,20 @@ pub fn toggled(columns: [Size], column: Size) -> Columns {
   if columns.has(column) { without(columns, column) } else { (copy columns + [column]).sorted() }
 }
 
+// The columns' names, which unlike their positions don't change when another is removed.
+pub spec fn named(columns: [Size], names: [Text]) -> List<Text?> {
+  columns.map(column => names.get(column))
+}
+
 // Returns the same columns' positions once another has been removed from the table.
 pub fn after_removing(columns: [Size], removed: Size) -> Columns {
+  claim every names: List<Text> {
+    if removed < names.size {
+      named(result, names.without(removed))
+        == named(columns.filter(column => column != removed), names)
+    }
+  }
+
   without(columns, removed).map(column => if column > removed { column - 1 } else { column })
 }
 

@@ -1,6 +1,6 @@
 // All that the learner has made: her sample, the rules that she confirmed and her own split.
 import unicode
-import ./columns { Columns, Row, after_removing, all_have_width, toggled }
+import ./columns { Columns, Row, after_removing, all_have_width, named, toggled }
 import ./rules { Rule, fits }
 
 pub type Design {
@@ -10,6 +10,10 @@ pub type Design {
   pub readonly split: List<Columns> = [],
 }
   claim @names.size > 0 and all_have_width(@rows, @names.size)
+
+  // No other edit changes which rules are confirmed, or which columns they're about.
+  claim every method except [confirm, withdraw, remove_column] { @confirmed == old @confirmed }
+  claim every method except [rename, remove_column] { (old @names).is_prefix_of(@names) }
 
 pub Design is Equal
 
@@ -30,6 +34,10 @@ fn check_name(name: Str, others: [Text]) {
 }
 
 pub fn Design.new(take names: List<Text>, take rows: List<Row>) -> Design {
+  claim if succeeds {
+    result.names == old names and result.rows == old rows and result.confirmed.is_empty()
+  }
+
   if names.is_empty() { fail Refusal.no_columns }
   for at, name in names { check_name(name, names[..at]) }
   if rows.any(row => row.size != names.size) { fail Refusal.uneven_row }
@@ -68,6 +76,9 @@ pub fn Design.repeat_row(edit self, at: Size) { @rows.insert(at + 1, @rows[at]) 
 pub fn Design.remove_row(edit self, at: Size) { _ = @rows.remove(at) }
 
 pub fn Design.rename(edit self, column: Size, name: Str) {
+  claim @names.size == (old @names).size
+  claim every at, before in old @names { at == column or @names[at] == before }
+
   check_name(name, @names[..column])
   check_name(name, @names[column + 1..])
   @names[column] = copy unicode.trim(name)
@@ -85,6 +96,24 @@ pub fn Design.add_column(edit self) {
 // The confirmed rules that mention the column go with it.
 pub fn Design.remove_column(edit self, column: Size) {
   require column < @names.size
+  claim fails == ((old @names).size == 1)
+  claim if fails { self == old self }
+  claim if succeeds {
+    @names == (old @names).without(column) and @rows == (old @rows).map(row => row.without(column))
+  }
+
+  // The other rules, and her tables, are about the same named columns as before.
+  claim if succeeds {
+    @confirmed.map(rule => rule.named(@names))
+      == (old @confirmed)
+        .filter(rule => not rule.mentions(column))
+        .map(rule => rule.named(old @names))
+  }
+
+  claim if succeeds {
+    @split.map(table => named(table, @names))
+      == (old @split).map(table => named(table.filter(at => at != column), old @names))
+  }
 
   if @width() == 1 { fail Refusal.no_columns }
   @rows = @rows.map(row => copy row[..column] + copy row[column + 1..])
@@ -94,12 +123,23 @@ pub fn Design.remove_column(edit self, column: Size) {
 }
 
 pub fn Design.confirm(edit self, rule: Rule) {
+  claim fails == (rule.given.is_empty() or rule.given.has(rule.decided))
+  claim every other: Rule {
+    @confirmed.has(other) == ((old @confirmed).has(other) or (succeeds and other == rule))
+  }
+
   if rule.given.is_empty() { fail Refusal.nothing_given }
   if rule.given.has(rule.decided) { fail Refusal.decides_itself }
   @confirmed.push_unique(rule)
 }
 
-pub fn Design.withdraw(edit self, rule: Rule) { @confirmed.retain(other => other != rule) }
+pub fn Design.withdraw(edit self, rule: Rule) {
+  claim every other: Rule {
+    @confirmed.has(other) == ((old @confirmed).has(other) and other != rule)
+  }
+
+  @confirmed.retain(other => other != rule)
+}
 
 // The confirmed rules that the sample keeps.
 pub spec fn Design.kept_rules(self) -> List<Rule> { @confirmed.filter(rule => fits(rule, @rows)) }

@@ -12,6 +12,13 @@ import ./design { Design }
 import ./design_file { DesignFile }
 import ./view
 
+// A rule is only confirmed by the two actions that ask for that, or by a file that says it was.
+claim never uses Design.confirm except [
+  App.toggle_confirmed,
+  App.confirm_written,
+  design_file.decode,
+]
+
 // Finds which columns of a sample decide which, and shows how to split it.
 data Options {
   file: cli.File?,  // the design to open or start, design.json by default

@@ -27,8 +27,22 @@ pub spec fn refutes(conflict: Conflict, rule: Rule, rows: [Row]) -> Bool {
 
 pub fn Rule.columns(self) -> List<Size> { @given + [@decided] }
 
+pub spec fn Rule.mentions(self, column: Size) -> Bool { @given.has(column) or @decided == column }
+
+// The rule as the learner reads it.
+pub spec fn Rule.named(self, names: [Text]) -> (List<Text?>, Text?) {
+  (columns.named(@given, names), names.get(@decided))
+}
+
 // Returns the same rule once a column has been removed, or none if it was about that column.
 pub fn Rule.after_removing(self, removed: Size) -> Rule? {
+  claim (result is none) == @mentions(removed)
+  claim every names: List<Text> {
+    if result is some(moved) and removed < names.size {
+      moved.named(names.without(removed)) == @named(names)
+    }
+  }
+
   if @columns().has(removed) { return none }
   Rule {
     given: after_removing(@given, removed),

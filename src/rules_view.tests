@@ -45,6 +45,19 @@ test "broken guesses can be cleared, but a confirmed rule stays" {
     and not learner.sees("guess, broken")
 }
 
+test "deleting a column leaves the other rules confirmed, under the same names" {
+  var learner = Learner()
+  intended: List<Text> = ["order → customer", "customer → city", "product → price"]
+  for rule in intended { learner.toggle_rule(rule) }
+  column = each(0..6)
+  name = copy learner.app.design().names[column]
+  learner.press("{right.repeat(column)}D")
+
+  kept = intended.filter(rule => not rule.contains(name))
+  expect learner.sees("Rules: {kept.size} confirmed")
+  expect kept.all(rule => learner.sees("confirmed {rule}"))
+}
+
 test "the screen says when a table is too wide to search in full" {
   rows: List<List<Text>> = List.filled_by(51, row => List.filled_by(50, at => "{at == row}"))
   expect Learner(Design.new(List.filled_by(50, at => "c{at}"), rows))

@@ -57,6 +57,16 @@ pub type App {
   pub dialog: Dialog? = none,
   pub notice: Notice? = none,
 }
+  // The split on the screen is never left over from another screen or an earlier design.
+  claim @trial == trial_for(@screen, @now.design.value)
+
+fn trial_for(screen: Screen, design: Design) -> Frozen<Trial>? {
+  match screen {
+    :sample => none
+    :proposal => Frozen.of(try_proposal(design))
+    :own_split => Frozen.of(try_own_split(design))
+  }
+}
 
 pub fn App.new(take design: Design, file_name: Str) -> App {
   now = Version(design, [])
@@ -69,18 +79,10 @@ pub fn App.review(self) -> read Review { @now.review.value }
 
 pub fn App.selected_finding(self) -> read Finding? { @review().findings.get(@selected_rule) }
 
-fn App.run_trial(edit self) {
-  @trial = match @screen {
-    :sample => none
-    :proposal => Frozen.of(try_proposal(@design()))
-    :own_split => Frozen.of(try_own_split(@design()))
-  }
-}
-
 pub fn App.go_to(edit self, screen: Screen) {
   @screen = screen
+  @trial = trial_for(screen, @now.design.value)
   (@tables_cursor, @rejoin_cursor) = (Cursor {}, Cursor {})
-  @run_trial()
 }
 
 fn App.select(edit self, rule: Rule) {
@@ -91,7 +93,7 @@ fn App.select(edit self, rule: Rule) {
 fn App.show(edit self, take version: Version) {
   selected = copy @selected_finding()?.rule
   @now = version
-  @run_trial()
+  @trial = trial_for(@screen, @now.design.value)
   if selected is some(rule) { @select(rule) }
 }
 

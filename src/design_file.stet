@@ -59,21 +59,62 @@ pub fn encode(design: Design) -> Text {
 }
 
 fn position(name: Str, names: [Text]) -> Size {
+  claim if succeeds { result < names.size and names[result] == name }
+
   names.find_where(it => it == name)
     else fail Invalid { reason: "There's no column {json.quote(name)}." }
 }
 
+// The columns have just these names, in any order.
+spec fn are_called(columns: [Size], wanted: [Text], names: [Text]) -> Bool {
+  (every column in columns { column < names.size and wanted.has(names[column]) })
+    and every name in wanted {
+      any column in columns { names.get(column) == name }
+    }
+}
+
 fn positions(wanted: [Text], names: [Text]) -> Columns {
+  claim if succeeds { are_called(result, wanted, names) }
+
   Set.of(wanted.map(name => position(name, names))).keys().sorted()
 }
 
+spec fn SavedRule.means(self, rule: Rule, names: [Text]) -> Bool {
+  are_called(rule.given, @given, names) and names.get(rule.decided) == @decided
+}
+
+// The design has all that the file says, and no confirmed rule that it doesn't.
+spec fn Saved.opens_as(self, design: Design) -> Bool {
+  design.names == @columns
+    and design.rows == @rows
+    and (every rule in design.confirmed {
+      any said in @confirmed { said.means(rule, @columns) }
+    })
+    and (every said in @confirmed {
+      any rule in design.confirmed { said.means(rule, @columns) }
+    })
+    and design.split.size == @own_split.size
+    and every at, table in design.split { are_called(table, @own_split[at], @columns) }
+}
+
 fn design_from(saved: Saved) -> Design {
+  claim if succeeds { saved.opens_as(result) }
+
   names = saved.columns
   var loaded = Design.new(names, saved.rows)
-  for rule in saved.confirmed {
+  for at, said in saved.confirmed {
+    invariant loaded.names == names and loaded.rows == saved.rows
+    invariant every rule in loaded.confirmed {
+      any other in saved.confirmed { other.means(rule, names) }
+    }
+
+    invariant every earlier in saved.confirmed[..at] {
+      any rule in loaded.confirmed { earlier.means(rule, names) }
+    }
+
     loaded.confirm(Rule {
-      given: positions(rule.given, names),
-      decided: position(rule.decided, names),
+      given: positions(said.given, names),
+      decided: position(said.decided, names),
     })
   }
 
@@ -82,6 +123,8 @@ fn design_from(saved: Saved) -> Design {
 }
 
 pub fn decode(contents: [u8]) -> Design fails Invalid {
+  claim if succeeds { json.decode_saved<Saved>(contents).opens_as(result) }
+
   saved = json.decode_saved<Saved>(contents) catch e { fail Invalid { reason: "{e}" } }
   design_from(saved) catch design.Refusal(refusal) { fail Invalid { reason: refusal.message } }
 }
@@ -100,6 +143,26 @@ pub fn DesignFile.design(self) -> Design? { decode(try @seen.bytes) }
 
 // Leaves the file alone if something else has changed it, unless `overwrites` is set.
 pub fn DesignFile.save(edit self, design: Design, overwrites: Bool) -> SaveResult {
+  claim never uses files except [io.save, Snapshot.replace_if_unchanged]
+  claim before io.save(path, written, _) {
+    overwrites and path == old @path and written == encode(design)
+  }
+
+  claim before Snapshot.replace_if_unchanged(seen, path, written, _) {
+    path == old @path and seen.bytes == (old @seen).bytes and written == encode(design)
+  }
+
+  // It says that the design is saved only if it is, and takes no other change to the file as seen.
+  claim if result is :saved {
+    io.save returned _ or Snapshot.replace_if_unchanged returned _
+  }
+
+  claim if result is :saved {
+    @seen.bytes is some(seen) and seen == encode(design)
+  } else {
+    @seen.bytes == (old @seen).bytes
+  }
+
   contents = encode(design)
   (if overwrites {
     io.save(@path, contents)

@@ -1,3 +1,4 @@
+import sim
 import system { FakeDisk }
 import tasks
 import ./samples { Mask, SmallRow, SmallRule, columns_of, parse_rows, rule_of }
@@ -86,4 +87,34 @@ test "of two saves at the same time, one is kept and the other is told" {
   expect results.count(result => result is :changed_elsewhere) == 1
   expect DesignFile.open("d.json").design()
     == designs[results.find(:saved) else panic("none saved")]
+}
+
+test "a save that's cut short leaves the old design or the new, and a finished one lasts" {
+  (before, after) = (Design.blank(), Design.example())
+  overwrites = each(true, false)
+  io.save("d.json", encode(before))
+  opened = DesignFile.open("d.json")
+
+  outcome = simulate(() => sim.with_crashes(() => {
+    var file = copy opened
+    file.save(after, overwrites)
+  }))
+
+  Disk.restart(Sim.below(9))
+  kept = decode(Fs.files["d.json"])
+  expect kept == after or (kept == before and outcome != :saved)
+}
+
+test "a power cut at any step of a save leaves the old design or the new" {
+  (before, after) = (Design.blank(), Design.example())
+  io.save("d.json", encode(before))
+  var file = DesignFile.open("d.json")
+  steps = each(0..=12)
+  Disk.power_loss_after = steps
+  outcome = file.save(after, overwrites: each(true, false))
+  expect steps < 12 or outcome == :saved
+
+  Disk.restart(each(0..9))
+  kept = decode(Fs.files["d.json"])
+  expect kept == after or (kept == before and outcome != :saved)
 }

@@ -2,6 +2,7 @@
 //
 // Finds which columns of a sample decide which, and shows how to split it.
 import cli
+import file_changes
 import io
 import screen_io { ScreenIo }
 import system
@@ -18,6 +19,9 @@ claim never uses Design.confirm except [
   App.confirm_written,
   design_file.decode,
 ]
+
+// Saving is the only way that a file is changed.
+claim never uses files except [file_changes.snapshot, DesignFile.save]
 
 // Finds which columns of a sample decide which, and shows how to split it.
 data Options {

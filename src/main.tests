@@ -91,6 +91,23 @@ test "a file that changes meanwhile is only overwritten after a question" {
   expect saved_design() == if overwrites { Design.example() } else { Design.blank() }
 }
 
+test "saving on the way out asks too, and doesn't quit until she has answered" {
+  run_as_written()
+  overwrites = each(true, false)
+  _ = tasks.all(
+    () => run_typing(["dq", "s"] + if overwrites { ["o", "q"] } else { ["\x1b", "qd"] }),
+    () => {
+      _ = tasks.sleep(500ms)
+      io.save("design.json", design_file.encode(Design.blank()))
+    },
+  )
+
+  var edited = Design.example()
+  edited.remove_row(0)
+  expect Stdout.out.contains("Something else has changed")
+  expect saved_design() == if overwrites { edited } else { Design.blank() }
+}
+
 test "a file that isn't a design is left alone" {
   Fs.files["design.json"] = copy "shopping list".bytes
   expect run_typing(["sq"]) == 1 and Fs.files["design.json"] == "shopping list"

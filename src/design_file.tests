@@ -1,11 +1,9 @@
 import sim
 import system { FakeDisk }
 import tasks
-import ./samples { Mask, SmallRow, SmallRule, columns_of, parse_rows, rule_of }
+import ./samples { FewRules, Mask, SmallRow, columns_of, parse_rows, rule_of }
 
 with Fs, Disk, FileInfo, FileControl = FakeDisk.new()
-
-type FewRules = List<SmallRule> where it.size <= 6
 
 test "a design comes back as it was saved" (
   cells: List<[Text; 5]>,

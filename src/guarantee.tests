@@ -1,8 +1,7 @@
 import ./proposal { propose }
-import ./samples { Mask, SmallRow, SmallRule, plain_join, plainly_fits, rule_of, split_of }
+import ./samples { FewRules, Mask, SmallRow, plain_join, plainly_fits, rule_of, split_of }
 
 type FewMasks = List<Mask> where it.size <= 4
-type FewRules = List<SmallRule> where it.size <= 6
 
 fn rule(given: Columns, decided: Size) -> Rule { Rule { given, decided } }
 

@@ -1,6 +1,6 @@
 // Presses keys and reads the screen, with no terminal.
 import extra/term_ui as ui
-import extra/tui { Frame }
+import extra/tui { Frame, Style }
 import ./app { App }
 import ./design { Design }
 import ./view
@@ -38,6 +38,27 @@ pub fn Learner.press(edit self, keys: Str) {
 pub fn Learner.sees(self, text: Str) -> Bool {
   @frame.text().words().list().join(" ").contains(text)
 }
+
+// Returns the words that are drawn in such a style, for each line of the panel that has any.
+pub fn Learner.marked_in(self, title: Str, has_style: fn(Style) -> Bool) -> List<Text> {
+  lines = @frame.runs()
+  first = lines.find_where(runs => text_of(runs).starts_with("╭ {title}"))
+    else panic("there's no panel {title}")
+
+  var found = List<Text>()
+  for runs in lines[first + 1..] {
+    if text_of(runs).starts_with("╰") { break }
+    text = runs.map(run => if has_style(run.style) { run.text } else { " " }).join("")
+    words = text.replace("│", " ").words().list()
+    if not words.is_empty() { found.push(words.join(" ")) }
+  }
+
+  found
+}
+
+pub fn Learner.lines_in(self, title: Str) -> List<Text> { @marked_in(title, _ => true) }
+
+fn text_of(runs: [tui.Run]) -> Text { runs.map(run => run.text).join("") }
 
 // Goes from the sample to the list of rules, presses Enter on this one, and goes back.
 pub fn Learner.toggle_rule(edit self, rule: Str) {

@@ -1,7 +1,5 @@
 import random
-import ./samples { SmallRule, columns_of, plainly_implies, rule_of }
-
-type FewRules = List<SmallRule> where it.size <= 6
+import ./samples { FewRules, columns_of, plainly_implies, rule_of }
 
 fn rule(given: Columns, decided: Size) -> Rule { Rule { given, decided } }
 

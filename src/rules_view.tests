@@ -1,5 +1,7 @@
 import ./design { Design }
 import ./learner { Learner, backspace, down, escape, right }
+import ./rules { Rule }
+import ./samples { FewRows, FewRules, design_of, plain_conflict, plainly_fits, plainly_implies }
 
 const to_third_price = down.repeat(2) + right.repeat(4)
 
@@ -70,4 +72,43 @@ test "a guess that follows from confirmed rules says so" {
   learner.toggle_rule("order → customer")
   learner.press("\t{down}")
   expect learner.sees("guess order → city") and learner.sees("This follows from rules")
+}
+
+test "a guess that only follows from a broken rule still needs confirming" {
+  var design = Design.new(["a", "b", "c"], samples.parse_rows("1 x 7, 1 y 7, 2 z 8"))
+  design.confirm(Rule { given: [0], decided: 1 })
+  design.confirm(Rule { given: [1], decided: 2 })
+  var learner = Learner(design)
+  learner.press("\t{down}")
+  expect learner.sees("││ a → c │") and learner.sees("So far, rows with")
+  expect not learner.sees("This follows")
+}
+
+test "each rule is labeled and explained as the sample and her choices say" (
+  small: FewRows,
+  picks: FewRules,
+) {
+  design = design_of(small, picks)
+  var learner = Learner(design, (120, 80))
+
+  // Retyping a cell may break some guesses.
+  if small.size > 0 { learner.press("{down.repeat(small.size)}{backspace}1\r") }
+
+  rows = learner.app.design().rows
+  kept = design.confirmed.filter(rule => plainly_fits(rule, rows))
+  for finding in learner.app.review().findings {
+    rule = finding.rule
+    label = if design.confirmed.has(rule) { "confirmed" } else { "guess" }
+    said = rule.given.map(at => design.names[at]).join(" + ") + " → " + design.names[rule.decided]
+    reason = wording.explanation(finding, learner.app.design())
+    if plain_conflict(rule, rows) is some((first, second)) {
+      expect learner.sees("│ {label}, broken {said} rows {first + 1}, {second + 1}")
+      expect reason.starts_with("Rows {first + 1} and {second + 1} both have")
+    } else {
+      expect learner.sees("│ {label} {said} ")
+      expect reason.contains("You confirmed") == design.confirmed.has(rule)
+      expect reason.contains("no need to confirm")
+        == (plainly_implies(kept, rule) and not kept.has(rule))
+    }
+  }
 }

@@ -1,5 +1,6 @@
 import ./design { Design }
 import ./learner { Learner, backspace, down, escape, right, up }
+import ./samples { FewRows, SmallRule, design_of, plain_conflict }
 
 test "a cell changes at every key, and Esc puts it back" {
   var learner = Learner()
@@ -52,4 +53,26 @@ test "undo takes back a whole cell, or one other change" {
   expect learner.app.design().rows.size == 7 and learner.app.design().rows[0][0] == "1001abc"
   learner.press("uu")
   expect learner.app.design() == Design.example() and learner.sees("nothing to undo")
+}
+
+test "just the two rows that break the selected rule are marked, where they agree and differ" (
+  small: FewRows,
+  pick: SmallRule,
+) {
+  design = design_of(small, [pick])
+  learner = Learner(design)
+  var numbered = List<Text>(), agreeing = List<Text>(), differing = List<Text>()
+  for rule in design.confirmed {
+    (first, second) = plain_conflict(rule, design.rows) else continue
+    for at in [first, second] {
+      row = design.rows[at]
+      numbered.push("{at + 1} {row[rule.decided]}")
+      agreeing.push(rule.given.map(column => row[column]).join(" "))
+      differing.push(row[rule.decided])
+    }
+  }
+
+  expect learner.marked_in("Sample", style => style.color == :red) == numbered
+  expect learner.marked_in("Sample", style => style.color == :yellow) == agreeing
+  expect learner.marked_in("Sample", style => style.underline) == differing
 }

@@ -15,6 +15,10 @@ pub type Mask = Int where 1 <= it <= 31
 pub type Position = Int where 0 <= it <= 4
 pub data SmallRule { given: Mask, decided: Position }
 
+// These fit on a screen.
+pub type FewRows = List<SmallRow> where it.size <= 6
+pub type FewRules = List<SmallRule> where it.size <= 6
+
 pub fn rows_of(small: [SmallRow]) -> List<Row> { small.map(row => row.map(value => "{value}")) }
 
 pub fn columns_of(mask: Int) -> Columns {
@@ -49,6 +53,17 @@ pub fn plainly_fits(rule: Rule, rows: [Row]) -> Bool {
   rows.all(a => rows.all(b => {
     rule.given.any(column => a[column] != b[column]) or a[rule.decided] == b[rule.decided]
   }))
+}
+
+// The first row that contradicts an earlier one, after the first that it contradicts.
+pub fn plain_conflict(rule: Rule, rows: [Row]) -> (Size, Size)? {
+  for second, row in rows {
+    if rows[..second].find_where(it => not plainly_fits(rule, [it, row])) is some(first) {
+      return (first, second)
+    }
+  }
+
+  none
 }
 
 // Two rows that agree just in the columns of `mask`.

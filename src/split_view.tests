@@ -1,6 +1,6 @@
 import ./learner { Learner, backspace, down, left, right }
 import ./rules { Rule }
-import ./samples
+import ./samples { FewRows, FewRules, Mask, design_of, plain_join, split_of }
 
 fn with_intended_rules() -> Learner {
   var learner = Learner()
@@ -118,4 +118,75 @@ test "each screen opens on its first panel" {
     learner.press(keys)
     expect learner.session.focused_name() == focused
   }
+}
+
+test "just the keys of the proposed tables are underlined" {
+  var learner = with_intended_rules()
+  learner.press("2")
+  expect learner.marked_in("Proposed", style => style.underline)
+    == ["order product quantity order product customer"]
+}
+
+type FewMasks = List<Mask> where it.size <= 3
+
+fn with_split(small: FewRows, picks: FewRules, masks: FewMasks) -> Learner {
+  var design = design_of(small, picks)
+  design.set_split(split_of(masks))
+  Learner(design, (140, 260))
+}
+
+test "each smaller table shows its distinct rows, and its key" (
+  small: FewRows,
+  picks: FewRules,
+  masks: FewMasks,
+) {
+  var learner = with_split(small, picks, masks)
+  design = copy learner.app.design()
+  (keys, title, tables) =
+    each(("2", "Proposed", trial.proposed_tables(design)), ("3v", "Your tables", copy design.split))
+  learner.press(keys)
+
+  // The tables stand side by side, each with its columns' names on top.
+  pieces = tables.map(table => {
+    Set.of(([design.names] + design.rows).map(row => table.map(at => row[at]).join(" "))).keys()
+  })
+
+  height = pieces.map(lines => lines.size).max() else 0
+  expect learner.lines_in(title).last_items(height)
+    == List.filled_by(height, line => pieces.filter_map(lines => copy lines.get(line)).join(" "))
+
+  kept = design.confirmed.filter(rule => samples.plainly_fits(rule, design.rows))
+  expect learner.marked_in(title, style => style.underline)
+    == [tables.flat_map(table => key_of(table, kept)).map(at => design.names[at]).join(" ")]
+}
+
+test "the rejoin shows each row once, and each false row's sources" (
+  small: FewRows,
+  picks: FewRules,
+  masks: FewMasks,
+) {
+  var learner = with_split(small, picks, masks)
+  learner.press("3")
+  design = learner.app.design()
+  joined = plain_join(design.rows, design.split).keys()
+  expected = joined.map(row => {
+    if design.rows.has(row) { return "ok {row.join(" ")}" }
+    sources = design.split.filter_map(table => {
+      design.rows.find_where(source => table.all(at => source[at] == row[at]))
+    })
+
+    "false {row.join(" ")} {sources.map(at => "{at + 1}").join(" + ")}"
+  })
+
+  // The verdict and the columns' names come first.
+  lines = learner.lines_in("Rejoined")
+  expect lines.size == 2 + expected.size and lines[2..].sorted() == expected.sorted()
+  false_count = joined.count(row => not design.rows.has(row))
+  expect lines[0].starts_with(
+    if false_count > 0 {
+      "Rejoining invents {false_count} false row"
+    } else {
+      "Rejoining gives back exactly the sample's {joined.size} distinct row"
+    }
+  )
 }

@@ -14,6 +14,12 @@ test "a new column gets a name that isn't taken, and a blank in each row" {
   expect design.names == ["Column 2", "column 3"] and design.rows == [["x", ""]]
 }
 
+test "a new column skips every name that's taken" {
+  var design = Design.new(["column 3", "COLUMN 4"], [])
+  design.add_column()
+  expect design.names[2] == "column 5"
+}
+
 test "a table has columns, and rows to match" {
   expect Design.new([], []) fails :no_columns
   expect Design.new(["a", "a"], []) fails :name_taken

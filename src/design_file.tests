@@ -20,6 +20,31 @@ test "a design comes back as it was saved" (
   expect decode(encode(design)) == design
 }
 
+// Each of these clashes with another, or with a name that a new column could get.
+const names: List<Text> = ["column 3", "Column 4", " column 5 ", "é", "e\u{301}", "É\u{a0}", " "]
+
+type Edit = add_column | remove_column(u8) | rename(u8, u8) | confirm(u8, u8) | toggle(u8)
+
+test "however its columns are added, named and deleted, a design opens as it was saved" (
+  edits: List<Edit>,
+) {
+  var design = Design.blank()
+  design.add_table()
+  for step in edits {
+    width = design.width()
+    match step {
+      :add_column => design.add_column()
+      :remove_column(at) => design.remove_column(at % width)
+      :rename(at, name) => design.rename(at % width, names[name % names.size])
+      :confirm(given, decided) =>
+        design.confirm(Rule { given: [given % width], decided: decided % width })
+      :toggle(at) => design.toggle_in_table(0, at % width)
+    } catch _ {}
+
+    expect decode(encode(design)) == design
+  }
+}
+
 test "the file names the columns of its rules and tables" {
   var design = Design.new(["order", "product", "price"], [["1", "PEN", "2.50"]])
   design.confirm(Rule { given: [1], decided: 2 })

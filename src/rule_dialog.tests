@@ -12,6 +12,7 @@ test "a written rule is tried on the sample before it's confirmed" {
 test "a rule with several columns can be written and confirmed" {
   var learner = Learner()
   learner.press("w{right} {left} {down}{right}{right} ")
+  expect learner.sees("These columns [x] [x] [ ] [ ]") and learner.sees("decide [ ] [ ] [x] [ ]")
   expect learner.sees("order + customer → city fits the sample.")
   learner.press("\r")
   expect learner.app.design().confirmed == [Rule { given: [0, 1], decided: 2 }]

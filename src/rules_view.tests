@@ -96,19 +96,34 @@ test "each rule is labeled and explained as the sample and her choices say" (
 
   rows = learner.app.design().rows
   kept = design.confirmed.filter(rule => plainly_fits(rule, rows))
-  for finding in learner.app.review().findings {
+  findings = learner.app.review().findings
+  guesses = findings.count(it => plainly_fits(it.rule, rows)) - kept.size
+  expect learner.sees("Rules: {design.confirmed.size} confirmed, {guesses} guess")
+
+  for finding in findings {
     rule = finding.rule
     label = if design.confirmed.has(rule) { "confirmed" } else { "guess" }
     said = rule.given.map(at => design.names[at]).join(" + ") + " → " + design.names[rule.decided]
     reason = wording.explanation(finding, learner.app.design())
     if plain_conflict(rule, rows) is some((first, second)) {
       expect learner.sees("│ {label}, broken {said} rows {first + 1}, {second + 1}")
-      expect reason.starts_with("Rows {first + 1} and {second + 1} both have")
+      shared = rule.given.map(at => "{design.names[at]} \"{rows[second][at]}\"").join(" and ")
+      expect reason.starts_with("Rows {first + 1} and {second + 1} both have {shared}, but")
     } else {
+      is_tested = rows.any(a => rows.any(b => a != b and rule.given.all(at => a[at] == b[at])))
       expect learner.sees("│ {label} {said} ")
-      expect reason.contains("You confirmed") == design.confirmed.has(rule)
+      expect learner.sees("│ guess {said} untested") == not (is_tested or kept.has(rule))
+      expect reason.contains("You confirmed") == kept.has(rule)
       expect reason.contains("no need to confirm")
         == (plainly_implies(kept, rule) and not kept.has(rule))
     }
   }
+}
+
+test "only a confirmed rule that fits is green" {
+  var learner = Learner()
+  learner.toggle_rule("customer → city")
+  learner.toggle_rule("product → price")
+  learner.press("{to_third_price}{backspace}6.00\r")
+  expect learner.marked_in("Rules", style => style.color == :green) == ["confirmed customer → city"]
 }

@@ -43,6 +43,14 @@ test "a broken rule is left out of the proposal until the edit is undone" {
   expect learner.sees("Table 4") and not learner.sees("Not used")
 }
 
+test "a broken guess was never in the proposal, and isn't mentioned there" {
+  var learner = Learner()
+  learner.press("{down.repeat(2)}{right.repeat(4)}{backspace}9\r")
+  expect learner.sees("guess, broken")
+  learner.press("2")
+  expect not learner.sees("Not used")
+}
+
 test "the proposal says when no table can hold a rule" {
   var design = Design.new(["street", "city", "postcode"], [])
   design.confirm(Rule { given: [0, 1], decided: 2 })
@@ -64,6 +72,8 @@ test "her own split shows its false rows, and where they come from" {
   learner.press(add_table([0, 2, 3, 4, 5]))
   expect learner.sees("Not in any table yet: customer.")
   learner.press(add_table([1, 2]))
+  expect learner.lines_in("Which columns")[1..]
+    == ["Table 1 [x] [ ] [x] [x] [x] [x]", "Table 2 [ ] [x] [x] [ ] [ ] [ ]"]
   expect learner.sees("Rejoining invents 5 false rows.")
   expect learner.sees("false 1001 Cleo Leeds PEN 2.50 4 1 + 5")
   learner.press("v")
@@ -74,10 +84,12 @@ test "a split that only suits the sample is called a guess" {
   var learner = Learner()
   learner.press("3" + add_table([0, 1, 2, 4, 5]) + add_table([3, 4]))
   expect learner.sees("exactly the sample's 7 distinct rows") and learner.sees("only a guess")
+  expect learner.marked_in("Rejoined", style => style.color == :green).is_empty()
   learner.press("1")
   learner.toggle_rule("price → product")
   learner.press("3")
   expect learner.sees("It will for any") and not learner.sees("guess")
+  expect not learner.marked_in("Rejoined", style => style.color == :green).is_empty()
 }
 
 test "the proposal can be copied, changed and taken back" {

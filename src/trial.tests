@@ -20,6 +20,16 @@ test "a confirmed rule is used until the sample contradicts it" {
   expect try_proposal(design).tables == [[0, 1, 2, 3, 4, 5]]
 }
 
+test "a proposal is rejoined in full, though a bad order of joins would make too many rows" {
+  // Each order has two lines, and a customer of its own.
+  rows = List.filled_by(300, line => ["{line / 2}", "c{line / 2}", "{line / 2 % 7}", "{line}"])
+  var design = Design.new(["order", "customer", "city", "line"], rows.map(row => copy row[..]))
+  design.confirm(Rule { given: [0], decided: 1 })
+  design.confirm(Rule { given: [1], decided: 2 })
+  trial = try_proposal(design)
+  expect trial.tables.size == 3 and trial.rejoined.is_complete
+}
+
 test "a split on a guess is only lucky until the guess is confirmed" {
   var design = example_split([[0, 1, 2, 3, 5], [3, 4]])
   expect try_own_split(design).verdict == :lucky

@@ -124,9 +124,3 @@ pub fn after_removing(columns: [Size], removed: Size) -> Columns {
 
   without(columns, removed).map(column => if column > removed { column - 1 } else { column })
 }
-
-pub proof fn is_in_sample(row: [Text], sample: [Row], columns: [Size]) {
-  require all_have_width(sample, row.size), appears(row, sample, columns)
-  require columns.size == row.size, every at in 0..row.size { columns[at] == at }
-  claim any source in sample { source == row }
-}

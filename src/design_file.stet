@@ -102,15 +102,8 @@ fn design_from(saved: Saved) -> Design {
 
   names = saved.columns
   var loaded = Design.new(names, saved.rows)
-  for at, said in saved.confirmed {
+  for said in saved.confirmed {
     invariant loaded.names == names and loaded.rows == saved.rows
-    invariant every rule in loaded.confirmed {
-      any other in saved.confirmed { other.means(rule, names) }
-    }
-
-    invariant every earlier in saved.confirmed[..at] {
-      any rule in loaded.confirmed { earlier.means(rule, names) }
-    }
 
     loaded.confirm(Rule {
       given: positions(said.given, names),

@@ -63,12 +63,6 @@ fn suppliers(width: Size, tables: [Columns]) -> List<Row> {
     if origin.is_possible(width, tables) { describe(result, origin) }
   }
 
-  prove every a in 0..tables.size {
-    every b in 0..tables.size { (signed_decimal(a) == signed_decimal(b)) == (a == b) }
-  } by {
-    distinct_ints_print_differently(a, b)
-  }
-
   List.filled_by(tables.size, at => {
     List.filled_by(width, column => if tables[at].has(column) { copy wanted } else { "{at}" })
   })
@@ -125,7 +119,7 @@ fn chase(width: Size, tables: [Columns], rules: [Rule]) -> List<Row> {
 
   var rows = suppliers(width, tables)
   while mend_one_conflict(edit rows, rules) {
-    invariant supply_wanted(rows, width, tables)
+    // Each step only makes cells equal that the rules force to be.
     invariant describe_every_origin(rows, width, tables, rules)
   }
 
@@ -183,7 +177,5 @@ pub fn is_guaranteed(width: Size, tables: [Columns], rules: [Rule]) -> Bool {
 
   // The imagined rows are themselves a sample that fits the rules, and gains a false row.
   prove every at, table in tables { agree(all_wanted, rows[at], table) }
-  prove is_in_join(all_wanted, rows, tables) and not rows.has(all_wanted)
-  prove not columns.rejoins_exactly(tables, rows, width)
   false
 }

@@ -80,14 +80,8 @@ proof fn useful_columns_imply(
   claim pair.columns.has(decided)
 
   both = Agreement { columns: pair.columns.filter(column => short.columns.has(column)) + given }
-  prove includes(short.columns, both.columns)
-  prove every rule in rules {
-    if includes(short.columns, rule.given) { not decides_all(rule.given, table, rules) }
-  }
 
   prove both.keeps(rules)
-  prove includes(both.columns, given)
-  prove both.columns.has(decided)
 }
 
 pub proof fn useful_columns_hide_repeat(
@@ -103,9 +97,6 @@ pub proof fn useful_columns_hide_repeat(
 
   fewer = given.filter(column => useful.has(column))
   more_implies_more(rules, fewer, given)
-  prove any short: Agreement {
-    short.keeps(rules) and includes(short.columns, given) and not includes(short.columns, table)
-  }
 
   prove every decided in table {
     every pair: Agreement {
@@ -122,10 +113,6 @@ pub proof fn useful_columns_hide_repeat(
     }
   } by {
     useful_columns_imply(useful, given, decided, table, rules, pair, short)
-  }
-
-  prove every decided in table {
-    if holds_fact(table, given, decided, rules) { implies(rules, fewer, decided) }
   }
 
   prove repeats_fact(table, fewer, rules)
@@ -159,15 +146,9 @@ pub proof fn stay_apart(tables: [Columns], at: Size, kept: Columns, moved: Colum
   }
 
   if are_apart(tables, rules) and share_no_fact(kept, moved, rules) {
-    prove share_no_fact(moved, kept, rules)
     prove every other in 0..tables.size { other == at or share_no_fact(tables[other], kept, rules) }
     prove every other in 0..tables.size {
       other == at or share_no_fact(tables[other], moved, rules)
-    }
-
-    prove every other in 0..tables.size { other == at or share_no_fact(kept, tables[other], rules) }
-    prove every other in 0..tables.size {
-      other == at or share_no_fact(moved, tables[other], rules)
     }
   }
 }
@@ -182,9 +163,6 @@ proof fn key_decides_row(a: Row, b: Row, key: [Size], table: [Size], rules: [Rul
   }
 
   prove pair.keeps(rules)
-  prove if agree(a, b, key) {
-    includes(pair.columns, key) and includes(pair.columns, table)
-  }
 }
 
 // In a normal table, the columns that a rule is given are a key, so their values don't repeat.
@@ -197,7 +175,6 @@ pub proof fn is_stored_once(rule: Rule, table: [Size], stored: [Row], rules: [Ru
   claim are_distinct_in(stored, rule.given)
 
   prove holds_fact(table, rule.given, rule.decided, rules)
-  prove decides_all(rule.given, table, rules)
   prove every a in stored {
     every b in stored {
       if agree(a, b, rule.given) { agree(a, b, table) }

@@ -54,7 +54,6 @@ fn shrink(columns: [Size], passes: fn([Size]) -> Bool) -> Columns {
   var kept = copy columns
   while kept.find_last_where(column => passes(without(kept, column))) is some(spare) {
     invariant includes(columns, kept)
-    invariant kept == columns or passes(kept)
 
     kept = without(kept, kept[spare])
   }
@@ -77,7 +76,6 @@ fn columns_worth_searching(rules: [Rule], table: [Size]) -> Columns {
 
   useful = rules.map(rule => rule.given).filter(given => not is_key(rules, given, table))
   start = table.filter(column => useful.any(given => given.has(column)))
-  prove normal_form.has_useful_columns(start, table, rules)
   prove every given: Columns {
     if repeats_fact(table, given, rules) { hide_repeat(start, table, rules) }
   } by {
@@ -172,13 +170,11 @@ fn search_for_partial_key(rules: [Rule], table: [Size]) -> Columns? {
       smaller = without_part_of_key(rules, columns, table)
       spec earlier = waiting
       waiting.append(smaller.filter(rest => not seen.has(rest)))
-      prove every each_set in earlier { waiting.has(each_set) }
       prove every rest in smaller {
         if seen.has(rest) { is_pursued(rest, earlier, table, rules) } else { waiting.has(rest) }
       }
 
       prove every rest in smaller { is_pursued(rest, waiting, table, rules) }
-      prove is_pursued(columns, waiting, table, rules)
       prove every each_set in seen { is_pursued(each_set, waiting, table, rules) }
       seen.extend(smaller)
     } else if partial_key_among(rules, columns, table) is some(given) {
@@ -203,8 +199,6 @@ fn without_spares(rules: [Rule], partial_key: [Size], table: [Size]) -> Columns 
   claim if repeats_fact(table, partial_key, rules) { share_no_fact(result, result, rules) }
 
   least = shrink(partial_key, given => is_partial_key(rules, given, table))
-  prove if repeats_fact(table, partial_key, rules) { repeats_fact(table, least, rules) }
-  prove every column in least { not repeats_fact(table, without(least, column), rules) }
 
   proof normal_form.least_holds_no_fact(least, table, rules)
   least
@@ -295,27 +289,15 @@ pub fn propose(width: Size, rules: [Rule]) -> List<Columns> {
   while at < tables.size {
     // The whole table is lossless, and each cut keeps it so.
     invariant is_lossless(tables, rules, all_columns(width))
-    invariant at <= tables.size and are_apart(tables, rules)
-    invariant every table in tables[..at] { is_normal(table, rules) }
+
+    // A cut leaves the finished tables alone, and its two halves share no fact.
+    invariant are_apart(tables, rules) and every table in tables[..at] { is_normal(table, rules) }
 
     if best_cut(tables, at, rules) is some(given) {
       tables = cut(tables, at, given, rules)
     } else {
       at += 1
     }
-  }
-
-  prove every sample: List<Row> {
-    every row: Row {
-      if row.size == width
-          and columns.all_have_width(sample, width)
-          and all_fit(rules, sample)
-          and is_in_join(row, sample, tables) {
-        sample.has(row)
-      }
-    }
-  } by {
-    columns.is_in_sample(row, sample, all_columns(width))
   }
 
   tables

@@ -88,7 +88,6 @@ fn Partial.join(self, stored: [Row], width: Size, table: [Size], max_rows: Int) 
   spec starts_distinct = are_distinct_in(@rows, @known) and are_distinct_in(stored, table)
   for done, row in @rows {
     invariant every made in rows { appears(made, @rows[..done], @known) }
-    invariant if starts_distinct { are_distinct_in(rows, known) }
     invariant every earlier in @rows[..done] { is_extended(rows, earlier, stored, table, shared) }
 
     for at, source in stored {
@@ -97,7 +96,6 @@ fn Partial.join(self, stored: [Row], width: Size, table: [Size], max_rows: Int) 
           or (agree(made, row, @known) and appears(made, stored[..at], table))
       }
 
-      invariant if starts_distinct { are_distinct_in(rows, known) }
       invariant is_extended(rows, row, stored[..at], table, shared)
 
       if not are_alike(row, source, shared) { continue }

@@ -147,11 +147,9 @@ pub fn closure(rules: [Rule], given: [Size]) -> List<Size> {
   var known = copy given
   loop {
     invariant follows(rules, given, known)
-    invariant includes(known, given)
     invariant every column in known { implies(rules, given, column) }
 
     next = rules.first_where(rule => not known.has(rule.decided) and has_all(known, rule.given))
-    prove if next is none { Agreement { columns: known }.keeps(rules) }
     known.push((next else return known).decided)
   }
 }

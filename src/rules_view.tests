@@ -1,6 +1,6 @@
 import ./design { Design }
 import ./learner { Learner, backspace, down, escape, right }
-import ./rules { Rule }
+import ./rules { Conflict, Rule }
 import ./samples { FewRows, FewRules, design_of, plain_conflict, plainly_fits, plainly_implies }
 
 const to_third_price = down.repeat(2) + right.repeat(4)
@@ -18,6 +18,22 @@ test "a rule breaks and mends as a price is typed" {
 
   learner.press("0")
   expect learner.sees("guess product → price") and not learner.sees("broken")
+}
+
+test "a broken guess isn't counted among the guesses" {
+  var learner = Learner(Design.new(["a", "b"], samples.parse_rows("1 x, 2 y")))
+  expect learner.sees("0 confirmed, 2 guesses")
+  learner.press("{down}{backspace}1\r")
+  expect learner.sees("guess, broken a → b") and learner.sees("0 confirmed, 1 guess ")
+}
+
+test "a broken rule's reason gives each value that the two rows share" {
+  design = Design.new(["a", "b", "c"], [["1", "", "x"], ["2", "", "x"], ["1", "", "y"]])
+  expect wording.contradiction(
+    Rule { given: [0, 1], decided: 2 },
+    Conflict { first: 0, second: 2 },
+    design,
+  ) == `Rows 1 and 3 both have a "1" and b blank, but c is "x" in one and "y" in the other.`
 }
 
 test "a guess that only a half-typed value suggested leaves no trace" {

@@ -24,16 +24,38 @@ The bottom of the screen lists the keys that work at the moment.
 | Your split | a and d add and delete a table. Space puts a column in or out. v shows the tables or the rejoined rows. p copies the proposal. |
 
 ## What's proved
-- Whatever you've edited or undone, each rule that's listed as broken has two rows of the current sample that contradict it.
-- A rule is listed as confirmed just if it's among the design's confirmed rules. All of those are listed, and one that isn't marked broken fits the sample.
-- The proposal is worked out from confirmed rules alone. Rejoining it gives exactly the sample's distinct rows, and it would invent no row for any other sample that keeps the rules it used.
-- Each false row that's found in your own split does come out of the rejoin, and isn't in the sample. Unless the rejoin is too large to list, none is missed. When a split's safety is called only a guess, it does rejoin exactly for this sample.
+These hold for tables of any size. They're about what the program works out for the screen and the file, and stop short of how that's worded and drawn. They don't show that the program always finishes, or never panics.
+
+**Rules**
+- Whatever you've edited or undone, each rule that's listed as broken has two rows of the current sample that contradict it. Every other listed rule fits the sample, whether it's confirmed or a guess.
+- A rule is listed as confirmed just if it's among the design's confirmed rules, and all of those are listed.
+- Only three things confirm a rule: confirming the selected one, confirming one that you wrote, and opening a file that has it. Each confirms no other.
+- Deleting a column drops just the rules that mention it. The other rules, and your own tables, keep the same named columns. No other edit of the sample or of your split changes the confirmed rules.
+
+**The proposal,** on the screen and in a saved file
+- It's worked out from all the confirmed rules that the sample keeps, and from no others.
+- Rejoining it gives exactly the sample's distinct rows, and would for any other sample that keeps those rules.
+- It stores each fact once. Every table is in Boyce-Codd normal form, and no fact is in two tables. A table that has all of a rule's columns has just one row for each value of the columns before the arrow.
+
+**Any split,** proposed or your own
+- What's shown is worked out from the design as it stands.
+- Each smaller table has its piece of every row, once, and nothing else. The columns that are worked out as its key decide all of it, with none to spare.
+- A row that's called false does come out of the rejoin, and isn't in the sample. The rows that it's said to be made of do supply it. No rejoined row is listed twice, and unless the rejoin stopped early, none is missed.
+- Your own split is called safe for any sample just when the confirmed rules that the sample keeps guarantee it. If it's called safe, or its safety is called only a guess, it does rejoin exactly for this sample, however large the rejoin.
+
+**Files**
+- The text that's saved has your columns, rows, confirmed rules and split, and the proposal. A design that opens has just the columns, rows, rules and split that its file names.
+- Saving is the only way that the program changes a file. It reports success only after a write has succeeded. Unless it's told to overwrite, it writes only through the library's check that the file is as it was last seen.
 
 ## What's only tested
-- That the guesses are all of the shortest rules that fit the sample.
-- That the proposed tables store each fact once, and which columns are their keys.
-- That your own split is called safe for any sample just when the confirmed rules guarantee it.
-- That no rejoined row is listed twice.
-- Saving and opening, what each key does, and how the results above are worded and drawn.
+- That the guesses are all of the shortest rules that fit the sample, and which of them are untested.
+- That no proposed table is part of another, and which rules only a join can check.
+- That a rejoin stops early only when it's very large.
+- That a saved file is always accepted when it's opened, and so comes back as it was. That depends on the columns' names staying different.
+- That saving is only told to overwrite after you've been asked, and that a crash or a power cut leaves the old design or the new.
+- What each key does, including which rule it selects or writes, and how all of the results are worded, marked and drawn.
 
-The first four are compared with plain, slow versions on generated samples and rules. test/large.py runs the built program on 1,000 rows and on 40 columns. NOTES.md has the finer rules.
+The guesses and the screens are compared with plain, slow versions on generated designs of five columns, and the proposal on nine. test/large.py runs the built program on 1,000 rows and on 40 columns. NOTES.md has the finer rules.
+
+## What's checked as it runs
+A file is checked as it's opened, and refused if it isn't a design. Whether something else has changed the file is checked just before each save, so another program's write in the moment after that check can still be lost.

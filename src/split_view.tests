@@ -104,6 +104,12 @@ test "the proposal can be copied, changed and taken back" {
   expect learner.sees("It will for any")
 }
 
+test "copying the proposal again doesn't offer an undo that would take back something else" {
+  var learner = Learner()
+  learner.press("2p1{backspace}99\r2p")
+  expect learner.sees("Your split is") and not learner.sees("Press u")
+}
+
 test "a rejoin that's too large to list says so" {
   var design =
     Design.new(List.filled_by(10, at => "c{at}"), List.filled_by(10, n => List.filled(10, "{n}")))

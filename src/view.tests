@@ -37,6 +37,22 @@ test "any keys leave a design that can be saved and undone" (
   expect learner.app.design() == Design.example()
 }
 
+test "whenever the screen offers an undo, u takes back just the last key" (choices: List<u8>) {
+  var learner = Learner()
+  learner.press(each("1", "2", "3"))
+
+  // A key often has nothing left to change the second time.
+  for choice in choices.flat_map(it => List.filled(2, it)) {
+    before = copy learner.app.design()
+    learner.press(keys[choice % keys.size])
+    if learner.sees("Press u") {
+      var undone = copy learner.app
+      undone.undo()
+      expect undone.design() == before
+    }
+  }
+}
+
 test "Ctrl-C in the middle of a cell keeps what was typed, and asks" {
   var learner = Learner()
   learner.press("\rx\x03")

@@ -287,9 +287,14 @@ pub fn App.toggle_in_table(edit self) {
 
 pub fn App.copy_proposal(edit self) {
   tables = proposed_tables(@design())
-  _ = @change(design => design.set_split(tables))
+  if tables == @design().split {
+    @notice = :info("Your split is already a copy of the proposal.")
+  } else {
+    _ = @change(design => design.set_split(tables))
+    @notice = :info("Your split is now a copy of the proposal. Press u to undo.")
+  }
+
   @go_to(:own_split)
-  @notice = :info("Your split is now a copy of the proposal. Press u to undo.")
 }
 
 pub fn App.has_unsaved_changes(self) -> Bool { @design() != @saved.value }

@@ -61,6 +61,13 @@ test "Ctrl-C in the middle of a cell keeps what was typed, and asks" {
   expect learner.app.design().rows[0][0] == "1001x" and learner.sees("d.json (unsaved)")
 }
 
+test "Ctrl-C in the middle of a column's name keeps what was typed, and asks" {
+  var learner = Learner()
+  learner.press("{up}\r number\x03")
+  expect learner.sees("aren't saved") and not learner.session.has_quit()
+  expect learner.app.design().names[0] == "order number"
+}
+
 test "a control character in a file's value can't reach the terminal" {
   var learner = Learner(Design.new(["a\x1b[2J", "b"], [["\x1b]0;x\x07", "1\n2"], ["\t", "\u{9b}"]]))
   learner.press(each("", "\r", "2", "3p", "w"))

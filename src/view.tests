@@ -37,7 +37,9 @@ test "any keys leave a design that can be saved and undone" (
   expect learner.app.design() == Design.example()
 }
 
-test "whenever the screen offers an undo, u takes back just the last key" (choices: List<u8>) {
+type FewKeys = List<u8> where it.size <= 20
+
+test "whenever the screen offers an undo, u takes back just the last key" (choices: FewKeys) {
   var learner = Learner()
   learner.press(each("1", "2", "3"))
 

@@ -70,6 +70,20 @@ test "Ctrl-C in the middle of a column's name keeps what was typed, and asks" {
   expect learner.app.design().names[0] == "order number"
 }
 
+test "Ctrl-C asks just if finishing what she's typing would leave something to save" (
+  choices: FewKeys,
+) {
+  var learner = Learner()
+  learner.press(each("", "\rx", "{up}\rx", "{up}{backspace}x\r{backspace}order"))
+  for choice in choices { learner.press(keys[choice % keys.size]) }
+  var finished = copy learner.app
+  _ = finished.finish_typing()
+
+  learner.press("\x03")
+  expect learner.session.has_quit() == (finished.design() == Design.example())
+  expect learner.app.design() == finished.design()
+}
+
 test "a control character in a file's value can't reach the terminal" {
   var learner = Learner(Design.new(["a\x1b[2J", "b"], [["\x1b]0;x\x07", "1\n2"], ["\t", "\u{9b}"]]))
   learner.press(each("", "\r", "2", "3p", "w"))

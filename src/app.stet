@@ -311,7 +311,10 @@ pub fn App.record_save(edit self, outcome: SaveResult) {
   }
 }
 
-pub fn App.ask_before_quitting(edit self) {
+// Returns false if there's nothing to save, and so nothing to ask.
+pub fn App.ask_before_quitting(edit self) -> Bool {
   if not @finish_typing() { @cancel_typing() }
+  if not @has_unsaved_changes() { return false }
   @dialog = :quit_unsaved
+  true
 }

@@ -72,10 +72,10 @@ fn shortcuts(edit app: App) {
   if ui.is_pressed(:tab, help: "rules") { ui.focus("rules") }
 }
 
-// Takes every key while a cell is being typed, apart from those that a terminal always has.
+// Takes every key while a cell is being typed, apart from those that suspend and redraw.
 pub fn handle_typing(edit app: App, event: tui.Event) -> Bool {
   match event {
-    :key(:char('c' | 'z' | 'l'), :ctrl) => return false
+    :key(:char('z' | 'l'), :ctrl) => return false
     :key(:enter, :plain) => _ = app.finish_typing()
     :key(:tab, :plain) => app.type_in_next_column()
     :key(:escape, _) => app.cancel_typing()

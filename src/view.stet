@@ -40,11 +40,8 @@ fn take_key_first(edit app: App, event: tui.Event) -> Bool {
   app.notice = none
 
   // A second Ctrl-C isn't taken, and so ends the program.
-  if event is :key(:char('c'), :ctrl)
-      and app.has_unsaved_changes()
-      and app.dialog != :quit_unsaved {
-    app.ask_before_quitting()
-    return true
+  if event is :key(:char('c'), :ctrl) and app.dialog != :quit_unsaved {
+    return app.ask_before_quitting()
   }
 
   app.typing is not none and sample_view.handle_typing(edit app, event)
@@ -57,9 +54,7 @@ fn shortcuts(edit app: App, save: fn(Design, Bool) -> SaveResult) {
 
   if ui.is_pressed(:char('u'), help: "undo") { app.undo() }
   if ui.is_pressed(:char('s'), help: "save") { app.record_save(save(app.design(), false)) }
-  if ui.is_pressed(:char('q'), help: "quit") {
-    if app.has_unsaved_changes() { app.ask_before_quitting() } else { ui.quit() }
-  }
+  if ui.is_pressed(:char('q'), help: "quit") and not app.ask_before_quitting() { ui.quit() }
 }
 
 fn quit_dialog(edit app: App, save: fn(Design, Bool) -> SaveResult) {

@@ -92,6 +92,15 @@ test "a split that only suits the sample is called a guess" {
   expect not learner.marked_in("Rejoined", style => style.color == :green).is_empty()
 }
 
+test "a split that a broken rule would guarantee isn't blamed on the confirmed rules" {
+  var design = Design.new(["a", "b", "c"], samples.parse_rows("1 x 7, 1 y 7, 2 z 8"))
+  design.confirm(Rule { given: [0], decided: 1 })
+  design.set_split([[0, 1], [0, 2]])
+  var learner = Learner(design, (200, 24))
+  learner.press("3")
+  expect learner.sees("only a guess: the confirmed rules that aren't broken don't guarantee it.")
+}
+
 test "the proposal can be copied, changed and taken back" {
   var learner = with_intended_rules()
   learner.press("2p")

@@ -1,6 +1,7 @@
 import ./learner { Learner, backspace, down, left, right }
 import ./rules { Rule }
 import ./samples { FewRows, FewRules, Mask, design_of, plain_join, split_of }
+import ./guarantee
 
 fn with_intended_rules() -> Learner {
   var learner = Learner()
@@ -216,4 +217,18 @@ test "the rejoin shows each row once, and each false row's sources" (
       "Rejoining gives back exactly the sample's {joined.size} distinct row"
     }
   )
+}
+
+test "the rules that a verdict speaks of do or don't guarantee the split, as it says" (
+  small: FewRows,
+  picks: FewRules,
+  masks: FewMasks,
+) {
+  var design = design_of(small, picks)
+  design.set_split(each(split_of(masks), proposal.propose(samples.width, design.confirmed)))
+  said = wording.verdict(trial.try_own_split(design), design.names)
+  unbroken = design.confirmed.filter(rule => samples.plainly_fits(rule, design.rows))
+  rules = if said.contains("rules that aren't broken") { unbroken } else { design.confirmed }
+  is_safe = guarantee.is_guaranteed(samples.width, design.split, rules)
+  expect not said.contains(if is_safe { "don't guarantee it" } else { "It will for any sample" })
 }

@@ -1,7 +1,7 @@
 # Notes
 
 ## Open questions about the spec
-- **What if the sample contradicts a confirmed rule?** A split on it would invent rows. So the rule stays confirmed, is shown as broken, and is left out of the proposal, and of the verdict on her own split, until the rows are mended.
+- **What if the sample contradicts a confirmed rule?** A split on it would invent rows. So the rule stays confirmed, is shown as broken, and is left out of the proposal, and of the verdict on her own split, until the rows are mended. The proposal names it, and a verdict that finds no guarantee says that it counted only the rules that aren't broken.
 - **Is a blank cell a value?** Here it is, and it equals any other blank. SQL's NULL would behave differently.
 - **What does "store each fact once" mean?** It's read as Boyce-Codd normal form, with no fact in two tables. That can spread one rule's columns over several tables, and the proposal says so when it does.
 

@@ -173,7 +173,7 @@ fn tables_grid(edit app: App, trial: Trial) {
 }
 
 fn verdict_line(trial: Trial, design: Design) {
-  ui.text(wording.verdict(trial, design.names), style: verdict_style(trial.verdict))
+  ui.text(wording.verdict(trial, design), style: verdict_style(trial.verdict))
 }
 
 // The false rows come first, each with the rows of the sample that it's made of.

@@ -160,7 +160,7 @@ type FewMasks = List<Mask> where it.size <= 3
 fn with_split(small: FewRows, picks: FewRules, masks: FewMasks) -> Learner {
   var design = design_of(small, picks)
   design.set_split(split_of(masks))
-  Learner(design, (140, 260))
+  Learner(design, (170, 260))
 }
 
 test "each smaller table shows its distinct rows, and its key" (
@@ -226,7 +226,7 @@ test "the rules that a verdict speaks of do or don't guarantee the split, as it 
 ) {
   var design = design_of(small, picks)
   design.set_split(each(split_of(masks), proposal.propose(samples.width, design.confirmed)))
-  said = wording.verdict(trial.try_own_split(design), design.names)
+  said = wording.verdict(trial.try_own_split(design), design)
   unbroken = design.confirmed.filter(rule => samples.plainly_fits(rule, design.rows))
   rules = if said.contains("rules that aren't broken") { unbroken } else { design.confirmed }
   is_safe = guarantee.is_guaranteed(samples.width, design.split, rules)

@@ -88,8 +88,16 @@ pub fn news(latest: News, names: [Text]) -> Text {
   sentences.join(" ")
 }
 
-pub fn verdict(trial: Trial, names: [Text]) -> Text {
+pub fn verdict(trial: Trial, design: Design) -> Text {
   rejoined = trial.rejoined
+
+  // A broken rule has no part in the verdict, though it might guarantee the split.
+  in_use = if trial.rules == design.confirmed {
+    "the confirmed rules"
+  } else {
+    "the confirmed rules that aren't broken"
+  }
+
   exact = if rejoined.is_complete {
     "Rejoining gives back exactly the sample's {rejoined.true_rows.size.with_noun("distinct row", "distinct rows")}."
   } else {
@@ -97,7 +105,7 @@ pub fn verdict(trial: Trial, names: [Text]) -> Text {
   }
 
   match trial.verdict {
-    :leaves_out(missing) => "Not in any table yet: {columns(missing, names, ", ")}."
+    :leaves_out(missing) => "Not in any table yet: {columns(missing, design.names, ", ")}."
     :invents_rows => {
       count = rejoined.false_rows.size.with_noun("false row", "false rows")
       if rejoined.is_complete {
@@ -107,7 +115,7 @@ pub fn verdict(trial: Trial, names: [Text]) -> Text {
       }
     }
     :guaranteed => "{exact} It will for any sample that keeps the confirmed rules."
-    :lucky => "{exact} That it always will is only a guess: the confirmed rules don't guarantee it."
-    :undecided => "The rejoin is too large to check, and the confirmed rules don't guarantee it."
+    :lucky => "{exact} That it always will is only a guess: {in_use} don't guarantee it."
+    :undecided => "The rejoin is too large to check, and {in_use} don't guarantee it."
   }
 }

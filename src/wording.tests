@@ -9,7 +9,8 @@ fn worded(said: Verdict, is_complete: Bool) -> Text {
     is_complete,
   }
 
-  verdict(Trial { tables: [], stored: [], rules: [], rejoined, verdict: said }, ["a", "b"])
+  trial = Trial { tables: [], stored: [], rules: [], rejoined, verdict: said }
+  verdict(trial, Design.new(["a", "b"], rejoined.true_rows))
 }
 
 const exact = "Rejoining gives back exactly the sample's 2 distinct rows."

@@ -20,6 +20,12 @@ test "a rule breaks and mends as a price is typed" {
   expect learner.sees("guess product → price") and not learner.sees("broken")
 }
 
+test "in a narrow terminal, a broken rule still has both of its rows" {
+  var design = Design.new(["product", "price"], List.filled_by(11, n => ["{min(n, 9)}", "{n}"]))
+  design.confirm(Rule { given: [0], decided: 1 })
+  expect Learner(design, (56, 24)).sees("rows 10, 11")
+}
+
 test "a broken guess isn't counted among the guesses" {
   var learner = Learner(Design.new(["a", "b"], samples.parse_rows("1 x, 2 y")))
   expect learner.sees("0 confirmed, 2 guesses")

@@ -26,6 +26,15 @@ test "in a narrow terminal, a broken rule still has both of its rows" {
   expect Learner(design, (56, 24)).sees("rows 10, 11")
 }
 
+test "at any width, a rule that's listed as broken has both of its rows" {
+  (width, last) = (each(1..=80), each(2, 11, 101))
+  rows = List.filled_by(last, n => ["{min(n, last - 2)}", "{n}"])
+  var design = Design.new(["product", "price"], rows.map(row => copy row[..]))
+  design.confirm(Rule { given: [0], decided: 1 })
+  learner = Learner(design, (width, 24))
+  expect not learner.sees("confirmed, b") or learner.sees("rows {last - 1}, {last}")
+}
+
 test "a broken guess isn't counted among the guesses" {
   var learner = Learner(Design.new(["a", "b"], samples.parse_rows("1 x, 2 y")))
   expect learner.sees("0 confirmed, 2 guesses")

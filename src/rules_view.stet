@@ -36,13 +36,14 @@ fn style_of(finding: Finding) -> Style {
   if finding.is_tested { Style { color: :yellow } } else { Style { dim: true } }
 }
 
-// The rows of a broken rule keep their room, however long the rule is.
+// The rows of a broken rule keep their room, however long the rule or narrow the panel.
 fn rule_line(finding: Finding, names: [Text]) {
   ui.row(gap: 1, style: style_of(finding), children: () => {
     ui.label(wording.status(finding).pad_end("confirmed".size), width: :fit)
     ui.label(wording.rule(finding.rule, names), width: :fill)
     if finding.conflict is some(conflict) {
-      ui.label("rows {conflict.first + 1}, {conflict.second + 1}", width: :fit)
+      rows = "rows {conflict.first + 1}, {conflict.second + 1}"
+      ui.label(rows, width: :fixed(rows.size))
     } else if not finding.is_tested {
       ui.label("untested", width: :fit)
     }

@@ -39,6 +39,14 @@ test "a name that's taken is refused, and can be corrected" {
   expect learner.app.design().names.last() == "city code"
 }
 
+test "a value that the panel's edge cuts off is marked" {
+  names: List<Text> = [
+    "order number", "customer name", "delivery city", "product code", "supplier id", "price",
+  ]
+  learner = Learner(Design.new(names, samples.parse_rows("1003 Cleo York INK Acme 12.75")))
+  expect learner.sees("Acme …") and not learner.sees("Acme 12 ")
+}
+
 test "every row can be deleted, but not every column" {
   var learner = Learner()
   learner.press("ddddddddDDDDDD")

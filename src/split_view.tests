@@ -28,6 +28,15 @@ test "the proposal shows each fact once, and the rows that come back" {
     and learner.sees("ok 1001 Ada Leeds PEN 2.50 4")
 }
 
+test "tables with short names keep their numbers" {
+  var design = Design.new(["a", "b", "c", "d"], samples.parse_rows("1 x 7 p, 2 x 7 q"))
+  design.confirm(Rule { given: [0], decided: 1 })
+  design.confirm(Rule { given: [1], decided: 2 })
+  var learner = Learner(design)
+  learner.press("2")
+  expect learner.sees("Table 1 Table 2 Table 3")
+}
+
 test "a repeated row comes back once" {
   var learner = with_intended_rules()
   learner.press("cc2")

@@ -39,3 +39,47 @@ test "a grid can be drawn at any size" {
   (columns, rows) = (each(1..9), each(1..4))
   expect frame_after(each("", right + end), (columns, rows)).rows == rows
 }
+
+type Width = Int where 1 <= it <= 24
+type Group = List<Width> where 1 <= it.size <= 3
+type Groups = List<Group> where 1 <= it.size <= 4
+
+// Each title, cell and heading ends in a full stop, so it's plain if one has been cut.
+fn word(size: Size) -> Text { "x".repeat(size - 1) + "." }
+
+fn grouped_frame(groups: Groups, cursor: Cursor, size: (Int, Int)) -> Frame {
+  var columns = List<Column>()
+  for at, widths in groups {
+    for width in widths {
+      columns.push(Column { ..Column(word(width)), heading: "table{at}." })
+    }
+  }
+
+  var session = ui.Session.new(size)
+  session.render((edit provider) => with ui.View = edit provider {
+    _ = show(
+      "grid",
+      Grid { columns, row_count: 9, label_width: 0 },
+      cursor,
+      label: _ => Run { text: "" },
+      cell: (_, at) => columns[at].title,
+    )
+  })
+}
+
+test "whatever is drawn is whole, or ends in an ellipsis" (groups: Groups, column: u8, room: u8) {
+  var text =
+    grouped_frame(groups, Cursor { row: 4, column: column % 12 }, (room % 80 + 3, 5)).text()
+  for mark in ["‹", "›", "↑", "↓", "─"] { text = text.replace(mark, " ") }
+  for drawn in text.words() {
+    expect drawn.ends_with("…") or drawn.ends_with(".")
+    expect drawn.count("table") <= 1
+  }
+}
+
+test "where there's room, every heading is whole" (groups: Groups) {
+  text = grouped_frame(groups, Cursor {}, (400, 5)).text()
+  for at in 0..groups.size {
+    expect text.contains(" table{at}. ") or text.contains(" table{at}.\n")
+  }
+}

@@ -68,21 +68,43 @@ fn move_by_keys(grid: Grid, edit cursor: Cursor) {
 }
 
 fn Grid.widths(self, cursor: Cursor, room: Size) -> List<Size> {
-  List.filled_by(@columns.size, at => {
+  var widths: List<Size> = List.filled_by(@columns.size, at => {
     natural = @columns[at].width
     if at != cursor.column { return min(natural, usual_max_width) }
     typed = if @editor is some(editor) { tui.display_width(editor.text()) + 1 } else { 0 }
     min(max(natural, typed), room)
   })
+
+  // The last column under a heading takes up any room that the heading still needs.
+  var at: Size = 0
+  for group in @columns.chunks_by(column => column.heading[..]) {
+    lacking = tui.display_width(group[0].heading) - span(widths[at..at + group.size])
+    at += group.size
+    widths[at - 1] += max(lacking, 0)
+  }
+
+  widths
+}
+
+// The width of these columns side by side.
+fn span(widths: [Size]) -> Int { widths.sum(it => it + gap) - gap }
+
+// Returns the widths of the columns that start within the room, with the last cut down to fit.
+fn clipped(widths: [Size], room: Size) -> List<Size> {
+  var kept = List<Size>(), left: Int = room
+  for width in widths {
+    if left <= 0 { break }
+    kept.push(min(width, left))
+    left -= width + gap
+  }
+
+  kept
 }
 
 // Returns the first column to draw, which is as far left as it can be with the cursor's in view.
 fn first_column(widths: [Size], cursor: Cursor, room: Size) -> Size {
   var first: Size = 0
-  while first < cursor.column
-      and widths[first..cursor.column + 1].sum(it => it + gap) - gap > room {
-    first += 1
-  }
+  while first < cursor.column and span(widths[first..cursor.column + 1]) > room { first += 1 }
 
   first
 }
@@ -103,9 +125,10 @@ fn put_editor(edit frame: Frame, x: Int, y: Int, width: Size, editor: Editor) {
 fn draw_headings(edit frame: Frame, left: Size, columns: [Column], widths: [Size]) {
   var x = left, at: Size = 0
   for group in columns.chunks_by(column => column.heading[..]) {
-    width = widths[at..at + group.size].sum(it => it + gap) - gap
-    line = "─".repeat(max(width - tui.display_width(group[0].heading) - 1, 0))
-    frame.put(x, 0, "{group[0].heading} {line}", Style { color: :cyan })
+    width = span(widths[at..at + group.size])
+    heading = tui.truncate(group[0].heading, width)
+    line = "─".repeat(max(width - tui.display_width(heading) - 1, 0))
+    frame.put(x, 0, "{heading} {line}", Style { color: :cyan })
     x += width + gap
     at += group.size
   }
@@ -131,33 +154,32 @@ fn draw(
 
   widths = grid.widths(cursor, room)
   first = first_column(widths, cursor, room)
+  in_view = clipped(widths[first..], room)
   if titles_y > 0 {
-    draw_headings(edit frame, left, grid.columns[first..], widths[first..])
+    draw_headings(edit frame, left, grid.columns[first..first + in_view.size], in_view)
   }
 
   var x = left
-  for at in first..widths.size {
-    if x >= frame.columns { break }
+  for offset, width in in_view {
+    at = first + offset
     for line in 0..=bottom - top {
       (row, y) = (if line == 0 { title_row } else { top + line - 1 }, titles_y + line)
       is_selected = has_focus and cursor == Cursor { row, column: at }
       if is_selected and grid.editor is some(editor) {
-        put_editor(edit frame, x, y, widths[at], editor)
+        put_editor(edit frame, x, y, width, editor)
       } else {
         shown = if row == title_row { grid.columns[at].title } else { cell(row, at) }
-        put_cell(edit frame, x, y, widths[at], shown, is_selected)
+        put_cell(edit frame, x, y, width, shown, is_selected)
       }
     }
 
-    x += widths[at] + gap
+    x += width + gap
   }
 
   // Arrows show where there's more.
   arrow = Style { color: :cyan, bold: true }
   if first > 0 { frame.put(left - 1, 0, "‹", arrow) }
-  if widths[first..].sum(it => it + gap) - gap > room {
-    frame.put(frame.columns - 1, 0, "›", arrow)
-  }
+  if span(widths[first..]) > room { frame.put(frame.columns - 1, 0, "›", arrow) }
 
   if top > 0 { frame.put(frame.columns - 1, titles_y + 1, "↑", arrow) }
   if bottom < grid.row_count { frame.put(frame.columns - 1, frame.rows - 1, "↓", arrow) }

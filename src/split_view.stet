@@ -147,7 +147,6 @@ fn tables_grid(edit app: App, trial: Trial) {
       var column = Column.fitting(names[position], trial.stored[at], position)
       column.heading = "Table {at + 1}"
       column.title.style.underline = key.has(position)
-      if table.size == 1 { column.width = max(column.width, column.heading.size) }
       columns.push(column)
       places.push((at, position))
     }

@@ -90,6 +90,14 @@ test "her own split shows its false rows, and where they come from" {
   expect learner.sees("│ 1002 York PEN 2.50 1 Cleo Leeds │")
 }
 
+test "a table with no columns adds no row to what a false row is made of" {
+  var design = Design.new(["a", "b", "c"], samples.parse_rows("0 y 0, 1 x 7, 2 x 8"))
+  design.set_split([[0, 1], [], [1, 2]])
+  var learner = Learner(design)
+  learner.press("3")
+  expect learner.lines_in("Rejoined").has("false 1 x 8 2 + 3")
+}
+
 test "a split that only suits the sample is called a guess" {
   var learner = Learner()
   learner.press("3" + add_table([0, 1, 2, 4, 5]) + add_table([3, 4]))

@@ -163,6 +163,11 @@ pub fn Trial.sources(self, row: [Text], sample: [Row]) -> List<Size> {
     source < sample.size and agree(row, sample[source], @tables[at])
   }
 
+  // No row is named that supplies nothing.
+  claim every source in result {
+    any table in @tables { not table.is_empty() and agree(row, sample[source], table) }
+  }
+
   @tables.map(table => {
     sample.find_where(source => columns.are_alike(row, source, table))
       else panic("a rejoined row is made of the sample's rows")

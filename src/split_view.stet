@@ -183,7 +183,7 @@ fn rejoined_grid(edit app: App, trial: Trial) {
     List.filled_by(design.width(), at => Column.fitting(design.names[at], design.rows, at))
   if not false_rows.is_empty() {
     column = Column("made of rows", Style { dim: true })
-    widest = List.filled(trial.tables.size, "{design.rows.size}").join(" + ").size
+    widest = List.filled(trial.filled_tables().size, "{design.rows.size}").join(" + ").size
     columns.push(Column { ..column, width: max(column.width, widest) })
   }
 

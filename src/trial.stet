@@ -156,11 +156,14 @@ pub fn try_own_split(design: Design) -> Trial {
   Trial { tables: design.split, stored, rules, rejoined, verdict }
 }
 
-// Returns, for each table, the first row of the sample that supplies its piece of a rejoined row.
+// The tables that have a piece of each row. A new table has no columns yet.
+pub fn Trial.filled_tables(self) -> List<Columns> { @tables.filter(table => not table.is_empty()) }
+
+// Returns, for each filled table, the first row of the sample that has its piece of a rejoined row.
 pub fn Trial.sources(self, row: [Text], sample: [Row]) -> List<Size> {
-  claim result.size == @tables.size
+  claim result.size == @filled_tables().size
   claim every at, source in result {
-    source < sample.size and agree(row, sample[source], @tables[at])
+    source < sample.size and agree(row, sample[source], @filled_tables()[at])
   }
 
   // No row is named that supplies nothing.
@@ -168,7 +171,7 @@ pub fn Trial.sources(self, row: [Text], sample: [Row]) -> List<Size> {
     any table in @tables { not table.is_empty() and agree(row, sample[source], table) }
   }
 
-  @tables.map(table => {
+  @filled_tables().map(table => {
     sample.find_where(source => columns.are_alike(row, source, table))
       else panic("a rejoined row is made of the sample's rows")
   })

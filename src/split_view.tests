@@ -53,6 +53,14 @@ test "a broken rule is left out of the proposal until the edit is undone" {
   expect learner.sees("Table 4") and not learner.sees("Not used")
 }
 
+test "many broken rules don't push the proposed tables off the screen" {
+  var learner = Learner()
+  for finding in copy learner.app.review().findings { learner.app.confirm_written(finding.rule) }
+  learner.press("a1001\tBen\tHull\tPEN\t6.00\t7\ta1005\tBen\tYork\tPEN\t2.50\t1\t2")
+  expect learner.sees("Not used: order → customer")
+  expect learner.lines_in("Proposed").has("order customer city product price quantity")
+}
+
 test "a broken guess was never in the proposal, and isn't mentioned there" {
   var learner = Learner()
   learner.press("{down.repeat(2)}{right.repeat(4)}{backspace}9\r")

@@ -257,3 +257,22 @@ test "the rules that a verdict speaks of do or don't guarantee the split, as it 
   is_safe = guarantee.is_guaranteed(samples.width, design.split, rules)
   expect not said.contains(if is_safe { "don't guarantee it" } else { "It will for any sample" })
 }
+
+type LongName = Int where 1 <= it <= 60
+
+test "however long its notes are, the proposal shows each of them, and its first row" (
+  small: FewRows,
+  picks: FewRules,
+  name_size: LongName,
+) {
+  var design = design_of(small + [[0, 0, 0, 0, 0]], picks)
+  for at, name in copy design.names { design.rename(at, name.repeat(name_size)) }
+  var learner = Learner(design)
+  learner.press("2")
+  lines = learner.lines_in("Proposed")
+  heading = lines.find_where(line => line.starts_with("Table 1"))
+  expect heading is some(at) and at + 2 < lines.size
+  for note in proposal_notes(learner.app, trial.try_proposal(design)) {
+    expect learner.sees(note.words().list()[..2].join(" "))
+  }
+}

@@ -23,6 +23,7 @@
 - Guesses are complete for up to 12 columns. In a wider table the search stops before any size of rule that has over 1,000 sets of columns to try, and the screen says so. Any rule can still be written by hand.
 - A guess that breaks stays listed until it fits again, x is pressed, a column is deleted or the program ends.
 - Deleting a column drops the confirmed rules that mention it, and takes it out of the learner's split.
+- The notes above the proposal take at most half of its panel. A taller terminal shows more of them.
 - A split that leaves out a column isn't rejoined.
 - A rejoin stops once it has 10,000 more rows than the sample, and the screen says so. If it has found no false row by then and the confirmed rules don't guarantee the split, it gives no verdict.
 - A saved design is a JSON file with the sample, the confirmed rules, the proposal and the learner's split. The proposal in it is for readers, and is worked out again when the file is opened.

@@ -25,8 +25,11 @@ pub fn show_proposal(edit app: App) {
     height: :fill,
     padding: (1, 0),
     children: () => {
-      for note in proposal_notes(app, trial.value) { ui.text(note, style: caution) }
-      tables_grid(edit app, trial.value)
+      ui.with_size((_, rows) => {
+        show_notes(proposal_notes(app, trial.value), rows / 2)
+        tables_grid(edit app, trial.value)
+      })
+
       if ui.is_pressed(:tab, help: "rejoined rows") { ui.focus("rejoined") }
     },
   )
@@ -135,6 +138,14 @@ fn proposal_notes(app: App, trial: Trial) -> List<Text> {
   }
 
   notes
+}
+
+// A note that needs more than its share of the rows ends in an ellipsis.
+fn show_notes(notes: [Text], rows: Size) {
+  for note in notes {
+    share = max(rows / notes.size, 1)
+    ui.column(height: :at_most(share), children: () => ui.text(note, style: caution))
+  }
 }
 
 // Lays the tables side by side in one grid.

@@ -29,6 +29,12 @@ test "a paste becomes one line" {
   expect learner.app.design().rows[0][0] == "New York"
 }
 
+test "a paste keeps its spaces" {
+  var learner = Learner()
+  learner.press("{right}\r\x1b[200~ Smith\x1b[201~\r")
+  expect learner.app.design().rows[0][1] == "Ada Smith"
+}
+
 test "a name that's taken is refused, and can be corrected" {
   var learner = Learner()
   learner.press("Acity\r")

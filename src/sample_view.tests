@@ -1,5 +1,5 @@
 import ./design { Design }
-import ./learner { Learner, backspace, down, escape, right, up }
+import ./learner { Learner, backspace, down, escape, left, right, up }
 import ./samples { FewRows, SmallRule, design_of, plain_conflict }
 
 test "a cell changes at every key, and Esc puts it back" {
@@ -33,6 +33,18 @@ test "a paste keeps its spaces" {
   var learner = Learner()
   learner.press("{right}\r\x1b[200~ Smith\x1b[201~\r")
   expect learner.app.design().rows[0][1] == "Ada Smith"
+}
+
+type FewChars = List<u8> where it.size <= 12
+
+test "pasting one line is the same as typing it" (choices: FewChars) {
+  chars = "a1 é日\u{a0}".char_list()
+  text = choices.map(choice => "{chars[choice % chars.size]}").join("")
+  start = each("", up) + each("\r", "\r{left}", backspace)
+  var typing = Learner(), pasting = Learner()
+  typing.press("{start}{text}\r")
+  pasting.press("{start}\x1b[200~{text}\x1b[201~\r")
+  expect pasting.app.design() == typing.app.design()
 }
 
 test "a name that's taken is refused, and can be corrected" {

@@ -15,7 +15,7 @@
 7. A design that I saved comes back as I left it, and saving never destroys a file without asking.
 
 ## Other rules
-- Values are compared as text, so `2.5` isn't `2.50` and `pen` isn't `PEN`. Spaces at either end of a typed value are dropped.
+- Values are compared as text, so `2.5` isn't `2.50` and `pen` isn't `PEN`. Spaces at either end of a typed value are dropped. A paste goes into one cell, with a space for any line breaks or tabs inside it.
 - Column names can't be blank, and can't differ only in case. A name that's left empty stays as it was.
 - A rule has at least one column before its arrow, and one after it. So a column that never varies is guessed to follow from each other column.
 - It takes two different rows to suggest a guess. A guess is marked untested if no two different rows agree in the columns before its arrow, and those are listed last.

@@ -188,12 +188,19 @@ fn App.show_typed(edit self) {
   @show_edited(changed, typing.before)
 }
 
+const breaks = ascii_set("\t\n\x0b\x0c\r")
+
+// Joins the lines and tabbed parts with a space. Spaces stay as they are, as if they were typed.
+fn one_line(text: Str) -> Text {
+  text.split_in(breaks).filter(piece => not piece.is_empty()).join(" ")
+}
+
 pub fn App.type_event(edit self, event: tui.Event) {
   edit typing = @typing else return
 
   // A cell has one line.
   _ = match event {
-    :paste(text) => typing.editor.handle_event(:paste(text.words().list().join(" ")))
+    :paste(text) => typing.editor.handle_event(:paste(one_line(text)))
     :key(:enter, _) | :key(:char('j'), :ctrl) => false
     else => typing.editor.handle_event(event)
   }

@@ -78,6 +78,13 @@ test "a failed save says so, and doesn't quit" {
   expect Stdout.out.contains("Not saved") and saved_design() is none
 }
 
+test "a failed save says why, though the file has a long path" {
+  run_as_written()
+  Env.arguments = ["Documents/courses/database-design/second-week/exercises/orders.json"]
+  expect run_typing(["s", "q"]) == 0
+  expect Stdout.out.contains("no such file or folder")
+}
+
 test "a file that changes meanwhile is only overwritten after a question" {
   run_as_written()
   overwrites = each(true, false)

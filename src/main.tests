@@ -85,6 +85,15 @@ test "a failed save says why, though the file has a long path" {
   expect Stdout.out.contains("no such file or folder")
 }
 
+test "whatever stops a save, and however long the name, the screen says why" {
+  run_as_written()
+  name = "n".repeat(each(1, 40, 80, 200))
+  reason = each(system.FsError.missing, system.FsError.full)
+  Env.arguments = [if reason is :missing { "nowhere/{name}" } else { name }]
+  if reason is :full { Fs.free_bytes = 0 }
+  expect run_typing(["s", "q"]) == 0 and Stdout.out.contains("{reason}")
+}
+
 test "a file that changes meanwhile is only overwritten after a question" {
   run_as_written()
   overwrites = each(true, false)

@@ -162,7 +162,10 @@ pub fn DesignFile.save(edit self, design: Design, overwrites: Bool) -> SaveResul
   } else {
     @seen.replace_if_unchanged(@path, contents)
   }) catch e {
-    return if e.reason is :changed { :changed_elsewhere } else { :failed(e.unquoted()) }
+    if e.reason is :changed { return :changed_elsewhere }
+
+    // The reason comes first, since a long path runs off the screen.
+    return :failed("{e.reason}: {e.path}")
   }
 
   @seen.bytes = contents.into_bytes()

@@ -29,7 +29,7 @@ These hold for tables of any size. They're about what the program works out for 
 **Rules**
 - Whatever you've edited or undone, each rule that's listed as broken has two rows of the current sample that contradict it. Every other listed rule fits the sample, whether it's confirmed or a guess.
 - A rule is listed as confirmed just if it's among the design's confirmed rules, and all of those are listed.
-- Only three things confirm a rule: confirming the selected one, confirming one that you wrote, and opening a file that has it. Each confirms no other.
+- Only three things confirm a rule: confirming the selected one, confirming one that you wrote, and opening a file that has it. Each confirms no other. Undo can bring back a rule that was confirmed before, and that's only tested.
 - Deleting a column drops just the rules that mention it. The other rules, and your own tables, keep the same named columns. No other edit of the sample or of your split changes the confirmed rules.
 
 **The proposal,** on the screen and in a saved file
@@ -40,7 +40,7 @@ These hold for tables of any size. They're about what the program works out for 
 **Any split,** proposed or your own
 - What's shown is worked out from the design as it stands.
 - Each smaller table has its piece of every row, once, and nothing else. The columns that are worked out as its key decide all of it, with none to spare.
-- A row that's called false does come out of the rejoin, and isn't in the sample. The rows that it's said to be made of do supply it. No rejoined row is listed twice, and unless the rejoin stopped early, none is missed.
+- A row that's called false does come out of the rejoin, and isn't in the sample. Each row that it's said to be made of supplies one table's piece of it. No rejoined row is listed twice, and unless the rejoin stopped early, none is missed.
 - Your own split is called safe for any sample just when the confirmed rules that the sample keeps guarantee it. If it's called safe, or its safety is called only a guess, it does rejoin exactly for this sample, however large the rejoin.
 
 **Files**
@@ -50,9 +50,10 @@ These hold for tables of any size. They're about what the program works out for 
 ## What's only tested
 - That the guesses are all of the shortest rules that fit the sample, and which of them are untested.
 - That no proposed table is part of another, and which rules only a join can check.
-- That a rejoin stops early only when it's very large.
+- That a rejoin stops early only when a step of it makes very many rows.
 - That a saved file is always accepted when it's opened, and so comes back as it was. That depends on the columns' names staying different.
 - That saving is only told to overwrite after you've been asked, and that a crash or a power cut leaves the old design or the new.
+- That quitting asks first if anything is unsaved, and what undo takes back.
 - What each key does, including which rule it selects or writes, and how all of the results are worded, marked and drawn.
 
 The guesses and the screens are compared with plain, slow versions on generated designs of five columns, and the proposal on nine. test/large.py runs the built program on 1,000 rows and on 40 columns. NOTES.md has the finer rules.

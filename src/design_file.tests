@@ -24,9 +24,10 @@ test "a design comes back as it was saved" (
 const names: List<Text> = ["column 3", "Column 4", " column 5 ", "é", "e\u{301}", "É\u{a0}", " "]
 
 type Edit = add_column | remove_column(u8) | rename(u8, u8) | confirm(u8, u8) | toggle(u8)
+type Edits = List<Edit> where it.size <= 128
 
 test "however its columns are added, named and deleted, a design opens as it was saved" (
-  edits: List<Edit>,
+  edits: Edits,
 ) {
   var design = Design.blank()
   design.add_table()

@@ -158,3 +158,16 @@ test "only a confirmed rule that fits is green" {
   learner.press("{to_third_price}{backspace}6.00\r")
   expect learner.marked_in("Rules", style => style.color == :green) == ["confirmed customer → city"]
 }
+
+// The lines of the Why panel, with their padding.
+fn why_lines(learner: Learner) -> List<Text> {
+  learner.frame.text().lines().filter_map(line => copy (try line.cut_text("││").1).trim_suffix("│"))
+}
+
+test "the Why panel has the whole of a rule whose reason is too long for it" {
+  var learner = Learner(samples.shipments())
+  learner.press("\t")
+  shown = why_lines(learner).map(line => copy line.trim()).join(" ")
+  expect shown.starts_with("order_number + product_code → quantity_shipped Rows 4 and 11")
+  expect shown.ends_with("…")
+}

@@ -125,3 +125,12 @@ pub fn too_large_to_check() -> Design {
   design.set_split([[0, 1], [1, 2], [0, 2]])
   design
 }
+
+// Rows 4 and 11 break its one confirmed rule, which is too long for the list at 80 by 24.
+pub fn shipments(last_quantity: Str = "77") -> Design {
+  var rows: List<Row> = List.filled_by(10, n => ["{1001 + n}", "PEN", "1"])
+  rows.push(["1004", "PEN", last_quantity])
+  var design = Design.new(["order_number", "product_code", "quantity_shipped"], rows)
+  design.confirm(Rule { given: [0, 1], decided: 2 })
+  design
+}

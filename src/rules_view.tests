@@ -171,3 +171,47 @@ test "the Why panel has the whole of a rule whose reason is too long for it" {
   expect shown.starts_with("order_number + product_code → quantity_shipped Rows 4 and 11")
   expect shown.ends_with("…")
 }
+
+// Text that wraps in different ways: in the middle of a word, at spaces, and with wide characters.
+const syllables: List<Text> = ["x", "ab ", "日", "e\u{301}", "q-1,"]
+
+type Repeats = Int where 0 <= it <= 100
+data Filler { syllable: u8, repeats: Repeats }
+
+fn Filler.after(self, start: Str) -> Text {
+  start + syllables[@syllable % syllables.size].repeat(@repeats) + "."
+}
+
+// Its confirmed rule is broken, and it has guesses with and without rows that test them.
+fn wordy_design(fillers: [Filler; 6]) -> Design {
+  (shared, first, second) = (fillers[3].after("s"), fillers[4].after("1"), fillers[5].after("2"))
+  var design = Design.new(List.filled_by(3, at => fillers[at].after("c{at}")), [
+    ["1", shared, first],
+    ["1", shared, second],
+    ["2", "", ""],
+  ])
+  design.confirm(Rule { given: [0, 1], decided: 2 })
+  design
+}
+
+fn without_spaces(text: Str) -> Text { text.words().list().join("") }
+
+fn rule_and_reason(finding: Finding, design: Design) -> Text {
+  without_spaces(wording.rule(finding.rule, design.names) + wording.explanation(finding, design))
+}
+
+test "the Why panel leaves out only the end of the rule and its reason, and marks that" (
+  fillers: [Filler; 6],
+  wider: u8,
+  taller: u8,
+) {
+  design = wordy_design(fillers)
+  var learner = Learner(design, (80 + wider % 50, 24 + taller % 20))
+  learner.press("\t")
+  for finding in copy learner.app.review().findings {
+    whole = rule_and_reason(finding, design)
+    shown = without_spaces(why_lines(learner).join(""))
+    expect shown == whole or (shown.strip_suffix("…") is some(start) and whole.starts_with(start))
+    learner.press(down)
+  }
+}

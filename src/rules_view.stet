@@ -1,7 +1,8 @@
 // The list of rules, and beside it the reason for the selected one.
 import extra/term_ui as ui
-import extra/tui { Style }
+import extra/tui { Run, Style }
 import ./app { App }
+import ./design { Design }
 import ./review { Finding, Review }
 import ./wording
 
@@ -20,8 +21,15 @@ fn reason(app: App) {
   finding = app.selected_finding()
     else return ui.text("No pattern fits yet. It takes two different rows to suggest one.")
 
-  ui.text(wording.rule(finding.rule, app.design().names), style: Style { bold: true })
-  ui.text(wording.explanation(finding, app.design()))
+  ui.styled_text(rule_and_reason(finding, app.design()))
+}
+
+// As one text, these are only cut at the end. Two texts would each give up some rows.
+fn rule_and_reason(finding: Finding, design: Design) -> List<Run> {
+  [
+    Run { text: wording.rule(finding.rule, design.names) + "\n", style: Style { bold: true } },
+    Run { text: wording.explanation(finding, design) },
+  ]
 }
 
 fn title(review: Review) -> Text {

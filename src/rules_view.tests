@@ -196,7 +196,7 @@ fn wordy_design(fillers: [Filler; 6]) -> Design {
 
 fn without_spaces(text: Str) -> Text { text.words().list().join("") }
 
-fn rule_and_reason(finding: Finding, design: Design) -> Text {
+fn all_there_is_to_read(finding: Finding, design: Design) -> Text {
   without_spaces(wording.rule(finding.rule, design.names) + wording.explanation(finding, design))
 }
 
@@ -209,7 +209,7 @@ test "the Why panel leaves out only the end of the rule and its reason, and mark
   var learner = Learner(design, (80 + wider % 50, 24 + taller % 20))
   learner.press("\t")
   for finding in copy learner.app.review().findings {
-    whole = rule_and_reason(finding, design)
+    whole = all_there_is_to_read(finding, design)
     shown = without_spaces(why_lines(learner).join(""))
     expect shown == whole or (shown.strip_suffix("…") is some(start) and whole.starts_with(start))
     learner.press(down)

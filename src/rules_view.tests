@@ -215,3 +215,20 @@ test "the Why panel leaves out only the end of the rule and its reason, and mark
     learner.press(down)
   }
 }
+
+test "? shows the selected rule in full, and changes nothing" {
+  var learner = Learner(samples.shipments())
+  learner.press("\t?")
+  expect learner.lines_in("Rule in full")
+    .join(" ")
+    .starts_with(
+      "confirmed, broken order_number + product_code → quantity_shipped "
+        + `Rows 4 and 11 both have order_number "1004" and product_code "PEN", but quantity_shipped `
+        + `is "1" in one and "77" in the other. The proposal can't use this rule.`
+    )
+
+  learner.press(escape)
+  expect learner.app.selected_finding()?.rule == Rule { given: [0, 1], decided: 2 }
+  learner.press("q")
+  expect learner.session.has_quit()
+}

@@ -1,9 +1,7 @@
 import ./samples
 import ./trial
-import ./learner { Learner, backspace, down, escape, left, right, up }
+import ./learner { Learner, backspace, down, end, escape, left, page_up, right, up }
 
-const end = "\x1b[F"
-const page_up = "\x1b[5~"
 const shift_tab = "\x1b[Z"
 const confirm_a_rule = "\t\r\t"
 

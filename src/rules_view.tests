@@ -232,3 +232,38 @@ test "? shows the selected rule in full, and changes nothing" {
   learner.press("q")
   expect learner.session.has_quit()
 }
+
+// The rows of text that ? has in view, between its top border and its list of keys.
+fn rows_in_view(learner: Learner) -> List<Text> {
+  lines = learner.frame.text().lines()
+  lines[1..lines.size - 3].map(line => without_spaces(line.replace("│", "").replace("┃", "")))
+}
+
+// Goes down a row at a time for as long as there's a mark, and returns all that it saw.
+fn read_to_end(edit learner: Learner) -> Text {
+  var text = rows_in_view(learner).join("")
+  while learner.sees("↓ more") {
+    learner.press(down)
+    text.add(rows_in_view(learner).last() else panic("nothing is in view"))
+  }
+
+  text
+}
+
+test "at 80 by 24 or larger, every character of each rule and of its reason can be read" (
+  fillers: [Filler; 6],
+  wider: u8,
+  taller: u8,
+) {
+  design = wordy_design(fillers)
+  var learner = Learner(design, (80 + wider % 50, 24 + taller % 20))
+  learner.press("\t")
+  for finding in copy learner.app.review().findings {
+    learner.press("?")
+    expect read_to_end(edit learner)
+      == without_spaces(wording.status(finding)) + all_there_is_to_read(finding, design)
+    learner.press(escape)
+    expect learner.app.selected_finding() == finding and learner.app.design() == design
+    learner.press(down)
+  }
+}

@@ -20,7 +20,7 @@ The bottom of the screen lists the keys that work at the moment.
 |-|-|
 | Anywhere | 1, 2 and 3 choose a screen. Tab changes panel. The arrows, Page Up, Page Down, Home and End move. u undoes, s saves and q quits. |
 | Sample | Enter edits a cell or a column's name, and Backspace retypes it. a, c and d add, copy and delete a row. A and D add and delete a column. |
-| Rules | Enter confirms a rule, or takes that back. w writes a rule that isn't listed. x clears broken guesses. |
+| Rules | Enter confirms a rule, or takes that back. ? shows it in full with its reason, where the keys that move scroll it and Esc closes it. w writes a rule that isn't listed. x clears broken guesses. |
 | Your split | a and d add and delete a table. Space puts a column in or out. v shows the tables or the rejoined rows. p copies the proposal. |
 
 ## What's proved
@@ -54,6 +54,7 @@ These hold for tables of any size. They're about what the program works out for 
 - That a saved file is always accepted when it's opened, and so comes back as it was. That depends on the columns' names staying different.
 - That saving is only told to overwrite after you've been asked, and that a crash or a power cut leaves the old design or the new.
 - That quitting asks first if anything is unsaved, and what undo takes back.
+- That every character of a rule and its reason can be read at 80 by 24 or larger.
 - What each key does, including which rule it selects or writes, and how all of the results are worded, marked and drawn.
 
 The guesses and the screens are compared with plain, slow versions on generated designs of five columns, and the proposal on nine. test/large.py runs the built program on 1,000 rows and on 40 columns. NOTES.md has the finer rules.

@@ -29,7 +29,7 @@ pub type Notice = info(Text) | warning(Text)
 // decided one.
 pub data Draft { given: Columns = [], decided: Size? = none, cursor: Cursor = Cursor {} }
 
-pub type Dialog = write_rule(Draft) | quit_unsaved | overwrite
+pub type Dialog = write_rule(Draft) | read_rule(Finding) | quit_unsaved | overwrite
 
 pub table Screen | title: Str {
   sample         | "Sample and rules"
@@ -233,6 +233,11 @@ pub fn App.type_in_next_column(edit self) {
 
 pub fn App.cancel_typing(edit self) {
   if @typing.take() is some(typing) { @show(typing.before) }
+}
+
+pub fn App.read_selected_rule(edit self) {
+  finding = copy @selected_finding() else return
+  @dialog = :read_rule(finding)
 }
 
 // Confirms the selected rule, or makes it a guess again.

@@ -6,6 +6,8 @@ import ./design { Design }
 import ./review { Finding, Review }
 import ./wording
 
+const more_style = Style { color: :cyan, bold: true }
+
 pub fn show(edit app: App) {
   ui.row(height: :fill, children: () => {
     ui.panel(title(app.review()), width: :weighted(5), padding: (1, 0), children: () => {
@@ -30,6 +32,34 @@ fn rule_and_reason(finding: Finding, design: Design) -> List<Run> {
     Run { text: wording.rule(finding.rule, design.names) + "\n", style: Style { bold: true } },
     Run { text: wording.explanation(finding, design) },
   ]
+}
+
+// The dialog covers the screen, so that the arrows of the sample can't be taken for its own.
+pub fn show_in_full(edit app: App, finding: Finding) {
+  ui.dialog("reading", "Rule in full", width: :fill, height: :fill, gap: 1, children: () => {
+    label = Run { text: wording.status(finding) + "\n", style: style_of(finding) }
+    runs = [label] + rule_and_reason(finding, app.design())
+    var row_count: Size = 0
+    ui.with_size((columns, _) => {
+      // The last column is for the scrollbar.
+      rows = tui.wrap(runs, max(columns - 1, 1))
+      row_count = rows.size
+      ui.scroll_list("in full", rows.size, at => {
+        var row = copy rows[at]
+        tui.trim_row_end(edit row)
+        ui.styled_text(row)
+      })
+    })
+
+    if ui.is_pressed(:escape, help: "close") { app.dialog = none }
+    ui.row(gap: 2, children: () => {
+      ui.key_help()
+      ui.spacer()
+      (first, end) = ui.visible_items("in full")
+      if first > 0 { ui.label("↑ more", style: more_style) }
+      if end < row_count { ui.label("↓ more", style: more_style) }
+    })
+  })
 }
 
 fn title(review: Review) -> Text {
@@ -74,6 +104,7 @@ fn shortcuts(edit app: App) {
   if app.selected_finding()?.is_confirmed is some(is_confirmed) {
     help = if is_confirmed { "unconfirm" } else { "confirm" }
     if ui.is_pressed(:enter, help: help) or ui.is_pressed(:char(' ')) { app.toggle_confirmed() }
+    if ui.is_pressed(:char('?'), help: "read in full") { app.read_selected_rule() }
   }
 
   if ui.is_pressed(:char('x'), help: "clear broken guesses") { app.clear_broken_guesses() }

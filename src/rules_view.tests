@@ -1,5 +1,5 @@
 import ./design { Design }
-import ./learner { Learner, backspace, down, escape, right }
+import ./learner { Learner, backspace, down, end, escape, home, page_down, page_up, right, up }
 import ./rules { Conflict, Rule }
 import ./samples { FewRows, FewRules, design_of, plain_conflict, plainly_fits, plainly_implies }
 
@@ -266,4 +266,63 @@ test "at 80 by 24 or larger, every character of each rule and of its reason can 
     expect learner.app.selected_finding() == finding and learner.app.design() == design
     learner.press(down)
   }
+}
+
+test "a value of 3,000 letters can be scrolled through, and End shows the last sentence" {
+  var learner = Learner(samples.shipments("x".repeat(3000) + "END"))
+  learner.press("\t?")
+  expect learner.sees("↓ more") and not learner.sees("↑ more")
+  expect read_to_end(edit learner).contains("\"{"x".repeat(3000)}END\"")
+
+  learner.press(home)
+  expect learner.sees("confirmed, broken") and not learner.sees("↑ more")
+  learner.press(end)
+  expect rows_in_view(learner).join("").ends_with("Theproposalcan'tusethisrule.")
+  expect learner.sees("↑ more") and not learner.sees("↓ more")
+  learner.press(up)
+  expect learner.sees("↓ more")
+
+  learner.press("{escape}?")
+  expect learner.sees("confirmed, broken")
+}
+
+test "paging through a long reason skips none of it, in either direction" {
+  numbers = List.filled_by(900, n => "<{n}>")
+  var learner = Learner(samples.shipments(numbers.join(" ")))
+  (start, key, mark) = each((home, page_down, "↓ more"), (end, page_up, "↑ more"))
+  learner.press("\t?{start}")
+  var seen = learner.frame.text()
+  while learner.sees(mark) {
+    learner.press(key)
+    seen.add(learner.frame.text())
+  }
+
+  expect numbers.all(number => seen.contains(number))
+}
+
+test "a value from a file keeps its line breaks, blank lines and tabs when it's read in full" {
+  var learner = Learner(samples.shipments("a\n\n{"b\t".repeat(300)}\r\n{" ".repeat(200)}c\x01"))
+  learner.press("\t?")
+  expect read_to_end(edit learner).contains("\"a{"b".repeat(300)}c?\"intheother.")
+}
+
+test "no key changes the design or the selection while a rule is being read" {
+  var learner = Learner()
+  learner.toggle_rule("product → price")
+  learner.press("\t{down}")
+  (design, selected) = (copy learner.app.design(), copy learner.app.selected_finding())
+  learner.press("?\r xuwdD2\t{down}{end}{escape}")
+  expect learner.app.design() == design and learner.app.selected_finding() == selected
+  expect learner.sees("? read in full")
+}
+
+test "? is only offered in the list of rules, and only if that has a rule" {
+  var learner = Learner(each(Design.blank(), Design.example()))
+  has_rules = not learner.app.review().findings.is_empty()
+  learner.press("?")
+  expect learner.app.dialog is none and not learner.sees("? read in full")
+  learner.press("\t")
+  expect learner.sees("? read in full") == has_rules
+  learner.press("?")
+  expect learner.sees("Rule in full") == has_rules
 }

@@ -30,6 +30,7 @@ pub fn show(edit app: App, save: fn(Design, Bool) -> SaveResult) {
 
   match copy app.dialog {
     some(:write_rule(draft)) => rule_dialog.show(edit app, draft)
+    some(:read_rule(finding)) => rules_view.show_in_full(edit app, finding)
     some(:quit_unsaved) => quit_dialog(edit app, save)
     some(:overwrite) => overwrite_dialog(edit app, save)
     none => {}

@@ -5,7 +5,7 @@ import ./learner { Learner, backspace, down, end, escape, left, page_up, right, 
 const shift_tab = "\x1b[Z"
 const confirm_a_rule = "\t\r\t"
 
-const keys: List<Text> = "123acdADuwxpvsé日 \r\t\x15".char_list().map(char => "{char}")
+const keys: List<Text> = "123acdADuwxpvs?é日 \r\t\x15".char_list().map(char => "{char}")
   + [up, down, left, right, backspace, escape, end, page_up, shift_tab, confirm_a_rule]
 
 test "any keys leave a design that can be saved and undone" (

@@ -318,7 +318,7 @@ pub fn App.record_save(edit self, outcome: SaveResult) {
       @saved = @now.design
       @notice = :info("Saved in {@file_name}.")
     }
-    :changed_elsewhere => @dialog = :overwrite
+    :changed_elsewhere | :name_taken => @dialog = :overwrite
     :failed(reason) => @notice = :warning("Not saved: {reason}")
   }
 }

@@ -125,7 +125,10 @@ pub fn decode(contents: [u8]) -> Design fails Invalid {
 // A design's file, and what it held when this program last read or wrote it.
 pub type DesignFile { path: Path, seen: Snapshot }
 
-pub type SaveResult = saved | changed_elsewhere | failed(Text)
+pub type SaveResult = saved | changed_elsewhere | name_taken | failed(Text)
+
+// The reason comes first, since a long path runs off the screen.
+fn failure(error: io.Error) -> SaveResult { :failed("{error.reason}: {error.path}") }
 
 pub fn DesignFile.open(take path: Path) -> DesignFile {
   DesignFile { seen: file_changes.snapshot(path), path }
@@ -162,12 +165,53 @@ pub fn DesignFile.save(edit self, design: Design, overwrites: Bool) -> SaveResul
   } else {
     @seen.replace_if_unchanged(@path, contents)
   }) catch e {
-    if e.reason is :changed { return :changed_elsewhere }
-
-    // The reason comes first, since a long path runs off the screen.
-    return :failed("{e.reason}: {e.path}")
+    return if e.reason is :changed { :changed_elsewhere } else { failure(e) }
   }
 
   @seen.bytes = contents.into_bytes()
   :saved
+}
+
+// Whether the path is this file's, however it's spelled. A hard link isn't, since a save parts it
+// from the file. If the file's folder can't be searched, other names still have to work.
+fn DesignFile.is_at(self, path: Path) -> Bool {
+  (io.is_within(path, @path) and io.is_within(@path, path)) catch _ { false }
+}
+
+// Fails for a folder or a device. A save to /dev/null would succeed, and keep nothing.
+fn has_file(path: Path) -> Bool {
+  found = io.stat(path) else return false
+  if found.kind is :file { return true }
+  fail io.error(path, if found.kind is :folder { :is_folder } else { :not_file })
+}
+
+// Saves at `path`, which is the design's file from then on. Leaves any other file that's there
+// alone, unless `overwrites` is set.
+pub fn DesignFile.save_as(edit self, path: Path, design: Design, overwrites: Bool) -> SaveResult {
+  // It writes only at that path, and expects to find nothing there unless it's the present file.
+  claim before DesignFile.save(target, written, is_forced) {
+    target.path == path
+      and written == design
+      and is_forced == overwrites
+      and (target.seen.bytes is none
+        or (DesignFile.is_at(_, path) returned true and target.seen.bytes == (old @seen).bytes))
+  }
+
+  claim if result is :saved {
+    DesignFile.save returned :saved
+      and @path == path
+      and @seen.bytes is some(seen)
+      and seen == encode(design)
+  } else {
+    @path == old @path and @seen.bytes == (old @seen).bytes
+  }
+
+  is_own = @is_at(path)
+  is_taken = has_file(path) catch e { return failure(e) }
+  if is_taken and not is_own and not overwrites { return :name_taken }
+
+  var target = DesignFile { path, seen: if is_own { @seen } else { Snapshot { bytes: none } } }
+  outcome = target.save(design, overwrites)
+  if outcome is :saved { self = target }
+  if outcome is :changed_elsewhere and not is_own { :name_taken } else { outcome }
 }

@@ -1,3 +1,4 @@
+import file_details
 import sim
 import system { FakeDisk }
 import tasks
@@ -141,4 +142,100 @@ test "a power cut at any step of a save leaves the old design or the new" {
   Disk.restart(each(0..9))
   kept = decode(Fs.files["d.json"])
   expect kept == after or (kept == before and outcome != :saved)
+}
+
+// Saves a blank design in d.json, and opens it.
+fn blank_file() -> DesignFile {
+  io.save("d.json", encode(Design.blank()))
+  DesignFile.open("d.json")
+}
+
+fn design_in(path: Path) -> Design? { DesignFile.open(path).design() }
+
+test "after a save under a new name, the old file is left, and the new one is watched" {
+  var file = blank_file()
+  expect file.save_as("new.json", Design.example(), overwrites: false) == :saved
+  expect file.save(Design.example(), overwrites: false) == :saved
+  expect design_in("d.json") == Design.blank() and design_in("new.json") == Design.example()
+
+  io.save("new.json", "theirs")
+  expect file.save(Design.example(), overwrites: false) == :changed_elsewhere
+}
+
+test "a name that's taken is only overwritten when that's asked for, whatever it holds" {
+  var file = blank_file()
+  held = each("", "hello", encode(Design.blank()), encode(Design.example()))
+  io.save("other", held)
+  expect file.save_as("other", Design.example(), overwrites: false) == :name_taken
+  expect io.read_text("other") == held and file.path.display() == "d.json"
+
+  expect file.save_as("other", Design.example(), overwrites: true) == :saved
+  expect design_in("other") == Design.example() and design_in("d.json") == Design.blank()
+}
+
+test "the present file's own name is checked for outside changes, however it's spelled" {
+  var file = blank_file()
+  io.make_folders("lessons")
+  file_details.make_symlink("d.json", "link.json")
+  path = system.any_path(each("d.json", "./d.json", "lessons/../d.json", "link.json"))
+  expect file.save_as(path, Design.example(), overwrites: false) == :saved
+  expect design_in("d.json") == Design.example()
+
+  io.save("d.json", "theirs")
+  expect file.save_as(path, Design.blank(), overwrites: false) == :changed_elsewhere
+  expect io.read_text("d.json") == "theirs"
+}
+
+test "a hard link to the present file is another file" {
+  var file = blank_file()
+  file_details.make_hard_link("d.json", "twin.json")
+  expect file.save_as("twin.json", Design.example(), overwrites: false) == :name_taken
+  expect file.save_as("twin.json", Design.example(), overwrites: true) == :saved
+  expect design_in("d.json") == Design.blank() and design_in("twin.json") == Design.example()
+}
+
+test "a name that can't be a file's gives the reason, and the design keeps its file" {
+  var file = blank_file()
+  io.make_folders("lessons")
+  (name, reason) = each(
+    ("missing/x.json", system.FsError.missing),
+    ("lessons", system.FsError.is_folder),
+    ("d.json/x.json", system.FsError.not_folder),
+  )
+  outcome = file.save_as(system.any_path(name), Design.example(), overwrites: each(true, false))
+  expect outcome is :failed(said) and said.starts_with("{reason}")
+  expect file.path.display() == "d.json" and not io.exists("missing")
+}
+
+test "a design whose own path has stopped making sense can be saved elsewhere" {
+  var file = DesignFile.open("loop/d.json")
+  file_details.make_symlink("loop", "loop")
+  expect file.save_as("new.json", Design.example(), overwrites: false) == :saved
+}
+
+test "of two saves under one new name at the same time, one is kept and the other is told" {
+  run_as_written()
+  opened = blank_file()
+  designs = [Design.example(), Design.blank()]
+  results = tasks.map(designs, design => {
+    var file = copy opened
+    file.save_as("new.json", design, overwrites: false)
+  })
+
+  expect results.count(result => result is :name_taken) == 1
+  expect design_in("new.json") == designs[results.find(:saved) else panic("none saved")]
+}
+
+test "whatever fails, a save under another name harms no file, and lasts if it's reported" {
+  opened = blank_file()
+  io.save("notes.txt", "hello")
+  name = each("new.json", "notes.txt")
+  outcome = simulate(() => sim.with_crashes(() => {
+    var file = copy opened
+    file.save_as(system.any_path(name), Design.example(), overwrites: false)
+  }))
+
+  Disk.restart(Sim.below(9))
+  expect Fs.files["notes.txt"] == "hello" and decode(Fs.files["d.json"]) == Design.blank()
+  expect outcome != :saved or decode(Fs.files[name]) == Design.example()
 }

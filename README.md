@@ -18,7 +18,7 @@ The bottom of the screen lists the keys that work at the moment.
 
 | Where | Keys |
 |-|-|
-| Anywhere | 1, 2 and 3 choose a screen. Tab changes panel. The arrows, Page Up, Page Down, Home and End move. u undoes, s saves and q quits. |
+| Anywhere | 1, 2 and 3 choose a screen. Tab changes panel. The arrows, Page Up, Page Down, Home and End move. u undoes, s saves, S saves under another name and q quits. |
 | Sample | Enter edits a cell or a column's name, and Backspace retypes it. a, c and d add, copy and delete a row. A and D add and delete a column. |
 | Rules | Enter confirms a rule, or takes that back. ? shows it in full with its reason, where the keys that move scroll it and Esc closes it. w writes a rule that isn't listed. x clears broken guesses. |
 | Your split | a and d add and delete a table. Space puts a column in or out. v shows the tables or the rejoined rows. p copies the proposal. |

@@ -29,7 +29,15 @@ pub type Notice = info(Text) | warning(Text)
 // decided one.
 pub data Draft { given: Columns = [], decided: Size? = none, cursor: Cursor = Cursor {} }
 
-pub type Dialog = write_rule(Draft) | read_rule(Finding) | quit_unsaved | overwrite
+// A save that she has asked for. With no name, it's to the present file.
+pub data SaveRequest { name: Text? = none, overwrites: Bool = false }
+
+pub type Dialog =
+  | write_rule(Draft)
+  | read_rule(Finding)
+  | quit_unsaved
+  | save_as(typed: Text)
+  | overwrite(question: Text, SaveRequest)
 
 pub table Screen | title: Str {
   sample         | "Sample and rules"
@@ -311,14 +319,26 @@ pub fn App.copy_proposal(edit self) {
 
 pub fn App.has_unsaved_changes(self) -> Bool { @design() != @saved.value }
 
-pub fn App.record_save(edit self, outcome: SaveResult) {
+pub fn App.record_save(edit self, request: SaveRequest, outcome: SaveResult) {
+  // Only a save that succeeded changes the name on the top line, or clears the unsaved mark.
+  claim @now == old @now and @past == old @past
+  claim if outcome is :saved {
+    @saved == @now.design and @file_name == (request.name else old @file_name)
+  } else {
+    @saved == old @saved and @file_name == old @file_name
+  }
+
+  name = copy (request.name else @file_name)
   @dialog = none
   match outcome {
     :saved => {
-      @saved = @now.design
-      @notice = :info("Saved in {@file_name}.")
+      (@saved, @file_name) = (@now.design, name)
+      @notice = :info("Saved in {name}.")
     }
-    :changed_elsewhere | :name_taken => @dialog = :overwrite
+    :changed_elsewhere => @dialog =
+      :overwrite("Something else has changed {name}. Saving would erase those changes.", request)
+    :name_taken =>
+      @dialog = :overwrite("{name} already exists. Saving would erase what it holds.", request)
     :failed(reason) => @notice = :warning("Not saved: {reason}")
   }
 }

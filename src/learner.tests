@@ -1,8 +1,9 @@
 // Presses keys and reads the screen, with no terminal.
 import extra/term_ui as ui
 import extra/tui { Frame, Style }
-import ./app { App }
+import ./app { App, SaveRequest }
 import ./design { Design }
+import ./design_file { SaveResult }
 import ./view
 import ./wording
 
@@ -31,10 +32,13 @@ pub fn Learner.new(take design: Design = Design.example(), size: (Int, Int) = (8
 }
 
 pub fn Learner.press(edit self, keys: Str) {
+  @press_with(keys, (_, _) => :failed("there's no disk"))
+}
+
+pub fn Learner.press_with(edit self, keys: Str, save: fn(Design, SaveRequest) -> SaveResult) {
   @session.send_keys(keys, uses_alt: false)
-  @frame = @session.render((edit provider) => with ui.View = edit provider {
-    view.show(edit @app, (_, _) => :failed("there's no disk"))
-  })
+  @frame =
+    @session.render((edit provider) => with ui.View = edit provider { view.show(edit @app, save) })
 }
 
 // Whether the text is on the screen, where a run of spaces counts as one.

@@ -8,9 +8,9 @@ import screen_io { ScreenIo }
 import system
 import terminal
 import extra/term_ui as ui
-import ./app { App }
+import ./app { App, SaveRequest }
 import ./design { Design }
-import ./design_file { DesignFile }
+import ./design_file { DesignFile, SaveResult }
 import ./view
 
 // A rule is only confirmed by the two actions that ask for that, or by a file that says it was.
@@ -21,7 +21,7 @@ claim never uses Design.confirm except [
 ]
 
 // Saving is the only way that a file is changed.
-claim never uses files except [file_changes.snapshot, DesignFile.save]
+claim never uses files except [file_changes.snapshot, io.stat, io.is_within, DesignFile.save]
 
 // Finds which columns of a sample decide which, and shows how to split it.
 data Options {
@@ -40,11 +40,18 @@ const time_to_stop = 5s
 // counts.
 const screen_options = ui.Options { uses_mouse: false, uses_alt: false }
 
+fn save(edit file: DesignFile, design: Design, request: SaveRequest) -> SaveResult {
+  name = request.name else return file.save(design, request.overwrites)
+
+  // She typed the name herself, so it may lead anywhere, as one on the command line may.
+  file.save_as(system.any_path(name), design, request.overwrites)
+}
+
 // Takes over the terminal, runs the view until it ends, and then puts the terminal back.
 fn run_on_screen(edit state: State) -> ui.Ending {
   (ending, received) = terminal.full_screen(time_to_stop, screen => with ScreenIo = screen.io() {
     ui.run(edit state, screen_options, (edit draft, edit provider) => with ui.View = edit provider {
-      view.show(edit draft.app, (design, overwrites) => draft.file.save(design, overwrites))
+      view.show(edit draft.app, (design, request) => save(edit draft.file, design, request))
     })
   })
 

@@ -3,6 +3,8 @@ import sockets { FakeSignals }
 import system { FakeDisk, FakeEnv, FakeLog, FakeStdin, FakeStdout }
 import tasks
 import unix { FakeTerminal }
+import ./learner { Learner, escape }
+import ./samples { shipments }
 
 with Env = FakeEnv.new(),
   Fs, Disk, FileInfo, FileControl = FakeDisk.new(),
@@ -127,4 +129,91 @@ test "saving on the way out asks too, and doesn't quit until she has answered" {
 test "a file that isn't a design is left alone" {
   Fs.files["design.json"] = copy "shopping list".bytes
   expect run_typing(["sq"]) == 1 and Fs.files["design.json"] == "shopping list"
+}
+
+// The program's state and its way of saving, with a screen that can be read between keys.
+type Sitting { learner: Learner, file: DesignFile }
+
+fn Sitting.new(path: Path) -> Sitting {
+  State { app, file } = open(path, starts_blank: false)
+  var sitting = Sitting { learner: Learner(), file }
+  sitting.learner.app = app
+  sitting.press("")
+  sitting
+}
+
+fn Sitting.press(edit self, keys: Str) {
+  @learner.press_with(keys, (design, request) => save(edit @file, design, request))
+}
+
+// The file's name and its mark, from the top line.
+fn Sitting.title(self) -> Text {
+  (_, rest) = @learner.frame.text().lines()[0].cut_text("Your split")
+  copy (rest else panic("there's no top line")).trim_prefix("]").trim()
+}
+
+// Opens the shipments as a.json, and changes a cell.
+fn with_a_change() -> Sitting {
+  io.save("a.json", design_file.encode(shipments()))
+  var sitting = Sitting("a.json")
+  sitting.press("\rx\r")
+  sitting
+}
+
+fn is_untouched(path: Path) -> Bool { io.read_text(path) == design_file.encode(shipments()) }
+
+test "a design whose folder is missing can be saved under another name" {
+  var sitting = Sitting("lessons/mine.json")
+  sitting.learner.toggle_rule("order → customer")
+  sitting.press("s")
+  expect sitting.learner.sees("Not saved") and sitting.title() == "lessons/mine.json (unsaved)"
+
+  sitting.press("Smine.json\r")
+  expect sitting.title() == "mine.json" and sitting.learner.sees("Saved in mine.json.")
+  sitting.learner.toggle_rule("customer → city")
+  sitting.press("s")
+  expect sitting.title() == "mine.json" and not io.exists("lessons")
+  expect Sitting("mine.json").learner.sees("Rules: 2 confirmed")
+
+  sitting.press("u")
+  expect sitting.learner.sees("Rules: 1 confirmed") and sitting.title() == "mine.json (unsaved)"
+  sitting.press("u")
+  expect sitting.learner.app.design() == Design.example()
+}
+
+test "S asks before it overwrites a file, and going back changes nothing" {
+  io.save("notes.txt", "hello")
+  var sitting = with_a_change()
+  changed = copy sitting.learner.app.design()
+  sitting.press("Snotes.txt\r")
+  expect sitting.learner.sees("notes.txt already exists")
+  sitting.press(escape)
+  expect io.read_text("notes.txt") == "hello" and sitting.title() == "a.json (unsaved)"
+
+  if each(true, false) {
+    sitting.press("Snotes.txt\ro")
+    expect saved_design("notes.txt") == changed and is_untouched("a.json")
+    expect sitting.title() == "notes.txt"
+  } else {
+    sitting.press("s")
+    expect saved_design("a.json") == changed and io.read_text("notes.txt") == "hello"
+  }
+}
+
+test "a name loses the spaces at its ends, and keeps the letters that are keys elsewhere" {
+  var sitting = with_a_change()
+  sitting.press("S  qS? u2.json \r")
+  expect sitting.title() == "qS? u2.json" and io.exists("qS? u2.json")
+}
+
+test "S with the present file's name acts as s does" {
+  var sitting = with_a_change()
+  sitting.press("Sa.json\r")
+  expect sitting.title() == "a.json" and saved_design("a.json") == sitting.learner.app.design()
+
+  io.save("a.json", "theirs")
+  sitting.press("Sa.json\r")
+  expect sitting.learner.sees("Something else has changed a.json")
+  sitting.press("o")
+  expect saved_design("a.json") == sitting.learner.app.design()
 }

@@ -1,7 +1,8 @@
 // The whole screen, and the keys that work everywhere.
+import unicode
 import extra/term_ui as ui
 import extra/tui { Style }
-import ./app { App, Draft, Screen }
+import ./app { App, Draft, SaveRequest, Screen }
 import ./design { Design }
 import ./design_file { SaveResult }
 import ./rule_dialog
@@ -9,9 +10,8 @@ import ./rules_view
 import ./sample_view
 import ./split_view
 
-// This runs again after every key, so it changes the state only inside a handler. `save` is given
-// the design, and whether it may overwrite a file that something else has changed.
-pub fn show(edit app: App, save: fn(Design, Bool) -> SaveResult) {
+// This runs again after every key, so it changes the state only inside a handler.
+pub fn show(edit app: App, save: fn(Design, SaveRequest) -> SaveResult) {
   ui.intercept_keys(event => take_key_first(edit app, event))
   title_line(app)
   match app.screen {
@@ -32,7 +32,8 @@ pub fn show(edit app: App, save: fn(Design, Bool) -> SaveResult) {
     some(:write_rule(draft)) => rule_dialog.show(edit app, draft)
     some(:read_rule(finding)) => rules_view.show_in_full(edit app, finding)
     some(:quit_unsaved) => quit_dialog(edit app, save)
-    some(:overwrite) => overwrite_dialog(edit app, save)
+    some(:save_as(typed)) => save_as_dialog(edit app, typed, save)
+    some(:overwrite(question, request)) => overwrite_dialog(edit app, question, request, save)
     none => {}
   }
 }
@@ -48,21 +49,26 @@ fn take_key_first(edit app: App, event: tui.Event) -> Bool {
   app.typing is not none and sample_view.handle_typing(edit app, event)
 }
 
-fn shortcuts(edit app: App, save: fn(Design, Bool) -> SaveResult) {
+fn shortcuts(edit app: App, save: fn(Design, SaveRequest) -> SaveResult) {
   for at, screen in Screen.all {
     if ui.is_pressed(:char(Char('1' + u8(at)))) { app.go_to(screen) }
   }
 
   if ui.is_pressed(:char('u'), help: "undo") { app.undo() }
-  if ui.is_pressed(:char('s'), help: "save") { app.record_save(save(app.design(), false)) }
+  if ui.is_pressed(:char('s'), help: "save") { carry_out(edit app, SaveRequest {}, save) }
+  if ui.is_pressed(:char('S'), help: "save as") { app.dialog = :save_as("") }
   if ui.is_pressed(:char('q'), help: "quit") and not app.ask_before_quitting() { ui.quit() }
 }
 
-fn quit_dialog(edit app: App, save: fn(Design, Bool) -> SaveResult) {
+fn carry_out(edit app: App, request: SaveRequest, save: fn(Design, SaveRequest) -> SaveResult) {
+  app.record_save(request, save(app.design(), request))
+}
+
+fn quit_dialog(edit app: App, save: fn(Design, SaveRequest) -> SaveResult) {
   ui.dialog("quit", "Quit", width: :fixed(60), gap: 1, children: () => {
     ui.text("Your changes aren't saved.")
     if ui.is_pressed(:char('s'), help: "save and quit") {
-      app.record_save(save(app.design(), false))
+      carry_out(edit app, SaveRequest {}, save)
       if not app.has_unsaved_changes() { ui.quit() }
     }
 
@@ -72,10 +78,33 @@ fn quit_dialog(edit app: App, save: fn(Design, Bool) -> SaveResult) {
   })
 }
 
-fn overwrite_dialog(edit app: App, save: fn(Design, Bool) -> SaveResult) {
+fn save_as_dialog(edit app: App, shown: Str, save: fn(Design, SaveRequest) -> SaveResult) {
+  ui.dialog("save as", "Save as", width: :fixed(60), gap: 1, children: () => {
+    var typed = copy shown
+    is_entered = ui.text_input("name", edit typed, placeholder: "the file's name")
+    app.dialog = :save_as(typed)
+    name = unicode.trim(typed)
+    if is_entered and not name.is_empty() { carry_out(edit app, SaveRequest { name }, save) }
+
+    if ui.is_pressed(:escape, help: "cancel") { app.dialog = none }
+
+    // key_help would leave out Enter, which belongs to the input.
+    ui.label("enter save  escape cancel", style: Style { dim: true })
+  })
+}
+
+fn overwrite_dialog(
+  edit app: App,
+  question: Str,
+  request: SaveRequest,
+  save: fn(Design, SaveRequest) -> SaveResult,
+) {
   ui.dialog("overwrite", "Not saved", width: :fixed(60), gap: 1, children: () => {
-    ui.text("Something else has changed {app.file_name}. Saving would erase those changes.")
-    if ui.is_pressed(:char('o'), help: "overwrite") { app.record_save(save(app.design(), true)) }
+    ui.text(question)
+    if ui.is_pressed(:char('o'), help: "overwrite") {
+      carry_out(edit app, SaveRequest { ..request, overwrites: true }, save)
+    }
+
     if ui.is_pressed(:escape, help: "go back") { app.dialog = none }
     ui.key_help()
   })

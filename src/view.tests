@@ -5,7 +5,7 @@ import ./learner { Learner, backspace, down, end, escape, left, page_up, right, 
 const shift_tab = "\x1b[Z"
 const confirm_a_rule = "\t\r\t"
 
-const keys: List<Text> = "123acdADuwxpvs?é日 \r\t\x15".char_list().map(char => "{char}")
+const keys: List<Text> = "123acdADuwxpvsS?é日 \r\t\x15".char_list().map(char => "{char}")
   + [up, down, left, right, backspace, escape, end, page_up, shift_tab, confirm_a_rule]
 
 test "any keys leave a design that can be saved and undone" (
@@ -87,4 +87,31 @@ test "a control character in a file's value can't reach the terminal" {
   learner.press(each("", "\r", "2", "3p", "w"))
   expect learner.frame.text().lines().size <= 24
   expect not learner.frame.text().chars.any(char => char != '\n' and char.is_unsafe_to_print())
+}
+
+test "S is listed on every screen, and Esc goes back to that screen" {
+  var learner = Learner()
+  learner.press(each("", "\t", "2", "2\t", "3", "3\t"))
+  before = learner.frame.text()
+  expect learner.sees("shift+s save as")
+  learner.press("Sx")
+  expect learner.sees("Save as") and learner.sees("enter save escape cancel")
+  learner.press(escape)
+  expect learner.frame.text() == before
+}
+
+test "Enter on an empty name does nothing" {
+  var learner = Learner()
+  learner.press("S" + each("", "   "))
+  before = learner.frame.text()
+  learner.press("\r")
+  expect learner.frame.text() == before and learner.sees("Save as")
+}
+
+test "S and ? are ordinary characters in a cell and in a column's name" {
+  var learner = Learner(Design.blank())
+  learner.press("\t?")
+  expect learner.app.dialog is none
+  learner.press("\t{backspace}S?\r{up}{backspace}?S\r")
+  expect learner.app.design().rows[0][0] == "S?" and learner.app.design().names[0] == "?S"
 }

@@ -30,13 +30,13 @@ pub type Notice = info(Text) | warning(Text)
 pub data Draft { given: Columns = [], decided: Size? = none, cursor: Cursor = Cursor {} }
 
 // A save that she has asked for. With no name, it's to the present file.
-pub data SaveRequest { name: Text? = none, overwrites: Bool = false }
+pub data SaveRequest { name: Text? = none, overwrites: Bool = false, then_quits: Bool = false }
 
 pub type Dialog =
   | write_rule(Draft)
   | read_rule(Finding)
   | quit_unsaved
-  | save_as(typed: Text)
+  | save_as(typed: Text, then_quits: Bool)
   | overwrite(question: Text, SaveRequest)
 
 pub table Screen | title: Str {

@@ -217,3 +217,114 @@ test "S with the present file's name acts as s does" {
   sitting.press("o")
   expect saved_design("a.json") == sitting.learner.app.design()
 }
+
+test "when something else has changed her file, S keeps both versions" {
+  var sitting = with_a_change()
+  io.save("a.json", "theirs")
+  sitting.press("s")
+  expect sitting.learner.sees("Something else has changed") and sitting.learner.sees("shift+s")
+  sitting.press("Sb.json\r")
+  expect io.read_text("a.json") == "theirs" and not sitting.learner.session.has_quit()
+  expect saved_design("b.json") == sitting.learner.app.design()
+
+  io.save("b.json", "theirs too")
+  sitting.press("s")
+  expect sitting.learner.sees("Something else has changed b.json")
+}
+
+test "S on the way out goes back to the screen unless it saves" {
+  io.save("notes.txt", "hello")
+  var sitting = with_a_change()
+  sitting.press("q")
+  expect sitting.learner.sees("shift+s save as")
+  (keys, shown) = each(
+    ("missing/x.json\r", "Not saved: no such file or folder"),
+    ("x.json{escape}", "enter edit"),
+    ("notes.txt\r{escape}", "enter edit"),
+  )
+  sitting.press("S{keys}")
+  expect sitting.learner.sees(shown) and sitting.learner.app.dialog is none
+  expect not sitting.learner.session.has_quit() and sitting.title() == "a.json (unsaved)"
+
+  // The wish to quit doesn't outlast its question.
+  sitting.press("Sx.json\r")
+  expect not sitting.learner.session.has_quit() and sitting.title() == "x.json"
+}
+
+test "S on the way out quits once it has saved, even after a question" {
+  run_as_written()
+  io.save("notes.txt", "hello")
+  (keys, name) = each(
+    ("missing/x.json\rqSx.json\r", "x.json"),
+    ("notes.txt\ro", "notes.txt"),
+    ("notes.txt\rSx.json\r", "x.json"),
+    ("design.json\r", "design.json"),
+  )
+  expect run_typing(["dq", "S{keys}"]) == 0
+  var edited = Design.example()
+  edited.remove_row(0)
+  expect saved_design(system.any_path(name)) == edited
+}
+
+const file_names: List<Text> = ["a.json", "b.json", "notes.txt", "missing/x.json"]
+
+type Step = change | save | name(u8) | agree | go_back | quit | outside_write(u8) | fill_disk(Bool)
+type Steps = List<Step> where it.size <= 40
+
+fn files_now() -> List<List<u8>?> { file_names.map(name => copy Fs.files.get(name)) }
+
+test "no order of saves destroys a file unasked, or calls a design saved that isn't" (
+  steps: Steps,
+) {
+  io.save("notes.txt", "hello")
+  var sitting = with_a_change()
+  var last_written = copy Fs.files["a.json"]
+  for at, step in steps {
+    keys = match step {
+      :change => "c"
+      :save => "s"
+      :name(pick) => "S{file_names[pick % 4]}\r"
+      :agree => "o"
+      :go_back => copy escape
+      :quit => "q"
+      :outside_write(pick) => {
+        Fs.files[file_names[pick % 3]] = copy "theirs {at}".bytes
+        continue
+      }
+      :fill_disk(is_full) => {
+        Fs.free_bytes = if is_full { 0 } else { 1 << 30 }
+        continue
+      }
+    }
+
+    (before, old_title) = (files_now(), sitting.title())
+    asked_about = file_names.filter(name => {
+      step is :agree
+        and (sitting.learner.sees("{name} already exists")
+          or sitting.learner.sees("changed {name}"))
+    })
+
+    sitting.press(keys)
+    app = copy sitting.learner.app
+    is_told_saved = app.notice is some(:info(said)) and said.starts_with("Saved")
+    for position, after in files_now() {
+      if after == before[position] { continue }
+      name = file_names[position]
+      is_her_last_save = old_title.starts_with(name) and before[position] == last_written
+      expect before[position] is none or is_her_last_save or asked_about.has(name)
+      expect is_told_saved and sitting.title() == name
+    }
+
+    if is_told_saved {
+      last_written = copy Fs.files[sitting.title()]
+      expect design_file.decode(last_written) == app.design()
+    } else if not step is :change {
+      expect sitting.title() == old_title
+    }
+
+    if sitting.learner.session.has_quit() {
+      expect design_file.decode(last_written) == app.design()
+      break
+    }
+  }
+}

@@ -32,7 +32,7 @@ pub fn show(edit app: App, save: fn(Design, SaveRequest) -> SaveResult) {
     some(:write_rule(draft)) => rule_dialog.show(edit app, draft)
     some(:read_rule(finding)) => rules_view.show_in_full(edit app, finding)
     some(:quit_unsaved) => quit_dialog(edit app, save)
-    some(:save_as(typed)) => save_as_dialog(edit app, typed, save)
+    some(:save_as(typed, then_quits)) => save_as_dialog(edit app, typed, then_quits, save)
     some(:overwrite(question, request)) => overwrite_dialog(edit app, question, request, save)
     none => {}
   }
@@ -56,35 +56,49 @@ fn shortcuts(edit app: App, save: fn(Design, SaveRequest) -> SaveResult) {
 
   if ui.is_pressed(:char('u'), help: "undo") { app.undo() }
   if ui.is_pressed(:char('s'), help: "save") { carry_out(edit app, SaveRequest {}, save) }
-  if ui.is_pressed(:char('S'), help: "save as") { app.dialog = :save_as("") }
+  offer_save_as(edit app, then_quits: false)
   if ui.is_pressed(:char('q'), help: "quit") and not app.ask_before_quitting() { ui.quit() }
 }
 
+fn offer_save_as(edit app: App, then_quits: Bool) {
+  if ui.is_pressed(:char('S'), help: "save as") { app.dialog = :save_as("", then_quits) }
+}
+
 fn carry_out(edit app: App, request: SaveRequest, save: fn(Design, SaveRequest) -> SaveResult) {
-  app.record_save(request, save(app.design(), request))
+  outcome = save(app.design(), request)
+  app.record_save(request, outcome)
+  if request.then_quits and outcome is :saved { ui.quit() }
 }
 
 fn quit_dialog(edit app: App, save: fn(Design, SaveRequest) -> SaveResult) {
-  ui.dialog("quit", "Quit", width: :fixed(60), gap: 1, children: () => {
+  ui.dialog("quit", "Quit", width: :fixed(72), gap: 1, children: () => {
     ui.text("Your changes aren't saved.")
     if ui.is_pressed(:char('s'), help: "save and quit") {
       carry_out(edit app, SaveRequest {}, save)
       if not app.has_unsaved_changes() { ui.quit() }
     }
 
+    offer_save_as(edit app, then_quits: true)
     if ui.is_pressed(:char('d'), help: "discard and quit") { ui.quit() }
     if ui.is_pressed(:escape, help: "go back") { app.dialog = none }
     ui.key_help()
   })
 }
 
-fn save_as_dialog(edit app: App, shown: Str, save: fn(Design, SaveRequest) -> SaveResult) {
+fn save_as_dialog(
+  edit app: App,
+  shown: Str,
+  then_quits: Bool,
+  save: fn(Design, SaveRequest) -> SaveResult,
+) {
   ui.dialog("save as", "Save as", width: :fixed(60), gap: 1, children: () => {
     var typed = copy shown
     is_entered = ui.text_input("name", edit typed, placeholder: "the file's name")
-    app.dialog = :save_as(typed)
+    app.dialog = :save_as(typed, then_quits)
     name = unicode.trim(typed)
-    if is_entered and not name.is_empty() { carry_out(edit app, SaveRequest { name }, save) }
+    if is_entered and not name.is_empty() {
+      carry_out(edit app, SaveRequest { name, then_quits }, save)
+    }
 
     if ui.is_pressed(:escape, help: "cancel") { app.dialog = none }
 
@@ -105,6 +119,7 @@ fn overwrite_dialog(
       carry_out(edit app, SaveRequest { ..request, overwrites: true }, save)
     }
 
+    offer_save_as(edit app, request.then_quits)
     if ui.is_pressed(:escape, help: "go back") { app.dialog = none }
     ui.key_help()
   })

@@ -1,6 +1,7 @@
 #!/usr/bin/env python3
 # Opens samples far larger than anyone would type in the built program, PROGRAM, and goes through
-# each screen. It prints how long each step took.
+# each screen. It prints how long each step took. It also saves under names that a fake disk lacks.
+import contextlib
 import fcntl
 import json
 import os
@@ -58,27 +59,34 @@ def press(terminal, keys, expected):
     print(f"  {keys!r}: {time.monotonic() - started:.3f} s")
 
 
-def go_through(design, folder):
-    print(f"{len(design['columns'])} columns, {len(design['rows'])} rows")
-    path = os.path.join(folder, "large.json")
+@contextlib.contextmanager
+def running(design, path, rows, columns):
+    """Opens the design in the program, and gives its terminal. The program has to quit by itself."""
     with open(path, "w") as file:
         json.dump(design, file)
 
     terminal, child_side = pty.openpty()
-    fcntl.ioctl(terminal, termios.TIOCSWINSZ, struct.pack("HHHH", 40, 120, 0, 0))
+    fcntl.ioctl(terminal, termios.TIOCSWINSZ, struct.pack("HHHH", rows, columns, 0, 0))
     program = subprocess.Popen(
         [os.environ["PROGRAM"], path], stdin=child_side, stdout=child_side, stderr=child_side
     )
     try:
         press(terminal, "", "confirmed")
+        yield terminal
+        assert program.wait(PATIENCE_SECONDS) == 0
+    finally:
+        program.kill()
+
+
+def go_through(design, folder):
+    print(f"{len(design['columns'])} columns, {len(design['rows'])} rows")
+    path = os.path.join(folder, "large.json")
+    with running(design, path, 40, 120) as terminal:
         press(terminal, "\rzz\r", "zz")
         press(terminal, "2", f"exactly the sample's {len(design['rows']):,} distinct rows")
         press(terminal, "3", "invents at least")
         press(terminal, "s", "Saved")
         os.write(terminal, b"q")
-        assert program.wait(PATIENCE_SECONDS) == 0
-    finally:
-        program.kill()
 
     with open(path) as file:
         saved = json.load(file)
@@ -87,6 +95,34 @@ def go_through(design, folder):
     assert len(saved["proposal"]) == len(design["confirmed"]) + 1
 
 
+def read_and_save_elsewhere(folder):
+    print("a value of a million letters")
+    design = {
+        "columns": ["product", "price"],
+        "rows": [["PEN", "1"], ["PEN", "x" * 1_000_000 + "END"]],
+        "confirmed": [{"given": ["product"], "decided": "price"}],
+    }
+    pipe, other = os.path.join(folder, "pipe"), os.path.join(folder, "other.json")
+    os.mkfifo(pipe)
+    with running(design, os.path.join(folder, "long.json"), 24, 80) as terminal:
+        press(terminal, "\t?", "↓ more")
+        press(terminal, "\x1b[F", "END")
+        press(terminal, "\x1b", "Why")
+
+        # Neither would keep the design, so neither may count as a save.
+        for name in [os.devnull, pipe]:
+            press(terminal, "S", "Save as")
+            press(terminal, f"{name}\r", "Not saved: it's a pipe")
+
+        press(terminal, f"S{other}\r", "Saved in")
+        os.write(terminal, b"q")
+
+    with open(other) as file:
+        saved = json.load(file)
+    assert all(saved[field] == design[field] for field in design)
+
+
 with tempfile.TemporaryDirectory() as folder:
     for design in [orders(30), orders(1000), wide(40, 30)]:
         go_through(design, folder)
+    read_and_save_elsewhere(folder)

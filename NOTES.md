@@ -37,7 +37,8 @@ None.
 - A saved design is a JSON file with the sample, the confirmed rules, the proposal and the learner's split. The proposal in it is for readers, and is worked out again when the file is opened.
 - Nothing is saved until the learner asks. With unsaved changes, q and Ctrl-C ask first. What's being typed counts, unless it's a name that would be refused. A second Ctrl-C, a signal or a closed terminal drops them.
 - A file that isn't a design is refused and left alone. If the file has changed since it was opened or last saved, saving asks before it overwrites.
-- S asks for a file's name, on any screen and in the questions about outside changes and quitting. Spaces at either end are dropped, and Enter on an empty name does nothing. The name means what it would on the command line, and no folder is made.
-- S asks before it overwrites any file that exists, but the present file's own name acts as s does.
+- S asks for a file's name, on any screen and in the questions about outside changes and quitting. Spaces at either end are dropped, and Enter on an empty name does nothing. The name means what it would on the command line, and no folder is made. There's no shell, so `~` and `$HOME` aren't expanded. A folder, a pipe or a device is refused.
+- S asks before it overwrites any file that exists, but the present file's own name acts as s does. So does another spelling of it, or a symbolic link to it, and the top line then shows what she typed. A hard link is another file.
 - After S has saved, the design belongs to the new file, the old one is left as it was, and undo still works. If it fails, or she cancels or declines, she's back on her screen and nothing has changed.
-- S from the question before quitting quits once it has saved, and only then.
+- S from the question before quitting quits once it has saved, even if it had to ask about overwriting on the way, and only then.
+- A name that's too long for the top line is cut at its end, with an ellipsis.

@@ -23,6 +23,8 @@ The bottom of the screen lists the keys that work at the moment.
 | Rules | Enter confirms a rule, or takes that back. ? shows it in full with its reason, where the keys that move scroll it and Esc closes it. w writes a rule that isn't listed. x clears broken guesses. |
 | Your split | a and d add and delete a table. Space puts a column in or out. v shows the tables or the rejoined rows. p copies the proposal. |
 
+S asks for a file's name, and asks again if that file exists. From then on, s saves there. S also works when you're asked about overwriting or quitting. In a cell or a name, S and ? are ordinary characters.
+
 ## What's proved
 These hold for tables of any size. They're about what the program works out for the screen and the file, and stop short of how that's worded and drawn. They don't show that the program always finishes, or never panics.
 
@@ -46,6 +48,8 @@ These hold for tables of any size. They're about what the program works out for 
 **Files**
 - The text that's saved has your columns, rows, confirmed rules and split, and the proposal. A design that opens has just the columns, rows, rules and split that its file names.
 - Saving is the only way that the program changes a file. It reports success only after a write has succeeded. Unless it's told to overwrite, it writes only through the library's check that the file is as it was last seen.
+- Saving under another name writes only there. Unless it's told to overwrite, the check is that no file is there, or, if the name was found to be the present file's, that it's as it was last seen. Finding that is only tested.
+- When the screen is told that a save didn't succeed, it keeps the file's name and the unsaved mark. Whatever it's told, the design and what can be undone stay as they were.
 
 ## What's only tested
 - That the guesses are all of the shortest rules that fit the sample, and which of them are untested.
@@ -53,11 +57,12 @@ These hold for tables of any size. They're about what the program works out for 
 - That a rejoin stops early only when a step of it makes very many rows.
 - That a saved file is always accepted when it's opened, and so comes back as it was. That depends on the columns' names staying different.
 - That saving is only told to overwrite after you've been asked, and that a crash or a power cut leaves the old design or the new.
+- That the screen is told each save's real result, that the name on the top line is that of the file which was written, and that S quits only from the question before quitting, once it has saved.
 - That quitting asks first if anything is unsaved, and what undo takes back.
 - That every character of a rule and its reason can be read at 80 by 24 or larger.
 - What each key does, including which rule it selects or writes, and how all of the results are worded, marked and drawn.
 
-The guesses and the screens are compared with plain, slow versions on generated designs of five columns, and the proposal on nine. test/large.py runs the built program on 1,000 rows and on 40 columns. NOTES.md has the finer rules.
+The guesses and the screens are compared with plain, slow versions on generated designs of five columns, and the proposal on nine. test/large.py runs the built program on 1,000 rows, on 40 columns and on a value of a million letters. NOTES.md has the finer rules.
 
 ## What's checked as it runs
-A file is checked as it's opened, and refused if it isn't a design. Whether something else has changed the file is checked just before each save, so another program's write in the moment after that check can still be lost.
+A file is checked as it's opened, and refused if it isn't a design. Whether something else has changed the file, or taken a new name, is checked just before each save, so another program's write in the moment after that check can still be lost.

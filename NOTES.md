@@ -1,7 +1,7 @@
 # Notes
 
 ## Open questions about the spec
-None.
+- **Does "every character" in rule 9 include those that a terminal can't show?** ? keeps today's words, so it doesn't spell them out. A control character is drawn as `?`, and a character with no width or a run of spaces where a line wraps can't be seen. Two values that differ only in those look alike.
 
 ## Rules that must always hold
 1. A rule is shown as broken only with two rows of my sample that contradict it.
@@ -28,7 +28,7 @@ None.
 - A confirmed rule that the sample contradicts stays confirmed, is shown as broken, and is left out of the proposal, and of the verdict on her own split, until the rows are mended. The proposal names it, and a verdict that finds no guarantee says that it counted only the rules that aren't broken.
 - Deleting a column drops the confirmed rules that mention it, and takes it out of the learner's split.
 - In the Why panel, the rule gets its room before the reason does. If anything is cut, the last cell has an ellipsis.
-- When ? shows a rule in full, "↑ more" and "↓ more" mark what's out of view. Spaces where a line wraps aren't drawn, a control character is drawn as `?`, and a character with no width, such as a direction mark, can't be seen.
+- When ? shows a rule in full, "↑ more" and "↓ more" mark what's out of view.
 - "Each fact once" means Boyce-Codd normal form, with no fact in two tables. That can spread one rule's columns over several tables, and the proposal says so when it does.
 - The notes above the proposal take at most half of its panel. A taller terminal shows more of them.
 - A split that leaves out a column isn't rejoined.

@@ -59,7 +59,7 @@ These hold for tables of any size. They're about what the program works out for 
 - That saving is only told to overwrite after you've been asked, and that a crash or a power cut leaves the old design or the new.
 - That the screen is told each save's real result, that the name on the top line is that of the file which was written, and that S quits only from the question before quitting, once it has saved.
 - That quitting asks first if anything is unsaved, and what undo takes back.
-- That every character of a rule and its reason can be read at 80 by 24 or larger.
+- That every visible character of a rule and its reason can be read at 80 by 24 or larger.
 - What each key does, including which rule it selects or writes, and how all of the results are worded, marked and drawn.
 
 The guesses and the screens are compared with plain, slow versions on generated designs of five columns, and the proposal on nine. test/large.py runs the built program on 1,000 rows, on 40 columns and on a value of a million letters. NOTES.md has the finer rules.

@@ -1,7 +1,7 @@
 # Notes
 
 ## Open questions about the spec
-- **Does "every character" in rule 9 include those that a terminal can't show?** ? keeps today's words, so it doesn't spell them out. A control character is drawn as `?`, and a character with no width or a run of spaces where a line wraps can't be seen. Two values that differ only in those look alike.
+None.
 
 ## Rules that must always hold
 1. A rule is shown as broken only with two rows of my sample that contradict it.
@@ -13,6 +13,9 @@
 7. A design that I saved comes back as I left it, and saving, under any name, never destroys a file without asking.
 8. I'm told that my design is saved only when the file that's named on the top line was written with it.
 9. At 80 by 24 or larger, I can read every character of any listed rule and of its reason.
+10. A cell is marked and counted as a repeat just when an earlier row shares its fact.
+11. The proposed tables have no repeats.
+12. e changes only a cell and its copies, and never breaks a confirmed rule that decides their column.
 
 ## Other rules
 - A terminal of 80 by 24 has to do.
@@ -28,7 +31,14 @@
 - A confirmed rule that the sample contradicts stays confirmed, is shown as broken, and is left out of the proposal, and of the verdict on her own split, until the rows are mended. The proposal names it, and a verdict that finds no guarantee says that it counted only the rules that aren't broken.
 - Deleting a column drops the confirmed rules that mention it, and takes it out of the learner's split.
 - In the Why panel, the rule gets its room before the reason does. If anything is cut, the last cell has an ellipsis.
-- When ? shows a rule in full, "↑ more" and "↓ more" mark what's out of view.
+- When ? shows a rule or a repeat in full, "↑ more" and "↓ more" mark what's out of view.
+- "Every character" in rule 9 means those that a terminal can show. A control character is drawn as `?`, and a character with no width or a run of spaces where a line wraps can't be seen.
+- Two rows share a fact in a column when both have that column, and the other columns that both have and agree in decide it. Only confirmed rules that aren't broken count. A chain of them counts too, even by way of columns that neither row has.
+- A cell is a repeat when an earlier row shares its fact. In the sample that's any row above, even an identical one. In a split it's a row above in the same table, or any row of a lower-numbered table.
+- A repeat has a `*` before its value. The sample's title counts them, and the proposal gives that count first if it isn't 0.
+- Once her split has a table, both of its views count its repeats by table, even if a column is left out. With no rule in use they ask her to confirm one. Any repeat turns a green verdict yellow. If no column is left out, they name the rules that only a join can check.
+- ? on a repeat names the first row that shares its fact, and columns that decide it, with none to spare. On any other cell it does nothing.
+- A cell's copies are the cells of its column, above or below, that share its fact, and their copies in turn. e fixes which they are when it's pressed, and changes them all as one step to undo. However she finishes, she's told how many cells changed, if several did.
 - "Each fact once" means Boyce-Codd normal form, with no fact in two tables. That can spread one rule's columns over several tables, and the proposal says so when it does.
 - The notes above the proposal take at most half of its panel. A taller terminal shows more of them.
 - A split that leaves out a column isn't rejoined.

@@ -2,6 +2,7 @@
 // of the program's code.
 import ./columns { Columns, Row }
 import ./design { Design }
+import ./repeats { Cell }
 import ./rules { Rule }
 
 pub const width = 5
@@ -81,6 +82,78 @@ pub fn plainly_implies(rules: [Rule], implied: Rule) -> Bool {
   }
 
   true
+}
+
+// The confirmed rules that aren't broken.
+pub fn plainly_kept(design: Design) -> List<Rule> {
+  design.confirmed.filter(rule => plainly_fits(rule, design.rows))
+}
+
+// A row as a table has it, with none in the columns that the table lacks.
+pub type Piece = List<Text?>
+
+pub fn piece_of(row: [Text], table: [Size]) -> Piece {
+  List.filled_by(row.size, at => if table.has(at) { copy row[at] } else { none })
+}
+
+pub fn sample_pieces(design: Design) -> List<Piece> {
+  design.rows.map(row => piece_of(row, columns_of(31)))
+}
+
+// The distinct rows of each table.
+pub fn split_pieces(rows: [Row], tables: [Columns]) -> List<List<Piece>> {
+  tables.map(table => Set.of(rows.map(row => piece_of(row, table))).keys())
+}
+
+pub fn plainly_share(a: Piece, b: Piece, column: Size, rules: [Rule]) -> Bool {
+  given = columns_of(31).filter(at => at != column and a[at] is not none and a[at] == b[at])
+  a[column] is not none
+    and b[column] is not none
+    and plainly_implies(rules, Rule { given, decided: column })
+}
+
+// Each repeat, with the same column's cell in the first row that shares its fact.
+pub fn plain_repeats(tables: [List<Piece>], rules: [Rule]) -> Map<Cell, Cell> {
+  var found = Map<Cell, Cell>(), earlier = List<(Size, Size)>()
+  for table, pieces in tables {
+    for row, piece in pieces {
+      for column in 0..width {
+        first = earlier.first_where(it => plainly_share(tables[it.0][it.1], piece, column, rules))
+          else continue
+        found[Cell { table, row, column }] = Cell { table: first.0, row: first.1, column }
+      }
+
+      earlier.push((table, row))
+    }
+  }
+
+  found
+}
+
+// Drops the rows that would break its rules, so that all of them are in use.
+pub fn fitting_design(small: [SmallRow], picks: [SmallRule]) -> Design {
+  all = design_of(small, picks)
+  var design = Design.new(all.names, rows_fitting(all.confirmed, all.rows))
+  for rule in all.confirmed { design.confirm(rule) }
+  design
+}
+
+// The example, with order → customer, customer → city and product → price confirmed.
+pub fn orders(take split: List<Columns> = []) -> Design {
+  var design = Design.example()
+  for (given, decided) in [(0, 1), (1, 2), (3, 4)] {
+    design.confirm(Rule { given: [given], decided })
+  }
+
+  design.set_split(split)
+  design
+}
+
+// Either a or b decides c. Rows 1 and 2 share no fact, but each shares one with row 3.
+pub fn linked_by_third_row() -> Design {
+  var design = Design.new(["a", "b", "c"], parse_rows("1 p x, 2 q x, 1 q x, 3 r x"))
+  for given in [0, 1] { design.confirm(Rule { given: [given], decided: 2 }) }
+  design
 }
 
 // Makes a split from the masks, with one more table for any columns that they leave out.

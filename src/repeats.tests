@@ -1,0 +1,67 @@
+import ./rejoin { stored_rows }
+import ./samples {
+  FewRules, Mask, SmallRow, columns_of, design_of, fitting_design, plain_repeats, plainly_kept,
+  sample_pieces, split_pieces,
+}
+import ./trial
+
+type SomeRows = List<SmallRow> where it.size <= 10
+type FewMasks = List<Mask> where it.size <= 4
+
+fn storage_of(design: Design, tables: [Columns]) -> Storage {
+  stored = tables.map(table => stored_rows(design.rows, table))
+  Storage { tables, stored, rules: design.usable_rules() }
+}
+
+test "sharing a fact with a later row doesn't make a repeat" {
+  expect Storage.of_sample(samples.linked_by_third_row()).repeats().keys()
+    == [Cell { row: 2, column: 2 }]
+}
+
+test "a chain of rules may lead through a column that no table has" {
+  expect storage_of(samples.orders(), [[0, 2, 3]]).repeats()
+    == Set.of([1, 3, 6].map(row => Cell { row, column: 2 }))
+}
+
+test "a column doesn't decide itself by way of another" {
+  var design = Design.new(["a", "b", "c"], samples.parse_rows("1 x p, 1 x q"))
+  design.confirm(Rule { given: [0], decided: 1 })
+  design.confirm(Rule { given: [1], decided: 0 })
+  expect storage_of(design, [[0, 2]]).repeats().is_empty()
+  expect Storage.of_sample(design).repeats().size == 2
+}
+
+test "the sample's repeats are the plain version's" (small: SomeRows, picks: FewRules) {
+  design = each(design_of(small, picks), fitting_design(small, picks))
+  expect Storage.of_sample(design).repeats()
+    == Set.of(plain_repeats([sample_pieces(design)], plainly_kept(design)).keys())
+}
+
+test "a split's repeats are the plain version's" (
+  small: SomeRows,
+  picks: FewRules,
+  masks: FewMasks,
+) {
+  design = each(design_of(small, picks), fitting_design(small, picks))
+  tables = masks.map(mask => columns_of(mask))
+  expect storage_of(design, tables).repeats()
+    == Set.of(plain_repeats(split_pieces(design.rows, tables), plainly_kept(design)).keys())
+}
+
+test "every pair of tables has the plain version's repeats, where chains of rules meet" {
+  rows: List<SmallRow> = List.filled_by(6, n => [n % 3, n / 3, 0, n % 2, 0])
+  var design = design_of(rows, [])
+  for (given, decided) in [(0b00001, 2), (0b00010, 2), (0b01100, 4), (0b10000, 2)] {
+    design.confirm(Rule { given: columns_of(given), decided })
+  }
+
+  tables = [columns_of(each(16..32)), columns_of(each(16..32))]
+  expect storage_of(design, tables).repeats()
+    == Set.of(plain_repeats(split_pieces(design.rows, tables), design.confirmed).keys())
+}
+
+test "the plain version finds no repeat in the proposal" (small: SomeRows, picks: FewRules) {
+  design = each(design_of(small, picks), fitting_design(small, picks))
+  tables = trial.proposed_tables(design)
+  expect plain_repeats(split_pieces(design.rows, tables), plainly_kept(design)).is_empty()
+}

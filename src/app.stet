@@ -4,19 +4,24 @@ import ./columns { Columns, toggled, without }
 import ./design { Design }
 import ./design_file { SaveResult }
 import ./grid { Cursor, title_row }
+import ./repeats { Cell, Storage }
 import ./review { Finding, Review, review }
 import ./rules { Rule }
 import ./trial { Trial, proposed_tables, try_own_split, try_proposal }
 import ./wording
 
 // The app is copied at every key, so what's large is frozen, and shared with the undo history.
-type Version { design: Frozen<Design>, review: Frozen<Review> }
+type Version { design: Frozen<Design>, review: Frozen<Review>, repeats: Frozen<Set<Cell>> }
   // Whatever keys were pressed, the list of rules is about the sample as it stands.
   claim review.is_fair_list(@review.findings, @design.value)
 
 // Guesses from the `earlier` list stay listed if they're broken now.
 fn Version.new(take design: Design, earlier: [Finding]) -> Version {
-  Version { review: Frozen.of(review(design, earlier)), design: Frozen.of(design) }
+  Version {
+    review: Frozen.of(review(design, earlier)),
+    repeats: Frozen.of(Storage.of_sample(design).repeats()),
+    design: Frozen.of(design),
+  }
 }
 
 // A cell or a column's name that's being typed, and how things stood before.
@@ -84,6 +89,8 @@ pub fn App.new(take design: Design, file_name: Str) -> App {
 pub fn App.design(self) -> read Design { @now.design.value }
 
 pub fn App.review(self) -> read Review { @now.review.value }
+
+pub fn App.sample_repeats(self) -> read Set<Cell> { @now.repeats.value }
 
 pub fn App.selected_finding(self) -> read Finding? { @review().findings.get(@selected_rule) }
 

@@ -6,6 +6,7 @@ import extra/tui { Editor, Frame, Run, Style }
 const usual_max_width = 20
 const gap = 2
 const page_rows = 10
+const mark_style = Style { color: :magenta, bold: true }
 
 // The cursor's row when it's on the columns' titles.
 pub const title_row = -1
@@ -141,6 +142,7 @@ fn draw(
   has_focus: Bool,
   label: fn(Size) -> Run,
   cell: fn(Size, Size) -> Run,
+  is_marked: fn(Size, Size) -> Bool,
 ) {
   left = if grid.label_width == 0 { 1 } else { grid.label_width + gap }
   titles_y = if grid.columns.any(column => not column.heading.is_empty()) { 1 } else { 0 }
@@ -164,6 +166,7 @@ fn draw(
     at = first + offset
     for line in 0..=bottom - top {
       (row, y) = (if line == 0 { title_row } else { top + line - 1 }, titles_y + line)
+      if row != title_row and is_marked(row, at) { frame.put(x - 1, y, "*", mark_style) }
       is_selected = has_focus and cursor == Cursor { row, column: at }
       if is_selected and grid.editor is some(editor) {
         put_editor(edit frame, x, y, width, editor)
@@ -185,8 +188,10 @@ fn draw(
   if bottom < grid.row_count { frame.put(frame.columns - 1, frame.rows - 1, "↓", arrow) }
 }
 
+pub fn never_marked(_row: Size, _column: Size) -> Bool { false }
+
 // Draws the grid as a control, and returns where its keys have left the cursor. `label` gives the
-// label of a row, and `cell` the cell in a row and a column.
+// label of a row, and `cell` the cell in a row and a column. A marked cell has a * before it.
 pub fn show(
   name: Str,
   grid: Grid,
@@ -194,11 +199,12 @@ pub fn show(
   height: ui.Length = :fill,
   label: fn(Size) -> Run,
   cell: fn(Size, Size) -> Run,
+  is_marked: fn(Size, Size) -> Bool = never_marked,
 ) -> Cursor {
   var moved = cursor
   ui.control(name, width: :fill, height: height, children: has_focus => {
     move_by_keys(grid, edit moved)
-    ui.canvas((edit frame) => draw(edit frame, grid, moved, has_focus, label, cell))
+    ui.canvas((edit frame) => draw(edit frame, grid, moved, has_focus, label, cell, is_marked))
   })
 
   moved

@@ -3,11 +3,14 @@ import extra/term_ui as ui
 import extra/tui { Run, Style }
 import ./app { App }
 import ./grid { Column, Grid }
+import ./repeats { Cell }
 import ./review { Finding }
 import ./wording
 
 pub fn show(edit app: App, height: ui.Length) {
-  ui.panel("Sample", height: height, padding: (1, 0), children: () => {
+  count = app.sample_repeats().size
+  title = if count == 0 { "Sample" } else { "Sample: {wording.repeats(count)}" }
+  ui.panel(title, height: height, padding: (1, 0), children: () => {
     sample_grid(edit app)
     if app.typing is none { shortcuts(edit app) }
   })
@@ -36,6 +39,7 @@ fn sample_grid(edit app: App) {
       text: wording.cell(design.rows[row][column]),
       style: cell_style(selected, row, column),
     },
+    is_marked: (row, column) => app.sample_repeats().has(Cell { row, column }),
   )
   app.cursor = cursor
 }

@@ -1,6 +1,10 @@
 import ./design { Design }
 import ./learner { Learner, backspace, down, escape, left, right, up }
-import ./samples { FewRows, SmallRule, design_of, plain_conflict }
+import ./samples {
+  FewRows, FewRules, SmallRule, design_of, fitting_design, marked_line, orders, plain_conflict,
+  plain_repeats, plainly_kept, sample_pieces,
+}
+import ./rules
 
 test "a cell changes at every key, and Esc puts it back" {
   var learner = Learner()
@@ -101,4 +105,84 @@ test "just the two rows that break the selected rule are marked, where they agre
   expect learner.marked_in("Sample", style => style.color == :red) == numbered
   expect learner.marked_in("Sample", style => style.color == :yellow) == agreeing
   expect learner.marked_in("Sample", style => style.underline) == differing
+}
+
+test "repeats are marked and counted as their rules are confirmed" {
+  var learner = Learner()
+  expect learner.sees("╭ Sample ─") and not learner.lines_in("Sample").join("").contains("*")
+
+  learner.toggle_rule("product → price")
+  expect learner.sees("╭ Sample: 4 repeats ─")
+  expect learner.lines_in("Sample")[1..] == [
+    "1 1001 Ada Leeds PEN 2.50 4",
+    "2 1001 Ada Leeds INK 6.00 1",
+    "3 1002 Ben York PEN *2.50 1",
+    "4 1002 Ben York PAD 3.75 1",
+    "5 1003 Cleo Leeds INK *6.00 1",
+    "6 1004 Ada Leeds PAD *3.75 4",
+    "7 1004 Ada Leeds PEN *2.50 1",
+  ]
+
+  learner.toggle_rule("order → customer")
+  learner.toggle_rule("customer → city")
+  expect learner.sees("╭ Sample: 11 repeats ─")
+  expect learner.lines_in("Sample")[1..] == [
+    "1 1001 Ada Leeds PEN 2.50 4",
+    "2 1001 *Ada *Leeds INK 6.00 1",
+    "3 1002 Ben York PEN *2.50 1",
+    "4 1002 *Ben *York PAD 3.75 1",
+    "5 1003 Cleo Leeds INK *6.00 1",
+    "6 1004 Ada *Leeds PAD *3.75 4",
+    "7 1004 *Ada *Leeds PEN *2.50 1",
+  ]
+}
+
+test "a rule makes no repeats while it's broken, even in the middle of typing" {
+  var learner = Learner(orders())
+  learner.press("{down.repeat(2)}{right.repeat(4)}\r")
+  expect learner.sees("3 1002 Ben York PEN *2.50 1")
+  for keys in ["{backspace}{backspace}75", "\r"] {
+    learner.press(keys)
+    expect learner.sees("confirmed, broken product → price") and learner.sees("Sample: 7 repeats")
+    expect not ["*2.", "*3.", "*6."].any(price => learner.sees(price))
+  }
+
+  learner.press("u")
+  expect learner.sees("Sample: 11 repeats")
+}
+
+test "a copied row repeats just what the rules decide" {
+  var learner = Learner(orders())
+  learner.press("c")
+  expect learner.sees("Sample: 14 repeats") and learner.sees("2 1001 *Ada *Leeds PEN *2.50 4 ")
+}
+
+test "one repeat is counted in the singular" {
+  learner = Learner(samples.linked_by_third_row())
+  expect learner.sees("╭ Sample: 1 repeat ─")
+  expect learner.lines_in("Sample")[1..] == ["1 1 p x", "2 2 q x", "3 1 q *x", "4 3 r x"]
+}
+
+test "a repeat keeps its mark when the sample has scrolled both ways" {
+  rows = List.filled_by(30, row => List.filled_by(12, at => "value{at}-{row % 29}"))
+  var design = Design.new(List.filled_by(12, at => "c{at}"), rows)
+  for decided in 1..12 { design.confirm(rules.Rule { given: [0], decided }) }
+  var learner = Learner(design)
+  learner.press(down.repeat(29) + right.repeat(11))
+  expect learner.lines_in("Sample").filter(line => line.contains("*"))
+    == ["30 *value6-0 *value7-0 *value8-0 *value9-0 *value10-0 *value11-0"]
+}
+
+test "the sample's marks and title are the plain version's" (small: FewRows, picks: FewRules) {
+  var learner = Learner(fitting_design(small, picks))
+
+  // Retyping a cell may break some rules.
+  if small.size > 0 { learner.press(each("", "{backspace}1")) }
+
+  design = learner.app.design()
+  pieces = sample_pieces(design)
+  found = plain_repeats([pieces], plainly_kept(design))
+  expect learner.lines_in("Sample")[1..]
+    == List.filled_by(pieces.size, row => "{row + 1} {marked_line(pieces[row], 0, row, found)}")
+  expect learner.sees(if found.is_empty() { "╭ Sample ─" } else { "Sample: {found.size} repeat" })
 }

@@ -130,6 +130,15 @@ pub fn plain_repeats(tables: [List<Piece>], rules: [Rule]) -> Map<Cell, Cell> {
   found
 }
 
+// A row of a table as it's drawn, with a * before each repeat.
+pub fn marked_line(piece: Piece, table: Size, row: Size, found: Map<Cell, Cell>) -> Text {
+  columns_of(31)
+    .filter_map(column => {
+      (if found.has(Cell { table, row, column }) { "*" } else { "" }) + try piece[column]
+    })
+    .join(" ")
+}
+
 // Drops the rows that would break its rules, so that all of them are in use.
 pub fn fitting_design(small: [SmallRow], picks: [SmallRule]) -> Design {
   all = design_of(small, picks)

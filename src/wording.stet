@@ -23,6 +23,8 @@ pub fn rule(said: Rule, names: [Text]) -> Text {
 
 pub fn rows(conflict: Conflict) -> Text { "rows {conflict.first + 1} and {conflict.second + 1}" }
 
+pub fn repeats(count: Size) -> Text { count.with_noun("repeat", "repeats") }
+
 pub fn status(finding: Finding) -> Text {
   label = if finding.is_confirmed { "confirmed" } else { "guess" }
   if finding.is_broken() { "{label}, broken" } else { copy label }

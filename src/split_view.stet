@@ -5,16 +5,18 @@ import ./app { App }
 import ./design { Design }
 import ./grid { Column, Grid }
 import ./proposal { key_of, rules_across_tables }
+import ./repeats { Cell }
 import ./trial { Trial, Verdict }
 import ./wording
 
 const false_style = Style { color: :red, bold: true }
 const caution = Style { color: :yellow }
 
-table verdict_style(verdict: Verdict) -> Style {
-  :guaranteed                            => Style { color: :green }
-  :invents_rows                          => false_style
-  :lucky or :undecided or :leaves_out(_) => caution
+table verdict_style(verdict: Verdict, has_repeats: Bool) -> Style {
+  :guaranteed                            | false => Style { color: :green }
+  :guaranteed                            | true  => caution
+  :invents_rows                          | _     => false_style
+  :lucky or :undecided or :leaves_out(_) | _     => caution
 }
 
 pub fn show_proposal(edit app: App) {
@@ -103,18 +105,27 @@ fn own_results(edit app: App) {
         verdict_line(trial.value, app.design())
       }
 
-      if app.shows_tables {
-        tables_grid(edit app, trial.value)
-      } else {
-        rejoined_grid(edit app, trial.value)
-      }
+      ui.with_size((_, rows) => {
+        show_notes(own_notes(trial.value), rows / 2)
+        if app.shows_tables {
+          tables_grid(edit app, trial.value)
+        } else {
+          rejoined_grid(edit app, trial.value)
+        }
+      })
 
       if ui.is_pressed(:tab, help: "edit split") { ui.focus("split") }
     },
   )
 }
 
-fn proposal_notes(app: App, trial: Trial) -> List<Text> {
+fn own_notes(trial: Trial) -> List<Run> {
+  if trial.tables.is_empty() { return [] }
+  style = if trial.repeats.is_empty() { Style {} } else { caution }
+  [Run { text: wording.repeats_by_table(trial), style }]
+}
+
+fn proposal_notes(app: App, trial: Trial) -> List<Run> {
   names = app.design().names
   var notes = List<Text>()
   left_out = app.review().findings.filter_map(finding => {
@@ -137,14 +148,14 @@ fn proposal_notes(app: App, trial: Trial) -> List<Text> {
     notes.push("The rules in use repeat no fact, so the table stays whole.")
   }
 
-  notes
+  notes.map(text => Run { text, style: caution })
 }
 
 // A note that needs more than its share of the rows ends in an ellipsis.
-fn show_notes(notes: [Text], rows: Size) {
+fn show_notes(notes: [Run], rows: Size) {
   for note in notes {
     share = max(rows / notes.size, 1)
-    ui.column(height: :at_most(share), children: () => ui.text(note, style: caution))
+    ui.column(height: :at_most(share), children: () => ui.text(note.text, style: note.style))
   }
 }
 
@@ -164,11 +175,15 @@ fn tables_grid(edit app: App, trial: Trial) {
   }
 
   row_count = trial.stored.map(rows => rows.size).max() else 0
+  is_numbered = app.screen == :own_split
   app.tables_cursor = grid.show(
     "tables",
-    Grid { columns, row_count, label_width: 0 },
+    Grid { columns, row_count, label_width: if is_numbered { "{row_count}".size } else { 0 } },
     app.tables_cursor,
-    label: _ => Run { text: "" },
+    label: row => Run {
+      text: if is_numbered { "{row + 1}" } else { "" },
+      style: Style { dim: true },
+    },
     cell: (row, column) => {
       (at, position) = places[column]
       Run {
@@ -179,11 +194,17 @@ fn tables_grid(edit app: App, trial: Trial) {
         },
       }
     },
+    is_marked: (row, column) => {
+      trial.repeats.has(Cell { table: places[column].0, row, column: places[column].1 })
+    },
   )
 }
 
 fn verdict_line(trial: Trial, design: Design) {
-  ui.text(wording.verdict(trial, design), style: verdict_style(trial.verdict))
+  ui.text(
+    wording.verdict(trial, design),
+    style: verdict_style(trial.verdict, not trial.repeats.is_empty()),
+  )
 }
 
 // The false rows come first, each with the rows of the sample that it's made of.

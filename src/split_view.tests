@@ -1,6 +1,9 @@
 import ./learner { Learner, backspace, down, left, right }
 import ./rules { Rule }
-import ./samples { FewRows, FewRules, Mask, design_of, plain_join, split_of }
+import ./samples {
+  FewRows, FewRules, Mask, design_of, fitting_design, marked_line, orders, plain_join,
+  plain_repeats, plainly_kept, split_of, split_pieces,
+}
 import ./guarantee
 
 fn with_intended_rules() -> Learner {
@@ -95,7 +98,7 @@ test "her own split shows its false rows, and where they come from" {
   expect learner.sees("Rejoining invents 5 false rows.")
   expect learner.sees("false 1001 Cleo Leeds PEN 2.50 4 1 + 5")
   learner.press("v")
-  expect learner.sees("│ 1002 York PEN 2.50 1 Cleo Leeds │")
+  expect learner.sees("│ 3 1002 York PEN 2.50 1 Cleo Leeds │")
 }
 
 test "a table with no columns adds no row to what a false row is made of" {
@@ -188,7 +191,7 @@ fn with_split(small: FewRows, picks: FewRules, masks: FewMasks) -> Learner {
   Learner(design, (170, 260))
 }
 
-test "each smaller table shows its distinct rows, and its key" (
+test "each smaller table shows its distinct rows, its repeats and its key" (
   small: FewRows,
   picks: FewRules,
   masks: FewMasks,
@@ -199,16 +202,23 @@ test "each smaller table shows its distinct rows, and its key" (
     each(("2", "Proposed", trial.proposed_tables(design)), ("3v", "Your tables", copy design.split))
   learner.press(keys)
 
-  // The tables stand side by side, each with its columns' names on top.
-  pieces = tables.map(table => {
-    Set.of(([design.names] + design.rows).map(row => table.map(at => row[at]).join(" "))).keys()
-  })
+  kept = plainly_kept(design)
+  pieces = split_pieces(design.rows, tables)
+  found = plain_repeats(pieces, kept)
 
-  height = pieces.map(lines => lines.size).max() else 0
-  expect learner.lines_in(title).last_items(height)
-    == List.filled_by(height, line => pieces.filter_map(lines => copy lines.get(line)).join(" "))
+  // The tables stand side by side, each with its columns' names on top. Her own have row numbers.
+  names = tables.flat_map(table => table.map(at => design.names[at])).join(" ")
+  var expected: List<Text> = [names]
+  for row in 0..(pieces.map(rows => rows.size).max() else 0) {
+    var parts: List<Text> = if keys == "3v" { ["{row + 1}"] } else { [] }
+    for table, rows in pieces {
+      if rows.get(row) is some(piece) { parts.push(marked_line(piece, table, row, found)) }
+    }
 
-  kept = design.confirmed.filter(rule => samples.plainly_fits(rule, design.rows))
+    expected.push(parts.join(" "))
+  }
+
+  expect learner.lines_in(title).last_items(expected.size) == expected
   expect learner.marked_in(title, style => style.underline)
     == [tables.flat_map(table => key_of(table, kept)).map(at => design.names[at]).join(" ")]
 }
@@ -231,9 +241,9 @@ test "the rejoin shows each row once, and each false row's sources" (
     "false {row.join(" ")} {sources.map(at => "{at + 1}").join(" + ")}"
   })
 
-  // The verdict and the columns' names come first.
+  // The verdict, the count of repeats and the columns' names come first.
   lines = learner.lines_in("Rejoined")
-  expect lines.size == 2 + expected.size and lines[2..].sorted() == expected.sorted()
+  expect lines.size == 3 + expected.size and lines[3..].sorted() == expected.sorted()
   false_count = joined.count(row => not design.rows.has(row))
   expect lines[0].starts_with(
     if false_count > 0 {
@@ -273,6 +283,98 @@ test "however long its notes are, the proposal shows each of them, and its first
   heading = lines.find_where(line => line.starts_with("Table 1"))
   expect heading is some(at) and at + 2 < lines.size
   for note in proposal_notes(learner.app, trial.try_proposal(design)) {
-    expect learner.sees(note.words().list()[..2].join(" "))
+    expect learner.sees(note.text.words().list()[..2].join(" "))
   }
+}
+
+fn on_own_tables(design: Design) -> Learner {
+  var learner = Learner(design)
+  learner.press("3v")
+  learner
+}
+
+test "a copy of the proposal is green, and has no repeats" {
+  var learner = Learner(orders())
+  learner.press("2p")
+  expect learner
+    .marked_in("Rejoined", style => style.color == :green)
+    .join(" ")
+    .ends_with("It will for any sample that keeps the confirmed rules.")
+  expect learner.sees("No repeats in these rows.")
+}
+
+test "one big table keeps the verdict's words, in yellow" {
+  var learner = Learner(orders([[0, 1, 2, 3, 4, 5]]))
+  (keys, title) = each(("3", "Rejoined"), ("3v", "Your tables"), ("c3", "Rejoined"))
+  learner.press(keys)
+  expect learner.marked_in(title, style => style.color == :yellow).join(" ")
+    == "Rejoining gives back exactly the sample's 7 distinct rows. It will for any sample that "
+      + "keeps the confirmed rules. 11 repeats: 11 in Table 1."
+}
+
+test "a fact repeats through a column that its table lacks" {
+  var learner = on_own_tables(orders([[0, 2, 3, 5], [0, 1], [3, 4]]))
+  expect learner.sees("│ 3 repeats: 3 in Table 1. │")
+  expect learner.lines_in("Your tables").last_items(7) == [
+    "1 1001 Leeds PEN 4 1001 Ada PEN 2.50",
+    "2 1001 *Leeds INK 1 1002 Ben INK 6.00",
+    "3 1002 York PEN 1 1003 Cleo PAD 3.75",
+    "4 1002 *York PAD 1 1004 Ada",
+    "5 1003 Leeds INK 1",
+    "6 1004 Leeds PAD 4",
+    "7 1004 *Leeds PEN 1",
+  ]
+
+  learner.press("1")
+  expect learner.sees("guess order → city")
+}
+
+test "a fact repeats from one table to another, and is counted though a column is left out" {
+  var learner = on_own_tables(orders([[0, 3, 5], [0, 1, 2], [3, 4], [3, 4]]))
+  expect learner.sees("│ 4 repeats: 1 in Table 2, 3 in Table 4. │")
+
+  // The last price is past the panel's edge.
+  learner.press("\t{right.repeat(9)}")
+  expect learner.lines_in("Your tables").filter(line => line.contains("*")) == [
+    "1 4 1001 Ada Leeds PEN 2.50 PEN *2.50",
+    "2 1 1002 Ben York INK 6.00 INK *6.00",
+    "3 1 1003 Cleo Leeds PAD 3.75 PAD *3.75",
+    "4 1 1004 Ada *Leeds",
+  ]
+
+  learner.press("\t{down}{down}dd" + each("", "v"))
+  expect learner.sees("Not in any table yet: price. │ │ 1 repeat: 1 in Table 2. │")
+}
+
+test "repeats wait for a table, and for a rule that isn't broken" {
+  var learner = Learner(each(Design.example(), samples.shipments()))
+  learner.press(each("3", "3v"))
+  expect not learner.sees("repeat")
+  learner.press("a")
+  expect learner.sees("Confirm a rule to see repeats.")
+}
+
+test "both views count the plain version's repeats, and are only green with none" (
+  small: FewRows,
+  picks: FewRules,
+  masks: FewMasks,
+) {
+  var design = fitting_design(small, picks)
+  design.set_split(each(split_of(masks), [[0]] + masks.map(mask => samples.columns_of(mask))))
+  var learner = Learner(design, (170, 30))
+  (keys, title) = each(("3", "Rejoined"), ("3v", "Your tables"))
+  learner.press(keys)
+
+  found = plain_repeats(split_pieces(design.rows, design.split), design.confirmed).keys()
+  parts =
+    found.chunks_by(cell => cell.table).map(cells => "{cells.size} in Table {cells[0].table + 1}")
+  expect learner.lines_in(title)[1] == match found.size {
+    0 if design.confirmed.is_empty() => "Confirm a rule to see repeats."
+    0 => "No repeats in these rows."
+    1 => "1 repeat: {parts[0]}."
+    else => "{found.size} repeats: {parts.join(", ")}."
+  }
+
+  expect learner.marked_in(title, style => style.color == :green).is_empty()
+    != (found.is_empty() and learner.sees("It will for any sample"))
 }

@@ -8,6 +8,7 @@ import ./guarantee { is_guaranteed }
 import ./normal_form { store_each_fact_once }
 import ./proposal { propose }
 import ./rejoin { Rejoined, rejoin, stored_rows, stores }
+import ./repeats { Cell, Storage }
 import ./rules { Rule, is_safe }
 
 pub type Verdict =
@@ -29,6 +30,7 @@ pub data Trial {
   rules: List<Rule>,
   rejoined: Rejoined,
   verdict: Verdict,
+  repeats: Set<Cell> = Set(),
 }
 
 // The rejoin is exactly the sample's distinct rows.
@@ -130,6 +132,7 @@ pub fn try_own_split(design: Design) -> Trial {
 
   rules = design.usable_rules()
   stored = design.split.map(table => stored_rows(design.rows, table))
+  repeats = Storage { tables: design.split, stored, rules }.repeats()
   missing = missing_columns(design.split, design.width())
   if not missing.is_empty() {
     nothing = Rejoined { true_rows: [], false_rows: [], is_complete: false }
@@ -139,6 +142,7 @@ pub fn try_own_split(design: Design) -> Trial {
       rules,
       rejoined: nothing,
       verdict: :leaves_out(missing),
+      repeats,
     }
   }
 
@@ -153,7 +157,7 @@ pub fn try_own_split(design: Design) -> Trial {
     :undecided
   }
 
-  Trial { tables: design.split, stored, rules, rejoined, verdict }
+  Trial { tables: design.split, stored, rules, rejoined, verdict, repeats }
 }
 
 // The tables that have a piece of each row. A new table has no columns yet.

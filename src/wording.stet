@@ -121,3 +121,16 @@ pub fn verdict(trial: Trial, design: Design) -> Text {
     :undecided => "The rejoin is too large to check, and {in_use} don't guarantee it."
   }
 }
+
+pub fn repeats_by_table(trial: Trial) -> Text {
+  if trial.rules.is_empty() { return "Confirm a rule to see repeats." }
+  if trial.repeats.is_empty() { return "No repeats in these rows." }
+
+  var counts = List.filled(trial.tables.size, 0), parts = List<Text>()
+  for repeat in trial.repeats { counts[repeat.table] += 1 }
+  for at, count in counts {
+    if count > 0 { parts.push("{count.with_commas()} in Table {at + 1}") }
+  }
+
+  "{repeats(trial.repeats.size)}: {parts.join(", ")}."
+}

@@ -27,8 +27,8 @@ pub fn show_proposal(edit app: App) {
     height: :fill,
     padding: (1, 0),
     children: () => {
-      ui.with_size((_, rows) => {
-        show_notes(proposal_notes(app, trial.value), rows / 2)
+      ui.with_size((columns, rows) => {
+        show_notes(proposal_notes(app, trial.value), columns, rows / 2)
         tables_grid(edit app, trial.value)
       })
 
@@ -105,8 +105,8 @@ fn own_results(edit app: App) {
         verdict_line(trial.value, app.design())
       }
 
-      ui.with_size((_, rows) => {
-        show_notes(own_notes(trial.value), rows / 2)
+      ui.with_size((columns, rows) => {
+        show_notes(own_notes(trial.value), columns, rows / 2)
         if app.shows_tables {
           tables_grid(edit app, trial.value)
         } else {
@@ -128,6 +128,11 @@ fn own_notes(trial: Trial) -> List<Run> {
 fn proposal_notes(app: App, trial: Trial) -> List<Run> {
   names = app.design().names
   var notes = List<Text>()
+  count = app.sample_repeats().size
+  if count > 0 {
+    notes.push("The sample has {wording.repeats(count)}. These tables have none.")
+  }
+
   left_out = app.review().findings.filter_map(finding => {
     conflict = try finding.conflict
     if finding.is_confirmed {
@@ -151,11 +156,19 @@ fn proposal_notes(app: App, trial: Trial) -> List<Run> {
   notes.map(text => Run { text, style: caution })
 }
 
-// A note that needs more than its share of the rows ends in an ellipsis.
-fn show_notes(notes: [Run], rows: Size) {
-  for note in notes {
-    share = max(rows / notes.size, 1)
-    ui.column(height: :at_most(share), children: () => ui.text(note.text, style: note.style))
+// Each note gets a row, and those that need more take turns at the rest. One that's still short of
+// room ends in an ellipsis.
+fn show_notes(notes: [Run], columns: Size, rows: Size) {
+  needs = notes.map(note => tui.wrap([note], max(columns, 1)).size)
+  var shares: List<Size> = List.filled(notes.size, 1)
+  for turn in 1..rows {
+    for at, need in needs {
+      if need > turn and shares.sum() < rows { shares[at] += 1 }
+    }
+  }
+
+  for at, note in notes {
+    ui.column(height: :at_most(shares[at]), children: () => ui.text(note.text, style: note.style))
   }
 }
 

@@ -26,9 +26,31 @@ test "the proposal shows each fact once, and the rows that come back" {
   learner.press("2")
   expect learner.sees("│ order product quantity order customer product price customer city │")
   expect learner.sees("│ 1002 PEN 1 1003 Cleo PAD 3.75 Cleo Leeds │")
-  expect learner.sees("│ 1003 INK 1 │")
+  expect learner.sees("│ 1003 INK 1 ↓ │")
   expect learner.sees("exactly the sample's 7 distinct rows")
     and learner.sees("ok 1001 Ada Leeds PEN 2.50 4")
+}
+
+test "the proposal first says how many repeats it does away with" {
+  (design, first_line) = each(
+    (orders(), "The sample has 11 repeats. These tables have none."),
+    (samples.linked_by_third_row(), "The sample has 1 repeat. These tables have none."),
+    (samples.shipments(), "Not used: order_number + product_code → quantity_shipped, which rows 4"),
+  )
+
+  var learner = Learner(design)
+  learner.press("2")
+  expect learner.lines_in("Proposed")[0].starts_with(first_line)
+}
+
+test "a long note gets the rows that the count of repeats doesn't need" {
+  var design = orders()
+  for decided in [0, 1, 2, 3] { design.confirm(Rule { given: [5], decided }) }
+  var learner = Learner(design)
+  learner.press("2")
+  lines = learner.lines_in("Proposed")
+  expect lines[0].starts_with("The sample has") and lines[4].starts_with("Table 1")
+  expect lines[1..4].join(" ").ends_with("quantity → product, which rows 2 and 3 break.")
 }
 
 test "tables with short names keep their numbers" {

@@ -4,7 +4,7 @@ import extra/tui { Run, Style }
 import ./app { App }
 import ./design { Design }
 import ./grid { Column, Grid }
-import ./proposal { key_of, rules_across_tables }
+import ./proposal { key_of }
 import ./repeats { Cell }
 import ./trial { Trial, Verdict }
 import ./wording
@@ -106,7 +106,7 @@ fn own_results(edit app: App) {
       }
 
       ui.with_size((columns, rows) => {
-        show_notes(own_notes(trial.value), columns, rows / 2)
+        show_notes(own_notes(trial.value, app.design().names), columns, rows / 2)
         if app.shows_tables {
           tables_grid(edit app, trial.value)
         } else {
@@ -119,10 +119,12 @@ fn own_results(edit app: App) {
   )
 }
 
-fn own_notes(trial: Trial) -> List<Run> {
+fn own_notes(trial: Trial, names: [Text]) -> List<Run> {
   if trial.tables.is_empty() { return [] }
   style = if trial.repeats.is_empty() { Style {} } else { caution }
-  [Run { text: wording.repeats_by_table(trial), style }]
+  var notes: List<Run> = [Run { text: wording.repeats_by_table(trial), style }]
+  if wording.join_note(trial, names) is some(text) { notes.push(Run { text, style: caution }) }
+  notes
 }
 
 fn proposal_notes(app: App, trial: Trial) -> List<Run> {
@@ -144,8 +146,7 @@ fn proposal_notes(app: App, trial: Trial) -> List<Run> {
 
   if not left_out.is_empty() { notes.push("Not used: {left_out.join("; ")}.") }
 
-  across = rules_across_tables(trial.tables, trial.rules).map(rule => wording.rule(rule, names))
-  if not across.is_empty() { notes.push("Only a join can check: {across.join("; ")}.") }
+  if wording.join_note(trial, names) is some(note) { notes.push(note) }
 
   if app.design().confirmed.is_empty() {
     notes.push("Guesses aren't enough to split on. Press 1 and Tab, and confirm a rule.")

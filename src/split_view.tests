@@ -1,4 +1,5 @@
-import ./learner { Learner, backspace, down, left, right }
+import ./columns { Columns }
+import ./learner { Learner, backspace, down, end, left, right }
 import ./rules { Rule }
 import ./samples {
   FewRows, FewRules, Mask, design_of, fitting_design, marked_line, orders, plain_join,
@@ -264,7 +265,7 @@ test "the rejoin shows each row once, and each false row's sources" (
   })
 
   // The verdict, the count of repeats and the columns' names come first.
-  lines = learner.lines_in("Rejoined")
+  lines = learner.lines_in("Rejoined").filter(line => not line.starts_with("Only a join"))
   expect lines.size == 3 + expected.size and lines[3..].sorted() == expected.sorted()
   false_count = joined.count(row => not design.rows.has(row))
   expect lines[0].starts_with(
@@ -337,9 +338,10 @@ test "one big table keeps the verdict's words, in yellow" {
 test "a fact repeats through a column that its table lacks" {
   var learner = on_own_tables(orders([[0, 2, 3, 5], [0, 1], [3, 4]]))
   expect learner.sees("│ 3 repeats: 3 in Table 1. │")
-  expect learner.lines_in("Your tables").last_items(7) == [
-    "1 1001 Leeds PEN 4 1001 Ada PEN 2.50",
-    "2 1001 *Leeds INK 1 1002 Ben INK 6.00",
+  expect learner.sees("│ 1 1001 Leeds PEN 4 1001 Ada PEN 2.50 │")
+  learner.press("\t{end}")
+  expect learner.lines_in("Your tables").last_items(6) == [
+    "2 1001 *Leeds INK 1 1002 Ben INK 6.00 ↑",
     "3 1002 York PEN 1 1003 Cleo PAD 3.75",
     "4 1002 *York PAD 1 1004 Ada",
     "5 1003 Leeds INK 1",
@@ -399,4 +401,31 @@ test "both views count the plain version's repeats, and are only green with none
 
   expect learner.marked_in(title, style => style.color == :green).is_empty()
     != (found.is_empty() and learner.sees("It will for any sample"))
+}
+
+test "her split names the rules that only a join can check, unless it leaves out a column" {
+  var learner = Learner(orders([[0, 2, 3, 5], [0, 1], [3, 4]]))
+  learner.press(each("3", "3v"))
+  expect learner.sees("│ 3 repeats: 3 in Table 1. │ │ Only a join can check: customer → city. │")
+  learner.press("{down}{down}d")
+  expect learner.sees("Not in any table yet: price.") and not learner.sees("Only a join")
+  learner.press("p")
+  expect not learner.sees("Only a join")
+}
+
+test "a broken rule isn't among those that only a join can check" {
+  var design = orders([[0, 2, 3, 5], [0, 1], [3, 4]])
+  design.set_cell(0, 2, "Hull")
+  expect not on_own_tables(design).sees("Only a join")
+}
+
+test "however long its notes are, her split shows each of them, and its first two rows" {
+  tables: List<Columns> = [[0, 2], [0, 1], [3, 4, 5]]
+  var design = orders(List.filled_by(each(3, 12, 40), at => tables[at % 3]))
+  name_size = each(1, 40)
+  for at, name in copy design.names { design.rename(at, name.repeat(name_size)) }
+  learner = on_own_tables(design)
+  lines = learner.lines_in("Your tables")
+  expect learner.sees("repeats: 2 in Table 3") and learner.sees("Only a join can check:")
+  expect lines.any(line => line.starts_with("2 1002"))
 }

@@ -6,7 +6,7 @@ import ./columns {
 import ./design { Design }
 import ./guarantee { is_guaranteed }
 import ./normal_form { store_each_fact_once }
-import ./proposal { propose }
+import ./proposal { propose, rules_across_tables }
 import ./rejoin { Rejoined, rejoin, stored_rows, stores }
 import ./repeats { Cell, Storage }
 import ./rules { Rule, is_safe }
@@ -31,6 +31,8 @@ pub data Trial {
   rejoined: Rejoined,
   verdict: Verdict,
   repeats: Set<Cell> = Set(),
+  // The rules that only a join can check. There's no join, and so none, if a column is left out.
+  across: List<Rule> = [],
 }
 
 // The rejoin is exactly the sample's distinct rows.
@@ -104,7 +106,9 @@ pub fn try_proposal(design: Design) -> Trial {
     normal_form.is_stored_once(rule, table, stored[at], design.kept_rules())
   }
 
-  Trial { tables, stored, rules: design.usable_rules(), rejoined, verdict: :guaranteed }
+  rules = design.usable_rules()
+  across = rules_across_tables(tables, rules)
+  Trial { tables, stored, rules, rejoined, verdict: :guaranteed, across }
 }
 
 pub fn try_own_split(design: Design) -> Trial {
@@ -157,7 +161,8 @@ pub fn try_own_split(design: Design) -> Trial {
     :undecided
   }
 
-  Trial { tables: design.split, stored, rules, rejoined, verdict, repeats }
+  across = rules_across_tables(design.split, rules)
+  Trial { tables: design.split, stored, rules, rejoined, verdict, repeats, across }
 }
 
 // The tables that have a piece of each row. A new table has no columns yet.

@@ -134,3 +134,8 @@ pub fn repeats_by_table(trial: Trial) -> Text {
 
   "{repeats(trial.repeats.size)}: {parts.join(", ")}."
 }
+
+pub fn join_note(trial: Trial, names: [Text]) -> Text? {
+  if trial.across.is_empty() { return none }
+  "Only a join can check: {trial.across.map(it => rule(it, names)).join("; ")}."
+}

@@ -50,6 +50,18 @@ pub fn has_all(columns: [Size], wanted: [Size]) -> Bool {
   wanted.all(column => columns.has(column))
 }
 
+// Drops columns one at a time, the last first, for as long as what's left passes the test.
+pub fn shrink(columns: [Size], passes: fn([Size]) -> Bool) -> Columns {
+  var kept = copy columns
+  while kept.find_last_where(column => passes(without(kept, column))) is some(spare) {
+    invariant includes(columns, kept)
+
+    kept = without(kept, kept[spare])
+  }
+
+  kept
+}
+
 // Some row of the sample has this row's values in these columns.
 pub spec fn appears(row: [Text], sample: [Row], columns: [Size]) -> Bool {
   any source in sample { agree(row, source, columns) }

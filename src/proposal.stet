@@ -5,7 +5,7 @@
 // facts that they decide repeat with them. Here they're called a partial key. Each cut moves those
 // facts to a table of their own, until no partial key is left, which is Boyce-Codd normal form.
 import ./columns {
-  Columns, Row, all_columns, appears, covers, has_all, includes, is_in_join, without,
+  Columns, Row, all_columns, appears, covers, has_all, includes, is_in_join, shrink, without,
 }
 import ./normal_form {
   are_apart, decides_all, hide_repeat, holds_fact, is_normal, repeats_fact, share_no_fact,
@@ -47,18 +47,6 @@ fn is_partial_key(rules: [Rule], given: [Size], table: [Size]) -> Bool {
   if not has_all(table, given) { return false }
   decided = closure(rules, given)
   table.any(column => decided.has(column) and not given.has(column)) and not has_all(decided, table)
-}
-
-// Drops columns one at a time, the last first, for as long as what's left passes the test.
-fn shrink(columns: [Size], passes: fn([Size]) -> Bool) -> Columns {
-  var kept = copy columns
-  while kept.find_last_where(column => passes(without(kept, column))) is some(spare) {
-    invariant includes(columns, kept)
-
-    kept = without(kept, kept[spare])
-  }
-
-  kept
 }
 
 // Returns columns that are enough to pick out one row of the table, with none to spare.

@@ -3,10 +3,9 @@ import extra/term_ui as ui
 import extra/tui { Run, Style }
 import ./app { App }
 import ./design { Design }
+import ./reading_dialog
 import ./review { Finding, Review }
 import ./wording
-
-const more_style = Style { color: :cyan, bold: true }
 
 pub fn show(edit app: App) {
   ui.row(height: :fill, children: () => {
@@ -34,32 +33,10 @@ fn rule_and_reason(finding: Finding, design: Design) -> List<Run> {
   ]
 }
 
-// The dialog covers the screen, so that the arrows of the sample can't be taken for its own.
 pub fn show_in_full(edit app: App, finding: Finding) {
-  ui.dialog("reading", "Rule in full", width: :fill, height: :fill, gap: 1, children: () => {
-    label = Run { text: wording.status(finding) + "\n", style: style_of(finding) }
-    runs = [label] + rule_and_reason(finding, app.design())
-    var row_count: Size = 0
-    ui.with_size((columns, _) => {
-      // The last column is for the scrollbar.
-      rows = tui.wrap(runs, max(columns - 1, 1))
-      row_count = rows.size
-      ui.scroll_list("in full", rows.size, at => {
-        var row = copy rows[at]
-        tui.trim_row_end(edit row)
-        ui.styled_text(row)
-      })
-    })
-
-    if ui.is_pressed(:escape, help: "close") { app.dialog = none }
-    ui.row(gap: 2, children: () => {
-      ui.key_help()
-      ui.spacer()
-      (first, end) = ui.visible_items("in full")
-      if first > 0 { ui.label("↑ more", style: more_style) }
-      if end < row_count { ui.label("↓ more", style: more_style) }
-    })
-  })
+  label = Run { text: wording.status(finding) + "\n", style: style_of(finding) }
+  runs = [label] + rule_and_reason(finding, app.design())
+  reading_dialog.show(edit app, "Rule in full", runs)
 }
 
 fn title(review: Review) -> Text {

@@ -4,7 +4,7 @@ import ./columns { Columns, toggled, without }
 import ./design { Design }
 import ./design_file { SaveResult }
 import ./grid { Cursor, title_row }
-import ./repeats { Cell, Storage }
+import ./repeats { Cell, Explanation, Storage }
 import ./review { Finding, Review, review }
 import ./rules { Rule }
 import ./trial { Trial, proposed_tables, try_own_split, try_proposal }
@@ -40,6 +40,7 @@ pub data SaveRequest { name: Text? = none, overwrites: Bool = false, then_quits:
 pub type Dialog =
   | write_rule(Draft)
   | read_rule(Finding)
+  | read_repeat(Explanation)
   | quit_unsaved
   | save_as(typed: Text, then_quits: Bool)
   | overwrite(question: Text, SaveRequest)
@@ -253,6 +254,16 @@ pub fn App.cancel_typing(edit self) {
 pub fn App.read_selected_rule(edit self) {
   finding = copy @selected_finding() else return
   @dialog = :read_rule(finding)
+}
+
+// The cell is in the split that the screen shows, or else in the sample.
+pub fn App.read_repeat(edit self, cell: Cell) {
+  storage = if @trial is some(trial) { trial.storage() } else { Storage.of_sample(@design()) }
+  if storage.explain(cell) is some(explanation) { @dialog = :read_repeat(explanation) }
+}
+
+pub fn App.read_repeat_in_sample(edit self) {
+  if @cursor_row() is some(row) { @read_repeat(Cell { row, column: @cursor.column }) }
 }
 
 // Confirms the selected rule, or makes it a guess again.

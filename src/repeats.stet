@@ -1,5 +1,5 @@
 // Finds the facts that are stored more than once, in the sample or in a split.
-import ./columns { Columns, Row, all_columns, has_all, project }
+import ./columns { Columns, Row, all_columns, has_all, project, shrink }
 import ./design { Design }
 import ./rules { Rule, closure }
 
@@ -80,4 +80,26 @@ pub fn Storage.repeats(self) -> Set<Cell> {
   }
 
   found
+}
+
+// Why a cell is a repeat. `first` is in the first row that shares its fact, and `given` are columns
+// that decide the fact, with none to spare. `values` is the cell's own row.
+pub data Explanation { first: Cell, given: Columns, values: Row }
+
+// Returns none if the cell isn't a repeat.
+pub fn Storage.explain(self, cell: Cell) -> Explanation? {
+  (column, values) = (cell.column, try @stored[cell.table].get(cell.row))
+  if not @tables[cell.table].has(column) { return none }
+  for table in 0..cell.table + 1 {
+    if not @tables[table].has(column) { continue }
+    others = others_in_both(@tables[table], @tables[cell.table], column)
+    for row in 0..if table == cell.table { cell.row } else { @stored[table].size } {
+      shared = agreeing(@stored[table][row], values, others)
+      if not is_decided(column, shared, @rules) { continue }
+      given = shrink(shared, fewer => is_decided(column, fewer, @rules))
+      return Explanation { first: Cell { table, row, column }, given, values }
+    }
+  }
+
+  none
 }

@@ -65,3 +65,32 @@ test "the plain version finds no repeat in the proposal" (small: SomeRows, picks
   tables = trial.proposed_tables(design)
   expect plain_repeats(split_pieces(design.rows, tables), plainly_kept(design)).is_empty()
 }
+
+test "an explanation has the first row that shares the fact, and just enough columns" (
+  small: SomeRows,
+  picks: FewRules,
+  masks: FewMasks,
+) {
+  design = fitting_design(small, picks)
+  tables = masks.map(mask => columns_of(mask))
+  (storage, pieces) = each(
+    (Storage.of_sample(design), List.filled(1, sample_pieces(design))),
+    (storage_of(design, tables), split_pieces(design.rows, tables)),
+  )
+
+  expected = plain_repeats(pieces, design.confirmed)
+  for table, rows in pieces {
+    for row in 0..=rows.size {
+      for column in 0..samples.width {
+        cell = Cell { table, row, column }
+        expect storage.explain(cell)?.first == expected.get(cell)
+        Explanation { first, given, values } = storage.explain(cell) else continue
+        for at in given + [column] {
+          expect rows[row][at] == values[at] and pieces[first.table][first.row][at] == values[at]
+          rest = Rule { given: given.filter(other => other != at), decided: column }
+          expect samples.plainly_implies(design.confirmed, rest) == (at == column)
+        }
+      }
+    }
+  }
+}

@@ -9,7 +9,7 @@ import ./wording
 
 pub fn show(edit app: App, height: ui.Length) {
   count = app.sample_repeats().size
-  title = if count == 0 { "Sample" } else { "Sample: {wording.repeats(count)}" }
+  title = if count == 0 { "Sample" } else { "Sample: {wording.repeat_count(count)}" }
   ui.panel(title, height: height, padding: (1, 0), children: () => {
     sample_grid(edit app)
     if app.typing is none { shortcuts(edit app) }
@@ -66,6 +66,10 @@ fn shortcuts(edit app: App) {
   if ui.is_pressed(:enter, help: "edit") { app.start_typing() }
   if ui.is_pressed(:backspace, help: "retype") or ui.is_pressed(:delete) {
     app.start_typing(keeps_text: false)
+  }
+
+  if not app.sample_repeats().is_empty() and ui.is_pressed(:char('?'), help: "explain *") {
+    app.read_repeat_in_sample()
   }
 
   if ui.is_pressed(:char('a'), help: "add row") { app.add_row() }

@@ -132,7 +132,7 @@ fn proposal_notes(app: App, trial: Trial) -> List<Run> {
   var notes = List<Text>()
   count = app.sample_repeats().size
   if count > 0 {
-    notes.push("The sample has {wording.repeats(count)}. These tables have none.")
+    notes.push("The sample has {wording.repeat_count(count)}. These tables have none.")
   }
 
   left_out = app.review().findings.filter_map(finding => {
@@ -208,10 +208,17 @@ fn tables_grid(edit app: App, trial: Trial) {
         },
       }
     },
-    is_marked: (row, column) => {
-      trial.repeats.has(Cell { table: places[column].0, row, column: places[column].1 })
-    },
+    is_marked: (row, column) => trial.repeats.has(cell_at(places, row, column)),
   )
+
+  if not trial.repeats.is_empty() and ui.is_pressed(:char('?'), help: "explain *") {
+    app.read_repeat(cell_at(places, Size(app.tables_cursor.row), app.tables_cursor.column))
+  }
+}
+
+// `places` has the table and the sample's column for each column of the grid.
+fn cell_at(places: [(Size, Size)], row: Size, column: Size) -> Cell {
+  Cell { table: places[column].0, row, column: places[column].1 }
 }
 
 fn verdict_line(trial: Trial, design: Design) {

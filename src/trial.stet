@@ -165,6 +165,10 @@ pub fn try_own_split(design: Design) -> Trial {
   Trial { tables: design.split, stored, rules, rejoined, verdict, repeats, across }
 }
 
+pub fn Trial.storage(self) -> Storage {
+  Storage { tables: @tables, stored: @stored, rules: @rules }
+}
+
 // The tables that have a piece of each row. A new table has no columns yet.
 pub fn Trial.filled_tables(self) -> List<Columns> { @tables.filter(table => not table.is_empty()) }
 

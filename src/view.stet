@@ -1,14 +1,17 @@
 // The whole screen, and the keys that work everywhere.
 import unicode
 import extra/term_ui as ui
-import extra/tui { Style }
+import extra/tui { Run, Style }
 import ./app { App, Draft, SaveRequest, Screen }
 import ./design { Design }
 import ./design_file { SaveResult }
+import ./reading_dialog
+import ./repeats { Explanation }
 import ./rule_dialog
 import ./rules_view
 import ./sample_view
 import ./split_view
+import ./wording
 
 // This runs again after every key, so it changes the state only inside a handler.
 pub fn show(edit app: App, save: fn(Design, SaveRequest) -> SaveResult) {
@@ -31,6 +34,7 @@ pub fn show(edit app: App, save: fn(Design, SaveRequest) -> SaveResult) {
   match copy app.dialog {
     some(:write_rule(draft)) => rule_dialog.show(edit app, draft)
     some(:read_rule(finding)) => rules_view.show_in_full(edit app, finding)
+    some(:read_repeat(explanation)) => repeat_dialog(edit app, explanation)
     some(:quit_unsaved) => quit_dialog(edit app, save)
     some(:save_as(typed, then_quits)) => save_as_dialog(edit app, typed, then_quits, save)
     some(:overwrite(question, request)) => overwrite_dialog(edit app, question, request, save)
@@ -68,6 +72,11 @@ fn carry_out(edit app: App, request: SaveRequest, save: fn(Design, SaveRequest) 
   outcome = save(app.design(), request)
   app.record_save(request, outcome)
   if request.then_quits and outcome is :saved { ui.quit() }
+}
+
+fn repeat_dialog(edit app: App, explanation: Explanation) {
+  text = wording.repeat(explanation, app.design().names, is_in_split: app.screen == :own_split)
+  reading_dialog.show(edit app, "Repeat in full", [Run { text }])
 }
 
 fn quit_dialog(edit app: App, save: fn(Design, SaveRequest) -> SaveResult) {

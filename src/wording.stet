@@ -1,5 +1,6 @@
 // How values, rules and results are put into words.
 import ./design { Design }
+import ./repeats { Explanation }
 import ./review { Finding, News }
 import ./rules { Conflict, Rule, closure }
 import ./trial { Trial }
@@ -23,17 +24,21 @@ pub fn rule(said: Rule, names: [Text]) -> Text {
 
 pub fn rows(conflict: Conflict) -> Text { "rows {conflict.first + 1} and {conflict.second + 1}" }
 
-pub fn repeats(count: Size) -> Text { count.with_noun("repeat", "repeats") }
+pub fn repeat_count(count: Size) -> Text { count.with_noun("repeat", "repeats") }
 
 pub fn status(finding: Finding) -> Text {
   label = if finding.is_confirmed { "confirmed" } else { "guess" }
   if finding.is_broken() { "{label}, broken" } else { copy label }
 }
 
+fn named_values(positions: [Size], row: [Text], names: [Text]) -> Text {
+  positions.map(at => "{names[at]} {quoted(row[at])}").join(" and ")
+}
+
 // Spells out how the two rows contradict the rule.
 pub fn contradiction(broken: Rule, conflict: Conflict, design: Design) -> Text {
   (first, second) = (design.rows[conflict.first], design.rows[conflict.second])
-  shared = broken.given.map(at => "{design.names[at]} {quoted(first[at])}").join(" and ")
+  shared = named_values(broken.given, first, design.names)
   "Rows {conflict.first + 1} and {conflict.second + 1} both have {shared}, but "
     + "{design.names[broken.decided]} is {quoted(first[broken.decided])} in one and "
     + "{quoted(second[broken.decided])} in the other."
@@ -132,10 +137,18 @@ pub fn repeats_by_table(trial: Trial) -> Text {
     if count > 0 { parts.push("{count.with_commas()} in Table {at + 1}") }
   }
 
-  "{repeats(trial.repeats.size)}: {parts.join(", ")}."
+  "{repeat_count(trial.repeats.size)}: {parts.join(", ")}."
 }
 
 pub fn join_note(trial: Trial, names: [Text]) -> Text? {
   if trial.across.is_empty() { return none }
   "Only a join can check: {trial.across.map(it => rule(it, names)).join("; ")}."
+}
+
+pub fn repeat(explanation: Explanation, names: [Text], is_in_split: Bool) -> Text {
+  Explanation { first, given, values } = explanation
+  table = if is_in_split { " of Table {first.table + 1}" } else { "" }
+  "The first row that shares this fact is row {first.row + 1}{table}.\n"
+    + "Both rows have {named_values(given, values, names)}.\n"
+    + "By the confirmed rules, that decides {named_values([first.column], values, names)}."
 }

@@ -4,7 +4,7 @@ import ./columns { Columns, toggled, without }
 import ./design { Design }
 import ./design_file { SaveResult }
 import ./grid { Cursor, title_row }
-import ./repeats { Cell, Explanation, Storage }
+import ./repeats { Cell, Explanation, Storage, rows_with_copies }
 import ./review { Finding, Review, review }
 import ./rules { Rule }
 import ./trial { Trial, proposed_tables, try_own_split, try_proposal }
@@ -24,8 +24,9 @@ fn Version.new(take design: Design, earlier: [Finding]) -> Version {
   }
 }
 
-// A cell or a column's name that's being typed, and how things stood before.
-pub data Typing { editor: Editor, before: Version }
+// A cell or a column's name that's being typed, and how things stood before. `rows` are those that
+// take the value, and a name has none.
+pub data Typing { editor: Editor, before: Version, rows: List<Size> }
 
 // A line about the last key, which the next one clears.
 pub type Notice = info(Text) | warning(Text)
@@ -191,16 +192,24 @@ pub fn App.remove_column(edit self) {
 pub fn App.start_typing(edit self, keeps_text: Bool = true) {
   values = if @cursor_row() is some(row) { @design().rows[row] } else { @design().names }
   editor = Editor.with_text(if keeps_text { values[@cursor.column] } else { "" }, [])
-  @typing = Typing { editor, before: @now }
+  rows: List<Size> = if @cursor_row() is some(row) { [row] } else { [] }
+  @typing = Typing { editor, before: @now, rows }
   if not keeps_text { @show_typed() }
+}
+
+// Edits the cell together with its copies, as they are now.
+pub fn App.start_typing_in_copies(edit self) {
+  @start_typing()
+  rows = rows_with_copies(@design(), @cursor_row() else return, @cursor.column)
+  if edit @typing is some(typing) { typing.rows = rows }
 }
 
 // A cell's value takes effect at every key. A name waits for Enter, since it may be refused.
 fn App.show_typed(edit self) {
   typing = @typing else return
-  row = @cursor_row() else return
+  if typing.rows.is_empty() { return }
   var changed = copy typing.before.design.value
-  changed.set_cell(row, @cursor.column, typing.editor.text())
+  changed.set_cells(typing.rows, @cursor.column, typing.editor.text())
   @show_edited(changed, typing.before)
 }
 
@@ -234,6 +243,9 @@ pub fn App.finish_typing(edit self) -> Bool {
     if not name.is_empty() and not @change(design => design.rename(column, name)) { return false }
   } else if @design() != typing.before.design.value {
     @past.push(typing.before)
+    if typing.rows.size > 1 {
+      @notice = :info("Changed {typing.rows.size.with_commas()} cells.")
+    }
   }
 
   @typing = none

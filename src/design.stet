@@ -69,6 +69,10 @@ pub fn Design.set_cell(edit self, row: Size, column: Size, value: Str) {
   @rows[row][column] = copy unicode.trim(value)
 }
 
+pub fn Design.set_cells(edit self, rows: [Size], column: Size, value: Str) {
+  for row in rows { @set_cell(row, column, value) }
+}
+
 pub fn Design.insert_blank_row(edit self, at: Size) { @rows.insert(at, List.filled(@width(), "")) }
 
 pub fn Design.repeat_row(edit self, at: Size) { @rows.insert(at + 1, @rows[at]) }

@@ -1,5 +1,5 @@
 // Finds the facts that are stored more than once, in the sample or in a split.
-import ./columns { Columns, Row, all_columns, has_all, project, shrink }
+import ./columns { Columns, Row, all_columns, are_alike, has_all, project, shrink }
 import ./design { Design }
 import ./rules { Rule, closure }
 
@@ -102,4 +102,27 @@ pub fn Storage.explain(self, cell: Cell) -> Explanation? {
   }
 
   none
+}
+
+// Returns this row of the sample, the rows that share its fact in the column, and so on from them.
+pub fn rows_with_copies(design: Design, row: Size, column: Size) -> List<Size> {
+  // Rows of the sample have every column, so they never need a chain of rules.
+  rules = design.usable_rules().filter(rule => rule.decided == column)
+  rows = design.rows
+  var found: List<Size> = [row]
+  var is_found = List.filled_by(rows.size, at => at == row)
+  var done: Size = 0
+  while done < found.size {
+    from = found[done]
+    for other, values in rows {
+      if not is_found[other] and rules.any(rule => are_alike(rows[from], values, rule.given)) {
+        is_found[other] = true
+        found.push(other)
+      }
+    }
+
+    done += 1
+  }
+
+  found
 }

@@ -64,6 +64,7 @@ fn cell_style(selected: read Finding?, row: Size, column: Size) -> Style {
 
 fn shortcuts(edit app: App) {
   if ui.is_pressed(:enter, help: "edit") { app.start_typing() }
+  if ui.is_pressed(:char('e'), help: "edit all copies") { app.start_typing_in_copies() }
   if ui.is_pressed(:backspace, help: "retype") or ui.is_pressed(:delete) {
     app.start_typing(keeps_text: false)
   }

@@ -1,8 +1,8 @@
 import ./design { Design }
 import ./learner { Learner, backspace, down, escape, left, right, up }
 import ./samples {
-  FewRows, FewRules, SmallRule, design_of, fitting_design, marked_line, orders, plain_conflict,
-  plain_repeats, plainly_kept, sample_pieces,
+  FewRows, FewRules, Position, SmallRule, design_of, fitting_design, marked_line, orders,
+  plain_conflict, plain_repeats, plainly_fits, plainly_kept, plainly_share, sample_pieces,
 }
 import ./rules
 
@@ -185,4 +185,125 @@ test "the sample's marks and title are the plain version's" (small: FewRows, pic
   expect learner.lines_in("Sample")[1..]
     == List.filled_by(pieces.size, row => "{row + 1} {marked_line(pieces[row], 0, row, found)}")
   expect learner.sees(if found.is_empty() { "╭ Sample ─" } else { "Sample: {found.size} repeat" })
+}
+
+fn values_in_column(learner: Learner, column: Size) -> Text {
+  learner.app.design().rows.map(row => row[column]).join(" ")
+}
+
+// She has pressed e on row 6's city, and replaced Leeds with Hull.
+fn moving_ada() -> Learner {
+  var learner = Learner(orders())
+  learner.press("{down.repeat(5)}{right}{right}e{backspace.repeat(5)}Hull")
+  learner
+}
+
+test "e changes a cell's copies at every key, above and below it" {
+  var learner = Learner(orders())
+  expect learner.sees("e edit all copies")
+  learner.press("{down.repeat(5)}{right}{right}e{backspace.repeat(5)}")
+
+  // On the way it's York, as Ben's city is, and his rows still aren't copies.
+  for (keys, city) in [("", ""), ("York", "York"), (backspace.repeat(4), ""), ("Hull", "Hull")] {
+    learner.press(keys)
+    expect values_in_column(learner, 2) == "{city} {city} York York Leeds {city} {city}"
+    expect not learner.sees("confirmed, broken") and learner.sees("Sample: 11 repeats")
+  }
+
+  expect learner.sees("2 1001 *Ada *Hull") and learner.sees("6 1004 Ada *Hull")
+}
+
+test "however she finishes, she's told how many cells changed, and one u puts them back" {
+  var learner = moving_ada()
+  (finish, close) = each(("\r", ""), (up, ""), (down, ""), ("\t", escape), ("\x03", escape))
+  learner.press(finish)
+  expect learner.sees("Changed 4 cells.")
+  learner.press(close)
+  expect values_in_column(learner, 2) == "Hull Hull York York Leeds Hull Hull"
+  learner.press("u")
+  expect learner.app.design() == orders()
+}
+
+test "Esc puts every copy back, and leaves nothing to save or undo" {
+  var learner = moving_ada()
+  learner.press(escape)
+  expect learner.app.design() == orders()
+  expect not learner.sees("unsaved") and not learner.sees("Changed")
+  learner.press("u")
+  expect learner.sees("nothing to undo")
+}
+
+test "e that ends with the same value changes nothing, and doesn't say that it did" {
+  var learner = Learner(orders())
+  learner.press("{right}e" + each("", "x{backspace}", " ") + "\r")
+  expect not learner.sees("Changed")
+  learner.press("u")
+  expect learner.sees("nothing to undo")
+}
+
+test "Tab goes from e to an ordinary edit" {
+  var learner = Learner(orders())
+  learner.press("{right}em\tx\r")
+  expect values_in_column(learner, 1) == "Adam Adam Ben Ben Cleo Ada Ada"
+  expect values_in_column(learner, 2) == "Leedsx Leeds York York Leeds Leeds Leeds"
+  expect not learner.sees("Changed")
+}
+
+test "e keeps the rule that decides its column, and may break another" {
+  var learner = Learner(orders())
+  learner.press("{right}e{backspace.repeat(3)}Ben\r")
+  expect values_in_column(learner, 1) == "Ben Ben Ben Ben Cleo Ada Ada"
+  expect learner.sees("confirmed, broken customer → city") and learner.sees("Sample: 7 repeats")
+  learner.press("\tx")
+  expect learner.sees("confirmed order → customer")
+}
+
+test "e changes the copies of copies" {
+  var learner = Learner(samples.linked_by_third_row())
+  learner.press("{right}{right}e{backspace}y\r")
+  expect values_in_column(learner, 2) == "y y y x" and learner.sees("Changed 3 cells.")
+}
+
+test "on a column's name, or a cell with no copies, e acts as Enter" {
+  var with_e = Learner(orders()), with_enter = Learner(orders())
+  move = each(up, "", down.repeat(4) + right.repeat(2))
+  with_e.press("{move}e")
+  with_enter.press("{move}\r")
+  for keys in ["", "e?", each("\r", "\t", escape), "u"] {
+    with_e.press(keys)
+    with_enter.press(keys)
+    expect with_e.frame.runs() == with_enter.frame.runs()
+  }
+}
+
+test "e changes just the plain version's copies, and breaks no rule that decides them" (
+  small: FewRows,
+  picks: FewRules,
+  start: Position,
+  column: Position,
+) {
+  design = each(design_of(small, picks), fitting_design(small, picks))
+  if design.rows.is_empty() { return }
+  (row, kept, pieces) = (start % design.rows.size, plainly_kept(design), sample_pieces(design))
+  var is_copy = List.filled_by(pieces.size, at => at == row)
+  for _ in pieces {
+    for a, piece in pieces {
+      for b, other in pieces {
+        if is_copy[a] and plainly_share(piece, other, column, kept) { is_copy[b] = true }
+      }
+    }
+  }
+
+  var learner = Learner(design), expected = copy design.rows
+  value = each("1", "new")
+  learner.press("{down.repeat(row)}{right.repeat(column)}e{backspace}{value}\r")
+  for at, edit values in expected {
+    if is_copy[at] { values[column] = copy value }
+  }
+
+  rows = learner.app.design().rows
+  expect rows == expected
+  expect kept.all(rule => rule.decided != column or plainly_fits(rule, rows))
+  changed = List.filled_by(rows.size, at => rows[at] != design.rows[at]).count(it => it)
+  expect learner.sees("Changed {changed} cells.") == (changed > 1)
 }

@@ -1,3 +1,4 @@
+import ./repeats
 import ./samples
 import ./trial
 import ./learner { Learner, backspace, down, end, escape, left, page_up, right, up }
@@ -5,7 +6,7 @@ import ./learner { Learner, backspace, down, end, escape, left, page_up, right, 
 const shift_tab = "\x1b[Z"
 const confirm_a_rule = "\t\r\t"
 
-const keys: List<Text> = "123acdADuwxpvsS?é日 \r\t\x15".char_list().map(char => "{char}")
+const keys: List<Text> = "123acdeADuwxpvsS?é日 \r\t\x15".char_list().map(char => "{char}")
   + [up, down, left, right, backspace, escape, end, page_up, shift_tab, confirm_a_rule]
 
 test "any keys leave a design that can be saved and undone" (
@@ -21,6 +22,8 @@ test "any keys leave a design that can be saved and undone" (
     expect learner.app.review().findings.all(finding => {
       finding.is_broken() != samples.plainly_fits(finding.rule, design.rows)
     })
+
+    expect learner.app.sample_repeats() == repeats.Storage.of_sample(design).repeats()
 
     // The split on the screen is never left over from an earlier design.
     expect learner.app.trial?.value == match learner.app.screen {

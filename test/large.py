@@ -95,6 +95,34 @@ def go_through(design, folder):
     assert len(saved["proposal"]) == len(design["confirmed"]) + 1
 
 
+def follow_repeats(folder):
+    print("repeats in 12 columns, 1000 rows")
+    design = orders(1000)
+    names = design["columns"]
+    design["own_split"] = [[name for name in names if name != "customer"], ["order", "customer"]]
+
+    def repeats(given):
+        return 1000 - len({row[names.index(given)] for row in design["rows"]})
+
+    in_sample = sum(repeats(rule["given"][0]) for rule in design["confirmed"])
+    in_split = repeats("order") + repeats("product") + repeats("price")
+    copies = [row for row in design["rows"] if row[1] == "0"]
+    path = os.path.join(folder, "repeats.json")
+    with running(design, path, 24, 80) as terminal:
+        press(terminal, "2", f"The sample has {in_sample:,} repeats.")
+        press(terminal, "3", f"{in_split:,} in Table 1.")
+        press(terminal, "v\t\x1b[6~\x1b[C?", "row 10 of Table 1.")
+        press(terminal, "\x1b", "Your tables")
+        press(terminal, "1\x1b[C\x1b[Cezz\r", f"Changed {len(copies)} cells.")
+        press(terminal, "s", "Saved")
+        os.write(terminal, b"q")
+
+    for row in copies:
+        row[2] += "zz"
+    with open(path) as file:
+        assert json.load(file)["rows"] == design["rows"]
+
+
 def read_and_save_elsewhere(folder):
     print("a value of a million letters")
     design = {
@@ -125,4 +153,5 @@ def read_and_save_elsewhere(folder):
 with tempfile.TemporaryDirectory() as folder:
     for design in [orders(30), orders(1000), wide(40, 30)]:
         go_through(design, folder)
+    follow_repeats(folder)
     read_and_save_elsewhere(folder)

@@ -1,10 +1,12 @@
 // The state of the interface, and what the learner can do to it. Nothing here draws or uses a port.
+import unicode
 import extra/tui { Editor }
 import ./columns { Columns, toggled, without }
+import ./copies { rows_with_copies }
 import ./design { Design }
 import ./design_file { SaveResult }
 import ./grid { Cursor, title_row }
-import ./repeats { Cell, Explanation, Storage, rows_with_copies }
+import ./repeats { Cell, Explanation, Storage }
 import ./review { Finding, Review, review }
 import ./rules { Rule }
 import ./trial { Trial, proposed_tables, try_own_split, try_proposal }
@@ -14,6 +16,7 @@ import ./wording
 type Version { design: Frozen<Design>, review: Frozen<Review>, repeats: Frozen<Set<Cell>> }
   // Whatever keys were pressed, the list of rules is about the sample as it stands.
   claim review.is_fair_list(@review.findings, @design.value)
+  claim Storage.of_sample(@design.value).has_just(@repeats.value)
 
 // Guesses from the `earlier` list stay listed if they're broken now.
 fn Version.new(take design: Design, earlier: [Finding]) -> Version {
@@ -199,6 +202,13 @@ pub fn App.start_typing(edit self, keeps_text: Bool = true) {
 
 // Edits the cell together with its copies, as they are now.
 pub fn App.start_typing_in_copies(edit self) {
+  claim @now == old @now
+  claim if @cursor_row() is some(row) {
+    @typing is some(typing)
+      and typing.before == @now
+      and typing.rows == rows_with_copies(@design(), row, @cursor.column)
+  }
+
   @start_typing()
   rows = rows_with_copies(@design(), @cursor_row() else return, @cursor.column)
   if edit @typing is some(typing) { typing.rows = rows }
@@ -206,6 +216,16 @@ pub fn App.start_typing_in_copies(edit self) {
 
 // A cell's value takes effect at every key. A name waits for Enter, since it may be refused.
 fn App.show_typed(edit self) {
+  claim if @typing is some(typing) and not typing.rows.is_empty() {
+    design.is_set_in(
+      @now.design.rows,
+      typing.before.design.rows,
+      typing.rows,
+      @cursor.column,
+      unicode.trim(typing.editor.text()),
+    )
+  }
+
   typing = @typing else return
   if typing.rows.is_empty() { return }
   var changed = copy typing.before.design.value

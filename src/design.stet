@@ -10,6 +10,7 @@ pub type Design {
   pub readonly split: List<Columns> = [],
 }
   claim @names.size > 0 and all_have_width(@rows, @names.size)
+  claim every rule in @confirmed { rule.is_proper(@names.size) }
 
   // No other edit changes which rules are confirmed, or which columns they're about.
   claim every method except [confirm, withdraw, remove_column] { @confirmed == old @confirmed }
@@ -69,8 +70,24 @@ pub fn Design.set_cell(edit self, row: Size, column: Size, value: Str) {
   @rows[row][column] = copy unicode.trim(value)
 }
 
+// These rows have the value in the column, and every other cell is as it was.
+pub spec fn is_set_in(after: [Row], before: [Row], rows: [Size], column: Size, value: Str) -> Bool {
+  after.size == before.size and every at, row in before {
+    after[at].size == row.size and every other, was in row {
+      after[at][other] == if other == column and rows.has(at) { value } else { was }
+    }
+  }
+}
+
 pub fn Design.set_cells(edit self, rows: [Size], column: Size, value: Str) {
-  for row in rows { @set_cell(row, column, value) }
+  claim is_set_in(@rows, old @rows, rows, column, unicode.trim(value))
+  claim @names == old @names and @split == old @split
+
+  for done, row in rows {
+    invariant is_set_in(@rows, old @rows, rows[..done], column, unicode.trim(value))
+
+    @set_cell(row, column, value)
+  }
 }
 
 pub fn Design.insert_blank_row(edit self, at: Size) { @rows.insert(at, List.filled(@width(), "")) }
@@ -127,6 +144,7 @@ pub fn Design.remove_column(edit self, column: Size) {
 }
 
 pub fn Design.confirm(edit self, rule: Rule) {
+  require rule.given.all(column => column < @names.size)
   claim fails == (rule.given.is_empty() or rule.given.has(rule.decided))
   claim every other: Rule {
     @confirmed.has(other) == ((old @confirmed).has(other) or (succeeds and other == rule))

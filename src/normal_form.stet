@@ -154,7 +154,7 @@ pub proof fn stay_apart(tables: [Columns], at: Size, kept: Columns, moved: Colum
 }
 
 // What the rules imply is true of real rows.
-proof fn key_decides_row(a: Row, b: Row, key: [Size], table: [Size], rules: [Rule]) {
+pub proof fn key_decides_row(a: Row, b: Row, key: [Size], table: [Size], rules: [Rule]) {
   require decides_all(key, table, rules), every rule in rules { not contradict(a, b, rule) }
   claim if agree(a, b, key) { agree(a, b, table) }
 

@@ -1,7 +1,11 @@
 // Finds the facts that are stored more than once, in the sample or in a split.
-import ./columns { Columns, Row, all_columns, are_alike, has_all, project, shrink }
+import ./columns {
+  Columns, Row, agree, all_columns, includes, values_in, are_distinct_in, without, has_all, project,
+  shrink,
+}
 import ./design { Design }
-import ./rules { Rule, closure }
+import ./normal_form { holds_fact, repeats_fact, share_no_fact, store_each_fact_once }
+import ./rules { Agreement, Rule, closure, contradict, implies }
 
 // Tables, their rows and the rules in use. Each row is given as a whole row of the sample, of which
 // its table has only its own columns.
@@ -10,8 +14,64 @@ pub data Storage { tables: List<Columns>, stored: List<List<Row>>, rules: List<R
 // `row` is a position in the table, and `column` a position in the sample.
 pub data Cell { table: Size = 0, row: Size, column: Size }
 
+pub spec fn Cell.is_before(self, later: Cell) -> Bool {
+  @table < later.table or (@table == later.table and @row < later.row)
+}
+
+pub spec fn Storage.row_of(self, cell: Cell) -> Row {
+  (@stored.get(cell.table) else []).get(cell.row) else []
+}
+
+pub spec fn Storage.has(self, cell: Cell) -> Bool {
+  cell.table < @tables.size
+    and cell.table < @stored.size
+    and cell.row < @stored[cell.table].size
+    and @tables[cell.table].has(cell.column)
+}
+
+// The other columns that the two cells' rows both have, and agree in.
+pub spec fn Storage.in_common(self, a: Cell, b: Cell) -> List<Size> {
+  (@tables.get(a.table) else []).filter(other => {
+    other != a.column
+      and (@tables.get(b.table) else []).has(other)
+      and @row_of(a).get(other) == @row_of(b).get(other)
+  })
+}
+
+pub spec fn Storage.share_fact(self, a: Cell, b: Cell) -> Bool {
+  @has(a) and @has(b) and a.column == b.column and implies(@rules, @in_common(a, b), a.column)
+}
+
+pub spec fn Storage.is_repeat(self, cell: Cell) -> Bool {
+  any earlier: Cell { earlier.is_before(cell) and @share_fact(earlier, cell) }
+}
+
+pub spec fn Storage.has_just(self, repeats: Set<Cell>) -> Bool {
+  every cell: Cell { repeats.has(cell) == @is_repeat(cell) }
+}
+
+// No two rows contradict a rule, whichever tables they're in.
+pub spec fn Storage.keeps_rules(self) -> Bool {
+  every a: Cell {
+    every b: Cell {
+      if @has(a) and @has(b) {
+        every rule in @rules { not contradict(@row_of(a), @row_of(b), rule) }
+      }
+    }
+  }
+}
+
+pub spec fn Storage.is_sample_of(self, design: Design) -> Bool {
+  @tables.size == 1
+    and (every column: Size { @tables[0].has(column) == (column < design.names.size) })
+    and @stored == [design.rows]
+    and @rules == design.kept_rules()
+}
+
 // The sample is one table, which unlike those of a split may have identical rows.
 pub fn Storage.of_sample(design: Design) -> Storage {
+  claim result.is_sample_of(design) and result.keeps_rules()
+
   Storage {
     tables: [all_columns(design.width())],
     stored: [design.rows],
@@ -20,66 +80,327 @@ pub fn Storage.of_sample(design: Design) -> Storage {
 }
 
 fn is_decided(column: Size, given: [Size], rules: [Rule]) -> Bool {
+  claim result == implies(rules, given, column)
+
   closure(rules, given).has(column)
+}
+
+// Returns some of the given columns that still decide this one, with none to spare.
+fn just_enough(column: Size, given: [Size], rules: [Rule]) -> Columns {
+  proved require implies(rules, given, column)
+  claim includes(given, result) and implies(rules, result, column)
+  claim every spare in result { not implies(rules, without(result, spare), column) }
+
+  shrink(given, fewer => is_decided(column, fewer, rules))
 }
 
 // The columns that two tables both have, apart from this one.
 fn others_in_both(a: [Size], b: [Size], column: Size) -> Columns {
+  claim every other: Size {
+    result.has(other) == (other != column and a.has(other) and b.has(other))
+  }
+
   a.filter(other => other != column and b.has(other))
 }
 
 fn agreeing(a: [Text], b: [Text], columns: [Size]) -> Columns {
+  claim every column: Size {
+    result.has(column) == (columns.has(column) and a.get(column) == b.get(column))
+  }
+
   columns.filter(column => a[column] == b[column])
 }
 
-// The positions of the rows that have each set of values in these columns, in rising order.
+// For each set of values in the columns, the positions of the rows that have it.
+spec fn are_groups(groups: Map<Row, List<Size>>, rows: [Row], columns: [Size]) -> Bool {
+  (every at, row in rows {
+    groups.get(values_in(row, columns)) is some(group) and group.has(at)
+  })
+    and every values, group in groups {
+      every at in group { at < rows.size and values_in(rows[at], columns) == values }
+    }
+}
+
 fn group_rows(rows: [Row], columns: [Size]) -> Map<Row, List<Size>> {
+  claim are_groups(result, rows, columns)
+  claim every row in rows {
+    every column in columns { column < row.size }
+  }
+
   var groups = Map<Row, List<Size>>()
-  for at, row in rows { groups.get_or_insert(project(row, columns), []).push(at) }
+  for at, row in rows {
+    invariant are_groups(groups, rows[..at], columns)
+    invariant every earlier in rows[..at] {
+      every column in columns { column < earlier.size }
+    }
+
+    groups.get_or_insert(project(row, columns), []).push(at)
+  }
+
   groups
 }
 
-// Adds the cells of `table` whose fact is shared by an earlier row that's in `source`, and that
-// agrees in the columns that the rule is given.
-fn Storage.add_repeats(self, edit found: Set<Cell>, table: Size, source: Size, rule: Rule) {
+// Whether the cell's fact is shared by an earlier row among these rows of the table `source`. Many
+// pairs of rows agree in the same columns, so `answers` keeps whether those decide the cell's.
+fn Storage.is_shared_in(
+  self,
+  cell: Cell,
+  source: Size,
+  rows: [Size],
+  edit answers: Map<Columns, Bool>,
+) -> Bool {
+  proved require @has(cell), source <= cell.table, @tables[source].has(cell.column)
+  proved require are_right(answers, cell.column, @rules)
+  claim are_right(answers, cell.column, @rules)
+  claim result == any row in rows { @repeats_from(cell, source, row) }
+
+  (column, values) = (cell.column, @stored[cell.table][cell.row])
+  others = others_in_both(@tables[source], @tables[cell.table], column)
+  for at, row in rows {
+    invariant are_right(answers, column, @rules)
+    invariant every other in rows[..at] { not @repeats_from(cell, source, other) }
+
+    if source == cell.table and row >= cell.row { continue }
+    given = agreeing(@stored[source][row], values, others)
+    proof @share_just_if_decided(Cell { table: source, row, column }, cell, given)
+    if answers.get_or_insert_by(given, () => is_decided(column, given, @rules)) { return true }
+  }
+
+  false
+}
+
+spec fn are_right(answers: Map<Columns, Bool>, column: Size, rules: [Rule]) -> Bool {
+  every given, answer in answers { answer == implies(rules, given, column) }
+}
+
+// This row of the table `source` comes before the cell's, and shares its fact.
+spec fn Storage.repeats_from(self, cell: Cell, source: Size, row: Size) -> Bool {
+  earlier = Cell { table: source, row, column: cell.column }
+  earlier.is_before(cell) and @share_fact(earlier, cell)
+}
+
+pub proof fn Storage.share_just_if_decided(self, a: Cell, b: Cell, given: [Size]) {
+  require @has(a), @has(b), a.column == b.column
+  claim if includes(given, @in_common(a, b)) and @share_fact(a, b) {
+    implies(@rules, given, a.column)
+  }
+
+  claim if includes(@in_common(a, b), given) and implies(@rules, given, a.column) {
+    @share_fact(a, b)
+  }
+}
+
+// An earlier row in the table `source` shares the cell's fact, and the rule applies to the two
+// rows.
+spec fn Storage.repeats_by(self, cell: Cell, source: Size, rule: Rule) -> Bool {
+  opaque
+  rule.decided == cell.column and any earlier: Cell {
+    earlier.table == source
+      and earlier.is_before(cell)
+      and @share_fact(earlier, cell)
+      and agree(@row_of(earlier), @row_of(cell), rule.given)
+  }
+}
+
+// Any chain of rules ends in one that decides the column.
+pub proof fn Storage.has_last_rule(self, a: Cell, b: Cell) {
+  require @keeps_rules(), @share_fact(a, b)
+  claim any rule in @rules {
+    rule.decided == a.column
+      and not rule.given.has(a.column)
+      and agree(@row_of(a), @row_of(b), rule.given)
+  }
+
+  pair = Agreement {
+    columns: (@in_common(a, b) + @rules.map(rule => rule.decided)).filter(
+      at => at != a.column and @row_of(a).get(at) == @row_of(b).get(at)
+    ),
+  }
+
+  prove not pair.keeps(@rules)
+}
+
+// Adds the cells of `table` that repeat a fact from `source`, by a chain that ends in this rule.
+fn Storage.add_repeats_by(self, edit found: Set<Cell>, table: Size, source: Size, rule: Rule) {
+  proved require source <= table, @rules.has(rule)
+  claim every cell in old found { found.has(cell) }
+  claim every cell in found { (old found).has(cell) or @is_repeat(cell) }
+  claim every cell: Cell {
+    if cell.table == table and @repeats_by(cell, source, rule) { found.has(cell) }
+  }
+
   column = rule.decided
   if not @tables[table].has(column) or not @tables[source].has(column) { return }
   others = others_in_both(@tables[source], @tables[table], column)
-  if not is_decided(column, others, @rules) { return }
+  if not is_decided(column, others, @rules) {
+    prove every a: Cell {
+      every b: Cell {
+        if a.table == source and b.table == table and b.column == column { not @share_fact(a, b) }
+      }
+    } by {
+      if @share_fact(a, b) { @share_just_if_decided(a, b, others) }
+    }
 
-  // Where a table lacks some of the rule's columns, each pair of rows needs a chain of rules. Many
-  // pairs agree in the same columns, so the answers are kept.
+    return
+  }
+
   is_direct = has_all(others, rule.given)
-  var answers = Map<Columns, Bool>()
   groups = group_rows(@stored[source], rule.given)
+  var answers = Map<Columns, Bool>()
   for row, values in @stored[table] {
+    invariant are_right(answers, column, @rules)
+    invariant every cell in old found { found.has(cell) }
+    invariant every cell in found { (old found).has(cell) or @is_repeat(cell) }
+    invariant every cell: Cell {
+      if cell.table == table and cell.row < row and @repeats_by(cell, source, rule) {
+        found.has(cell)
+      }
+    }
+
     cell = Cell { table, row, column }
     if found.has(cell) { continue }
-    group = groups.get(project(values, rule.given)) else continue
-    for earlier in group {
-      if source == table and earlier >= row { break }
-      if not is_direct {
-        given = agreeing(@stored[source][earlier], values, others)
-        if not answers.get_or_insert_by(given, () => is_decided(column, given, @rules)) { continue }
-      }
+    key = project(values, rule.given)
+    prove every other in @stored[source] {
+      agree(other, values, rule.given) == (values_in(other, rule.given) == key)
+    } by {
+      columns.agreeing_rows_project_alike(other, values, rule.given)
+    }
 
-      found.add(cell)
-      break
+    group = groups.get(key) else continue
+    prove if @repeats_by(cell, source, rule) {
+      any at in group { @repeats_from(cell, source, at) }
+    }
+
+    prove every at in group {
+      if is_direct and (source < table or at < row) { @repeats_from(cell, source, at) }
+    } by {
+      prove implies(@rules, rule.given, column)
+      @share_just_if_decided(Cell { table: source, row: at, column }, cell, rule.given)
+    }
+
+    is_repeat = if is_direct {
+      group.any(earlier => source < table or earlier < row)
+    } else {
+      @is_shared_in(cell, source, group, edit answers)
+    }
+
+    prove is_repeat == any at in group { @repeats_from(cell, source, at) }
+    if is_repeat { found.add(cell) }
+  }
+}
+
+// Adds the cells of `table` that repeat a fact from `source`. Any chain of rules ends in one that
+// decides the cell's column, so only rows that agree in what such a rule is given are compared.
+fn Storage.add_repeats_from(self, edit found: Set<Cell>, table: Size, source: Size) {
+  proved require source <= table, @keeps_rules()
+  claim every cell in old found { found.has(cell) }
+  claim every cell in found { (old found).has(cell) or @is_repeat(cell) }
+  claim @has_found(found, table, source)
+
+  for at, rule in @rules {
+    invariant every cell in old found { found.has(cell) }
+    invariant every cell in found { (old found).has(cell) or @is_repeat(cell) }
+    invariant every cell: Cell {
+      every done in @rules[..at] {
+        if cell.table == table and @repeats_by(cell, source, done) { found.has(cell) }
+      }
+    }
+
+    @add_repeats_by(edit found, table, source, rule)
+  }
+
+  prove @has_found(found, table, source) by { @every_rule_finds_all(found, table, source) }
+}
+
+proof fn Storage.every_rule_finds_all(self, found: Set<Cell>, table: Size, source: Size) {
+  require @keeps_rules()
+  require every cell: Cell {
+    every rule in @rules {
+      if cell.table == table and @repeats_by(cell, source, rule) { found.has(cell) }
+    }
+  }
+
+  claim @has_found(found, table, source)
+
+  prove every a: Cell {
+    every b: Cell {
+      if a.is_before(b) and @share_fact(a, b) {
+        any rule in @rules { @repeats_by(b, a.table, rule) }
+      }
+    }
+  } by {
+    @has_last_rule(a, b)
+  }
+}
+
+spec fn Storage.has_found(self, found: Set<Cell>, table: Int, source: Int) -> Bool {
+  every a: Cell {
+    every b: Cell {
+      if a.table == source and b.table == table and a.is_before(b) and @share_fact(a, b) {
+        found.has(b)
+      }
     }
   }
 }
 
-// Returns the cells whose fact an earlier row shares. Any chain of rules ends in one that decides
-// the cell's column, so only rows that agree in what such a rule is given need to be compared.
+// Returns the cells whose fact an earlier row shares.
 pub fn Storage.repeats(self) -> Set<Cell> {
+  proved require @keeps_rules()
+  claim @has_just(result)
+
   var found = Set<Cell>()
   for table in 0..@tables.size {
+    invariant every cell in found { @is_repeat(cell) }
+    invariant every cell: Cell {
+      if cell.table < table and @is_repeat(cell) { found.has(cell) }
+    }
+
     for source in 0..table + 1 {
-      for rule in @rules { @add_repeats(edit found, table, source, rule) }
+      invariant every cell in found { @is_repeat(cell) }
+      invariant every cell: Cell {
+        if cell.table < table and @is_repeat(cell) { found.has(cell) }
+      }
+
+      invariant every done in 0..source { @has_found(found, table, done) }
+
+      @add_repeats_from(edit found, table, source)
+    }
+
+    prove every a: Cell {
+      every b: Cell {
+        if b.table == table and a.is_before(b) and @share_fact(a, b) { found.has(b) }
+      }
+    } by {
+      prove @has_found(found, table, a.table)
     }
   }
 
   found
+}
+
+// Tables that store each fact once, as the proposal's do, have no repeats whatever their rows are.
+pub proof fn Storage.has_no_repeats(self) {
+  require @keeps_rules(), store_each_fact_once(@tables, @rules), @stored.size == @tables.size
+  require every at, table in @tables { are_distinct_in(@stored[at], table) }
+  claim every cell: Cell { not @is_repeat(cell) }
+
+  prove every a: Cell {
+    every b: Cell {
+      if a.is_before(b) { not @share_fact(a, b) }
+    }
+  } by {
+    if @share_fact(a, b) {
+      given = @in_common(a, b)
+      prove holds_fact(@tables[a.table], given, a.column, @rules)
+      prove holds_fact(@tables[b.table], given, a.column, @rules)
+      if a.table == b.table {
+        prove not repeats_fact(@tables[a.table], given, @rules)
+        normal_form.key_decides_row(@row_of(a), @row_of(b), given, @tables[a.table], @rules)
+      } else {
+        prove share_no_fact(@tables[a.table], @tables[b.table], @rules)
+      }
+    }
+  }
 }
 
 // Why a cell is a repeat. `first` is in the first row that shares its fact, and `given` are columns
@@ -88,41 +409,41 @@ pub data Explanation { first: Cell, given: Columns, values: Row }
 
 // Returns none if the cell isn't a repeat.
 pub fn Storage.explain(self, cell: Cell) -> Explanation? {
+  claim (result is not none) == @is_repeat(cell)
+  claim if result is some(Explanation { first, given, values }) {
+    first.is_before(cell)
+      and @share_fact(first, cell)
+      and (every other: Cell {
+        if other.is_before(first) { not @share_fact(other, cell) }
+      })
+      and values == @row_of(cell)
+      and includes(@in_common(first, cell), given)
+      and implies(@rules, given, cell.column)
+      and every spare in given { not implies(@rules, without(given, spare), cell.column) }
+  }
+
   (column, values) = (cell.column, try @stored[cell.table].get(cell.row))
   if not @tables[cell.table].has(column) { return none }
   for table in 0..cell.table + 1 {
+    invariant every other: Cell {
+      if other.table < table and other.is_before(cell) { not @share_fact(other, cell) }
+    }
+
     if not @tables[table].has(column) { continue }
     others = others_in_both(@tables[table], @tables[cell.table], column)
     for row in 0..if table == cell.table { cell.row } else { @stored[table].size } {
+      invariant every other: Cell {
+        if other.table == table and other.row < row { not @share_fact(other, cell) }
+      }
+
+      first = Cell { table, row, column }
       shared = agreeing(@stored[table][row], values, others)
+      proof @share_just_if_decided(first, cell, shared)
+      prove @share_fact(first, cell) == implies(@rules, shared, column)
       if not is_decided(column, shared, @rules) { continue }
-      given = shrink(shared, fewer => is_decided(column, fewer, @rules))
-      return Explanation { first: Cell { table, row, column }, given, values }
+      return Explanation { first, given: just_enough(column, shared, @rules), values }
     }
   }
 
   none
-}
-
-// Returns this row of the sample, the rows that share its fact in the column, and so on from them.
-pub fn rows_with_copies(design: Design, row: Size, column: Size) -> List<Size> {
-  // Rows of the sample have every column, so they never need a chain of rules.
-  rules = design.usable_rules().filter(rule => rule.decided == column)
-  rows = design.rows
-  var found: List<Size> = [row]
-  var is_found = List.filled_by(rows.size, at => at == row)
-  var done: Size = 0
-  while done < found.size {
-    from = found[done]
-    for other, values in rows {
-      if not is_found[other] and rules.any(rule => are_alike(rows[from], values, rule.given)) {
-        is_found[other] = true
-        found.push(other)
-      }
-    }
-
-    done += 1
-  }
-
-  found
 }

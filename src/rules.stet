@@ -29,6 +29,11 @@ pub fn Rule.columns(self) -> List<Size> { @given + [@decided] }
 
 pub spec fn Rule.mentions(self, column: Size) -> Bool { @given.has(column) or @decided == column }
 
+// It's given only other columns, of a table that's this wide.
+pub spec fn Rule.is_proper(self, width: Int) -> Bool {
+  every column in @given { column < width and column != @decided }
+}
+
 // The rule as the learner reads it.
 pub spec fn Rule.named(self, names: [Text]) -> (List<Text?>, Text?) {
   (columns.named(@given, names), names.get(@decided))

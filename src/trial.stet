@@ -79,6 +79,7 @@ pub fn try_proposal(design: Design) -> Trial {
 
   claim result.is_about(design.rows) and result.rejoined.false_rows.is_empty()
   claim result.verdict is :guaranteed
+  claim result.repeats.is_empty() and result.storage().has_just(result.repeats)
 
   // A table that has products and their prices has just one row for each product.
   claim every at, table in result.tables {
@@ -107,6 +108,7 @@ pub fn try_proposal(design: Design) -> Trial {
   }
 
   rules = design.usable_rules()
+  proof Storage { tables, stored, rules }.has_no_repeats()
   across = rules_across_tables(tables, rules)
   Trial { tables, stored, rules, rejoined, verdict: :guaranteed, across }
 }
@@ -114,6 +116,7 @@ pub fn try_proposal(design: Design) -> Trial {
 pub fn try_own_split(design: Design) -> Trial {
   claim result.tables == design.split and result.rules == design.kept_rules()
   claim result.is_about(design.rows)
+  claim result.storage().has_just(result.repeats)
   claim (result.verdict is :invents_rows) == (result.rejoined.false_rows.size > 0)
   claim if result.verdict is :guaranteed | :lucky { is_exact(design.split, design) }
 

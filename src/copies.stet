@@ -1,0 +1,196 @@
+// Finds a cell's copies in the sample, so that a fact can be changed everywhere at once.
+import ./columns { Row, agree, are_alike, includes }
+import ./design { Design, is_set_in }
+import ./repeats { Cell, Storage }
+import ./rules { Rule, contradict, fits, implies }
+
+spec fn rows_share(sample: Storage, a: Size, b: Size, column: Size) -> Bool {
+  sample.share_fact(Cell { row: a, column }, Cell { row: b, column })
+}
+
+// Each row after the first shares the fact with one that's listed before it, and none is left out.
+spec fn are_copies(sample: Storage, rows: [Size], column: Size) -> Bool {
+  (every at in 1..rows.size {
+    any earlier in rows[..at] { rows_share(sample, earlier, rows[at], column) }
+  })
+    and (every at, row in rows { not rows[..at].has(row) })
+    and every a in rows {
+      every b: Size {
+        if rows_share(sample, a, b, column) { rows.has(b) }
+      }
+    }
+}
+
+// Whether one of the rules ties these rows of the sample together.
+spec fn are_tied(a: [Text], b: [Text], rules: [Rule]) -> Bool {
+  any rule in rules { agree(a, b, rule.given) }
+}
+
+// Rows of the sample have every column, so they never need a chain of rules.
+proof fn tied_rows_share(design: Design, sample: Storage, a: Size, b: Size, column: Size) {
+  require sample.is_sample_of(design), sample.keeps_rules()
+  require a < design.rows.size, b < design.rows.size, column < design.width()
+  claim rows_share(sample, a, b, column)
+    == are_tied(design.rows[a], design.rows[b], sample.rules.filter(rule => rule.decided == column))
+
+  (first, second) = (Cell { row: a, column }, Cell { row: b, column })
+  prove sample.has(first) and sample.has(second)
+  prove sample.row_of(first) == design.rows[a] and sample.row_of(second) == design.rows[b]
+  if sample.share_fact(first, second) { sample.has_last_rule(first, second) }
+  prove every rule in sample.rules {
+    if rule.decided == column and agree(design.rows[a], design.rows[b], rule.given) {
+      sample.share_fact(first, second)
+    }
+  } by {
+    prove rule.is_proper(design.width())
+    prove includes(sample.in_common(first, second), rule.given)
+    prove implies(sample.rules, rule.given, column)
+    sample.share_just_if_decided(first, second, rule.given)
+  }
+}
+
+// Rows that the rule ties together either both take the value, or are both left alone.
+proof fn still_fits(rule: Rule, rows: [Row], after: [Row], changed: [Size], value: Str) {
+  require fits(rule, rows), not rule.given.has(rule.decided)
+  require is_set_in(after, rows, changed, rule.decided, value)
+  require every a in changed {
+    every b, other in rows {
+      if a < rows.size and agree(rows[a], other, rule.given) { changed.has(b) }
+    }
+  }
+
+  claim fits(rule, after)
+
+  prove every a in 0..rows.size {
+    every b in 0..rows.size { not contradict(after[a], after[b], rule) }
+  } by {
+    if agree(after[a], after[b], rule.given) {
+      prove agree(rows[a], rows[b], rule.given) and agree(rows[b], rows[a], rule.given)
+      prove changed.has(a) == changed.has(b)
+    }
+  }
+}
+
+// Returns this row of the sample, the rows that share its fact in the column, and so on from them.
+pub fn rows_with_copies(design: Design, row: Size, column: Size) -> List<Size> {
+  require row < design.rows.size, column < design.width()
+  claim result.first() == row and are_copies(Storage.of_sample(design), result, column)
+
+  // They have one value now, and giving them any other breaks no rule that decides the column.
+  claim every at in result {
+    at < design.rows.size and design.rows[at][column] == design.rows[row][column]
+  }
+
+  claim every after: List<Row> {
+    every value: Text {
+      every rule in design.kept_rules() {
+        if rule.decided == column and is_set_in(after, design.rows, result, column, value) {
+          fits(rule, after)
+        }
+      }
+    }
+  }
+
+  // Rows of the sample have every column, so they never need a chain of rules.
+  sample = Storage.of_sample(design)
+  rules = sample.rules.filter(rule => rule.decided == column)
+  found = tied_rows(design.rows, row, rules)
+  prove every a: Size {
+    every b: Size {
+      if a < design.rows.size and b < design.rows.size {
+        rows_share(sample, a, b, column) == are_tied(design.rows[a], design.rows[b], rules)
+      }
+    }
+  } by {
+    tied_rows_share(design, sample, a, b, column)
+  }
+
+  prove every after: List<Row> {
+    every value: Text {
+      every rule in design.kept_rules() {
+        if rule.decided == column and is_set_in(after, design.rows, found, column, value) {
+          fits(rule, after)
+        }
+      }
+    }
+  } by {
+    prove rules.has(rule)
+    still_fits(rule, design.rows, after, found, value)
+  }
+
+  found
+}
+
+// Returns the row at `start`, those that a rule ties to it, and so on from them.
+fn tied_rows(rows: [Row], start: Size, rules: [Rule]) -> List<Size> {
+  proved require start < rows.size
+  claim result.first() == start and are_linked(result, rows, rules)
+  claim every a in result {
+    every b, other in rows {
+      if are_tied(rows[a], other, rules) { result.has(b) }
+    }
+  }
+
+  claim every column: Size {
+    if (every rule in rules { rule.decided == column and fits(rule, rows) }) {
+      every at in result { rows[at].get(column) == rows[start].get(column) }
+    }
+  }
+
+  var found: List<Size> = [start], done: Size = 0
+  var is_found = List.filled_by(rows.size, at => at == start)
+  while done < found.size {
+    invariant found.first() == start and are_linked(found, rows, rules)
+    invariant done <= found.size and is_found.size == rows.size
+    invariant every at, is_in in is_found { is_in == found.has(at) }
+    invariant every a in found[..done] {
+      every b, other in rows {
+        if are_tied(rows[a], other, rules) { is_found[b] }
+      }
+    }
+
+    invariant every column: Size {
+      if (every rule in rules { rule.decided == column and fits(rule, rows) }) {
+        every at in found { rows[at].get(column) == rows[start].get(column) }
+      }
+    }
+
+    from = found[done]
+    for other, values in rows {
+      invariant found.first() == start and are_linked(found, rows, rules)
+      invariant done < found.size and found[done] == from and is_found.size == rows.size
+      invariant every at, is_in in is_found { is_in == found.has(at) }
+      invariant every a in found[..done] {
+        every b, next in rows {
+          if are_tied(rows[a], next, rules) { is_found[b] }
+        }
+      }
+
+      invariant every b in 0..other {
+        if are_tied(rows[from], rows[b], rules) { is_found[b] }
+      }
+
+      invariant every column: Size {
+        if (every rule in rules { rule.decided == column and fits(rule, rows) }) {
+          every at in found { rows[at].get(column) == rows[start].get(column) }
+        }
+      }
+
+      if not is_found[other] and rules.any(rule => are_alike(rows[from], values, rule.given)) {
+        is_found[other] = true
+        found.push(other)
+      }
+    }
+
+    done += 1
+  }
+
+  found
+}
+
+spec fn are_linked(found: [Size], rows: [Row], rules: [Rule]) -> Bool {
+  (every at, row in found { row < rows.size and not found[..at].has(row) })
+    and every at in 1..found.size {
+      any earlier in found[..at] { are_tied(rows[earlier], rows[found[at]], rules) }
+    }
+}

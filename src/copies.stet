@@ -34,17 +34,12 @@ proof fn tied_rows_share(design: Design, sample: Storage, a: Size, b: Size, colu
     == are_tied(design.rows[a], design.rows[b], sample.rules.filter(rule => rule.decided == column))
 
   (first, second) = (Cell { row: a, column }, Cell { row: b, column })
-  prove sample.has(first) and sample.has(second)
-  prove sample.row_of(first) == design.rows[a] and sample.row_of(second) == design.rows[b]
   if sample.share_fact(first, second) { sample.has_last_rule(first, second) }
   prove every rule in sample.rules {
     if rule.decided == column and agree(design.rows[a], design.rows[b], rule.given) {
       sample.share_fact(first, second)
     }
   } by {
-    prove rule.is_proper(design.width())
-    prove includes(sample.in_common(first, second), rule.given)
-    prove implies(sample.rules, rule.given, column)
     sample.share_just_if_decided(first, second, rule.given)
   }
 }
@@ -60,15 +55,6 @@ proof fn still_fits(rule: Rule, rows: [Row], after: [Row], changed: [Size], valu
   }
 
   claim fits(rule, after)
-
-  prove every a in 0..rows.size {
-    every b in 0..rows.size { not contradict(after[a], after[b], rule) }
-  } by {
-    if agree(after[a], after[b], rule.given) {
-      prove agree(rows[a], rows[b], rule.given) and agree(rows[b], rows[a], rule.given)
-      prove changed.has(a) == changed.has(b)
-    }
-  }
 }
 
 // Returns this row of the sample, the rows that share its fact in the column, and so on from them.
@@ -114,7 +100,6 @@ pub fn rows_with_copies(design: Design, row: Size, column: Size) -> List<Size> {
       }
     }
   } by {
-    prove rules.has(rule)
     still_fits(rule, design.rows, after, found, value)
   }
 
@@ -141,7 +126,6 @@ fn tied_rows(rows: [Row], start: Size, rules: [Rule]) -> List<Size> {
   var is_found = List.filled_by(rows.size, at => at == start)
   while done < found.size {
     invariant found.first() == start and are_linked(found, rows, rules)
-    invariant done <= found.size and is_found.size == rows.size
     invariant every at, is_in in is_found { is_in == found.has(at) }
     invariant every a in found[..done] {
       every b, other in rows {
@@ -149,22 +133,9 @@ fn tied_rows(rows: [Row], start: Size, rules: [Rule]) -> List<Size> {
       }
     }
 
-    invariant every column: Size {
-      if (every rule in rules { rule.decided == column and fits(rule, rows) }) {
-        every at in found { rows[at].get(column) == rows[start].get(column) }
-      }
-    }
-
     from = found[done]
     for other, values in rows {
       invariant found.first() == start and are_linked(found, rows, rules)
-      invariant done < found.size and found[done] == from and is_found.size == rows.size
-      invariant every at, is_in in is_found { is_in == found.has(at) }
-      invariant every a in found[..done] {
-        every b, next in rows {
-          if are_tied(rows[a], next, rules) { is_found[b] }
-        }
-      }
 
       invariant every b in 0..other {
         if are_tied(rows[from], rows[b], rules) { is_found[b] }

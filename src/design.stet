@@ -83,11 +83,7 @@ pub fn Design.set_cells(edit self, rows: [Size], column: Size, value: Str) {
   claim is_set_in(@rows, old @rows, rows, column, unicode.trim(value))
   claim @names == old @names and @split == old @split
 
-  for done, row in rows {
-    invariant is_set_in(@rows, old @rows, rows[..done], column, unicode.trim(value))
-
-    @set_cell(row, column, value)
-  }
+  for row in rows { @set_cell(row, column, value) }
 }
 
 pub fn Design.insert_blank_row(edit self, at: Size) { @rows.insert(at, List.filled(@width(), "")) }

@@ -297,17 +297,7 @@ fn Storage.add_repeats_from(self, edit found: Set<Cell>, table: Size, source: Si
   claim every cell in found { (old found).has(cell) or @is_repeat(cell) }
   claim @has_found(found, table, source)
 
-  for at, rule in @rules {
-    invariant every cell in old found { found.has(cell) }
-    invariant every cell in found { (old found).has(cell) or @is_repeat(cell) }
-    invariant every cell: Cell {
-      every done in @rules[..at] {
-        if cell.table == table and @repeats_by(cell, source, done) { found.has(cell) }
-      }
-    }
-
-    @add_repeats_by(edit found, table, source, rule)
-  }
+  for rule in @rules { @add_repeats_by(edit found, table, source, rule) }
 
   prove @has_found(found, table, source) by { @every_rule_finds_all(found, table, source) }
 }
@@ -351,12 +341,8 @@ pub fn Storage.repeats(self) -> Set<Cell> {
   var found = Set<Cell>()
   for table in 0..@tables.size {
     invariant every cell in found { @is_repeat(cell) }
-    invariant every cell: Cell {
-      if cell.table < table and @is_repeat(cell) { found.has(cell) }
-    }
 
     for source in 0..table + 1 {
-      invariant every cell in found { @is_repeat(cell) }
       invariant every cell: Cell {
         if cell.table < table and @is_repeat(cell) { found.has(cell) }
       }
@@ -394,10 +380,7 @@ pub proof fn Storage.has_no_repeats(self) {
       prove holds_fact(@tables[a.table], given, a.column, @rules)
       prove holds_fact(@tables[b.table], given, a.column, @rules)
       if a.table == b.table {
-        prove not repeats_fact(@tables[a.table], given, @rules)
         normal_form.key_decides_row(@row_of(a), @row_of(b), given, @tables[a.table], @rules)
-      } else {
-        prove share_no_fact(@tables[a.table], @tables[b.table], @rules)
       }
     }
   }

@@ -1,7 +1,7 @@
 # Notes
 
 ## Open questions about the spec
-None.
+- **Should the proposal's note change when the only repeats are in identical rows?** It then says "The sample has 1 repeat. These tables have none.", and after that, in today's words, "The rules in use repeat no fact, so the table stays whole." Both are true, since the table keeps each row once, but nothing says that.
 
 ## Rules that must always hold
 1. A rule is shown as broken only with two rows of my sample that contradict it.
@@ -37,10 +37,10 @@ None.
 - A cell is a repeat when an earlier row shares its fact. In the sample that's any row above, even an identical one. In a split it's a row above in the same table, or any row of a lower-numbered table.
 - A repeat has a `*` before its value. The sample's title counts them, and the proposal gives that count first if it isn't 0.
 - Once her split has a table, both of its views count its repeats by table, even if a column is left out. With no rule in use they ask her to confirm one. Any repeat turns a green verdict yellow. If no column is left out, they name the rules that only a join can check.
-- ? on a repeat names the first row that shares its fact, and columns that decide it, with none to spare. On any other cell it does nothing.
+- ? on a repeat names the first row that shares its fact, and columns that decide it, with none to spare. On any other cell it does nothing. It's listed whenever the grid that she's in has a repeat.
 - A cell's copies are the cells of its column, above or below, that share its fact, and their copies in turn. e fixes which they are when it's pressed, and changes them all as one step to undo. However she finishes, she's told how many cells changed, if several did.
 - "Each fact once" means Boyce-Codd normal form, with no fact in two tables. That can spread one rule's columns over several tables, and the proposal says so when it does.
-- The notes above the proposal take at most half of its panel. A taller terminal shows more of them.
+- The notes above the proposal take at most half of its panel, and those under her own split's verdict at most half of the room that's left. One that's cut ends in an ellipsis, and a taller terminal shows more of it.
 - A split that leaves out a column isn't rejoined.
 - A rejoin adds one table at a time. It stops once a step has 10,000 more rows than the sample, even if later tables would discard them, and the screen says so. If it has found no false row by then and the confirmed rules don't guarantee the split, it gives no verdict, which can happen at a few hundred rows.
 - There's no redo.

@@ -85,6 +85,28 @@ test "Ctrl-C asks just if finishing what she's typing would leave something to s
   expect learner.app.design() == finished.design()
 }
 
+test "the first lesson in README.md goes as it says" {
+  var learner = Learner()
+  for rule in ["order → customer", "customer → city", "product → price"] {
+    learner.toggle_rule(rule)
+  }
+
+  for (pressed, seen) in [
+    ("{end}{right}{right}", "Sample: 11 repeats"),
+    ("?", `is row 1. │ │ Both rows have customer "Ada".`),
+    (escape, "Sample: 11 repeats"),
+    ("e{backspace.repeat(5)}Hull\r", "Changed 4 cells."),
+    ("u2", "These tables have none."),
+    ("p{right}{right} ", "keeps the confirmed rules. │ │ 3 repeats: 3 in Table 1."),
+    (" ", "No repeats in these rows."),
+    ("{right} {right} ", "only a guess"),
+    (" ", "Rejoining invents 11 false rows."),
+  ] {
+    learner.press(pressed)
+    expect learner.sees(seen)
+  }
+}
+
 test "a control character in a file's value can't reach the terminal" {
   var learner = Learner(Design.new(["a\x1b[2J", "b"], [["\x1b]0;x\x07", "1\n2"], ["\t", "\u{9b}"]]))
   learner.press(each("", "\r", "2", "3p", "w"))

@@ -139,6 +139,7 @@ pub fn Design.remove_column(edit self, column: Size) {
   @split = @split.map(table => after_removing(table, column))
 }
 
+// allow(slow-guard): It goes through the rule's few columns anyway.
 pub fn Design.confirm(edit self, rule: Rule) {
   require rule.given.all(column => column < @names.size)
   claim fails == (rule.given.is_empty() or rule.given.has(rule.decided))

@@ -1,7 +1,7 @@
 # Notes
 
 ## Open questions about the spec
-- **Should the proposal's note change when the only repeats are in identical rows?** It then says "The sample has 1 repeat. These tables have none.", and after that, in today's words, "The rules in use repeat no fact, so the table stays whole." Both are true, since the table keeps each row once, but nothing says that.
+- **Should S refuse a name that ends in `.csv`?** It takes one today, and writes a design there, as it always has. Read as CSV, that file would be refused for a stray quote, against rule 7. So a `.csv` file that holds a saved design opens as that design, under its own name.
 
 ## Rules that must always hold
 1. A rule is shown as broken only with two rows of my sample that contradict it.
@@ -16,6 +16,8 @@
 10. A cell is marked and counted as a repeat just when an earlier row shares its fact.
 11. The proposed tables have no repeats.
 12. e changes only a cell and its copies, and never breaks a confirmed rule that decides their column.
+13. A sample that starts from a CSV file has just the file's rows, in order, identical ones too. A file is never opened in part.
+14. Opening a file, or refusing it, writes nothing.
 
 ## Other rules
 - A terminal of 80 by 24 has to do.
@@ -40,13 +42,18 @@
 - ? on a repeat names the first row that shares its fact, and columns that decide it, with none to spare. On any other cell it does nothing. It's listed whenever the grid that she's in has a repeat.
 - A cell's copies are the cells of its column, above or below, that share its fact, and their copies in turn. e fixes which they are when it's pressed, and changes them all as one step to undo. However she finishes, she's told how many cells changed, if several did.
 - "Each fact once" means Boyce-Codd normal form, with no fact in two tables. That can spread one rule's columns over several tables, and the proposal says so when it does.
+- When rules are in use and the proposal is one table, it says "Only identical rows repeat a fact" if the sample has repeats, and otherwise that the rules repeat no fact.
 - The notes above the proposal take at most half of its panel, and those under her own split's verdict at most half of the room that's left. One that's cut ends in an ellipsis, and a taller terminal shows more of it.
 - A split that leaves out a column isn't rejoined.
 - A rejoin adds one table at a time. It stops once a step has 10,000 more rows than the sample, even if later tables would discard them, and the screen says so. If it has found no false row by then and the confirmed rules don't guarantee the split, it gives no verdict, which can happen at a few hundred rows.
 - There's no redo.
 - A saved design is a JSON file with the sample, the confirmed rules, the proposal and the learner's split. The proposal in it is for readers, and is worked out again when the file is opened.
 - Nothing is saved until the learner asks. With unsaved changes, q and Ctrl-C ask first. What's being typed counts, unless it's a name that would be refused. A second Ctrl-C, a signal or a closed terminal drops them.
-- A file that isn't a design is refused and left alone. If the file has changed since it was opened or last saved, saving asks before it overwrites.
+- A file that isn't a design is refused and left alone, unless its name ends in `.csv`, in capitals or not. If the file has changed since it was opened or last saved, saving asks before it overwrites.
+- A CSV file's names and values are tidied as a paste is. A byte-order mark at its start and empty lines are skipped. A line of only spaces, commas or `""` isn't empty, and is a row.
+- A CSV file is refused if it's missing, has no names, isn't UTF-8, has a name that a column can't have, has a row with too many or too few values, or has a stray or unclosed quote. A space outside a value's quotes makes them stray. A CR outside quotes with no LF after it is refused too. `--blank` changes nothing for a CSV file.
+- A refusal gives the line where a bad row starts, where a stray quote or CR is, or where an unclosed quote opens. Empty lines and line breaks inside quotes count.
+- A design from a CSV file is unsaved until it's first saved, whatever is undone. If a file already has its `.json` name, that file isn't opened, and s asks before it overwrites it, as S does.
 - S asks for a file's name, on any screen and in the questions about outside changes and quitting. Spaces at either end are dropped, and Enter on an empty name does nothing. The name means what it would on the command line, and no folder is made. There's no shell, so `~` and `$HOME` aren't expanded. A folder, a pipe or a device is refused.
 - S asks before it overwrites any file that exists, but the present file's own name acts as s does. So does another spelling of it, or a symbolic link to it, and the top line then shows what she typed. A hard link is another file.
 - After S has saved, the design belongs to the new file, the old one is left as it was, and undo still works. If it fails, or she cancels or declines, she's back on her screen and nothing has changed.

@@ -151,7 +151,13 @@ fn proposal_notes(app: App, trial: Trial) -> List<Run> {
   if app.design().confirmed.is_empty() {
     notes.push("Guesses aren't enough to split on. Press 1 and Tab, and confirm a rule.")
   } else if trial.tables.size == 1 and not trial.rules.is_empty() {
-    notes.push("The rules in use repeat no fact, so the table stays whole.")
+    notes.push(
+      if count > 0 {
+        "Only identical rows repeat a fact, so the table stays whole."
+      } else {
+        "The rules in use repeat no fact, so the table stays whole."
+      }
+    )
   }
 
   notes.map(text => Run { text, style: caution })

@@ -44,6 +44,35 @@ test "the proposal first says how many repeats it does away with" {
   expect learner.lines_in("Proposed")[0].starts_with(first_line)
 }
 
+test "a table that stays whole says whether identical rows repeat a fact" {
+  var learner = Learner(Design.new(["a", "b"], samples.parse_rows("1 p, 1 p, 2 q")))
+  learner.toggle_rule("a → b")
+  learner.press("2")
+  expect learner.lines_in("Proposed")[..3] == [
+    "The sample has 1 repeat. These tables have none.",
+    "Only identical rows repeat a fact, so the table stays whole.",
+    "Table 1",
+  ]
+
+  learner.press("1{down}d2")
+  expect learner.lines_in("Proposed")[..2]
+    == ["The rules in use repeat no fact, so the table stays whole.", "Table 1"]
+}
+
+test "identical rows are only blamed when the sample has no repeats without them" (
+  small: FewRows,
+  picks: FewRules,
+) {
+  design = fitting_design(copy small + copy small.first_items(1), picks)
+  var learner = Learner(design)
+  learner.press("2")
+  if learner.sees("Only identical rows repeat a fact") {
+    pieces = samples.sample_pieces(design)
+    expect not plain_repeats([pieces], design.confirmed).is_empty()
+    expect plain_repeats([Set.of(pieces).keys()], design.confirmed).is_empty()
+  }
+}
+
 test "a long note gets the rows that the count of repeats doesn't need" {
   var design = orders()
   for decided in [0, 1, 2, 3] { design.confirm(Rule { given: [5], decided }) }

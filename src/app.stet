@@ -3,7 +3,7 @@ import unicode
 import extra/tui { Editor }
 import ./columns { Columns, toggled, without }
 import ./copies { rows_with_copies }
-import ./design { Design }
+import ./design { Design, one_line }
 import ./design_file { SaveResult }
 import ./grid { Cursor, title_row }
 import ./repeats { Cell, Explanation, Storage }
@@ -231,13 +231,6 @@ fn App.show_typed(edit self) {
   var changed = copy typing.before.design.value
   changed.set_cells(typing.rows, @cursor.column, typing.editor.text())
   @show_edited(changed, typing.before)
-}
-
-const breaks = ascii_set("\t\n\x0b\x0c\r")
-
-// Joins the lines and tabbed parts with a space. Spaces stay as they are, as if they were typed.
-fn one_line(text: Str) -> Text {
-  text.split_in(breaks).filter(piece => not piece.is_empty()).join(" ")
 }
 
 pub fn App.type_event(edit self, event: tui.Event) {

@@ -65,6 +65,13 @@ pub fn Design.example() -> Design {
 
 pub fn Design.width(self) -> Size { @names.size }
 
+const breaks = ascii_set("\t\n\x0b\x0c\r")
+
+// Joins the lines and tabbed parts with a space. Spaces stay as they are, as if they were typed.
+pub fn one_line(text: Str) -> Text {
+  text.split_in(breaks).filter(piece => not piece.is_empty()).join(" ")
+}
+
 // Spaces at either end are dropped, since they would break a rule and couldn't be seen.
 pub fn Design.set_cell(edit self, row: Size, column: Size, value: Str) {
   @rows[row][column] = copy unicode.trim(value)

@@ -59,8 +59,8 @@ pub type App {
   now: Version,
   past: List<Version> = [],
   pub readonly file_name: Text,
-  // The design as it was last saved, or else as it started.
-  saved: Frozen<Design>,
+  // The design as it was last saved, or else as it started. It's none if it started unsaved.
+  saved: Frozen<Design>?,
   pub readonly screen: Screen = :sample,
   // The split that the screen shows. It's only worked out for a screen that has one.
   pub readonly trial: Frozen<Trial>? = none,
@@ -86,9 +86,9 @@ fn trial_for(screen: Screen, design: Design) -> Frozen<Trial>? {
   }
 }
 
-pub fn App.new(take design: Design, file_name: Str) -> App {
+pub fn App.new(take design: Design, file_name: Str, is_unsaved: Bool = false) -> App {
   now = Version(design, [])
-  App { saved: now.design, now, file_name }
+  App { saved: if is_unsaved { none } else { now.design }, now, file_name }
 }
 
 pub fn App.design(self) -> read Design { @now.design.value }
@@ -360,7 +360,7 @@ pub fn App.copy_proposal(edit self) {
   @go_to(:own_split)
 }
 
-pub fn App.has_unsaved_changes(self) -> Bool { @design() != @saved.value }
+pub fn App.has_unsaved_changes(self) -> Bool { @saved != @now.design }
 
 pub fn App.record_save(edit self, request: SaveRequest, outcome: SaveResult) {
   // Only a save that succeeded changes the name on the top line, or clears the unsaved mark.

@@ -6,6 +6,14 @@ import ./design { Design, one_line }
 
 pub data Invalid { reason: Text }
 
+const ending = ".csv"
+
+// Returns the name for the design that starts from this file, or none if it isn't a CSV file's.
+pub fn design_name(name: Str) -> Text? {
+  if not name.lower_ascii().ends_with(ending) { return none }
+  "{name[..name.size - ending.size]}.json"
+}
+
 // Makes of each cell what pasting it would.
 fn tidied(cells: [Text]) -> Row { cells.map(cell => copy unicode.trim(one_line(cell))) }
 

@@ -1,5 +1,12 @@
 import ./learner { Learner, backspace, up }
 
+test "a design's name has .json in place of .csv, in capitals or not" {
+  expect design_name("orders.csv") == "orders.json"
+  expect design_name("in.csv/Q1.csv.É.cSV") == "in.csv/Q1.csv.É.json"
+  expect design_name("in/.csv") == "in/.json"
+  expect design_name(each("", "csv", "ordersécsv", "orders.csv.json", "in.csv/orders")) is none
+}
+
 test "quotes, CR LF, a byte-order mark, an empty line and a last line with no ending are read" {
   text = "\u{feff} sku , note\n007,\"Pen, blue\"\n7,\"12\"\" ruler\"\n\n8,\"two\nlines\"\n9,"
   expect decode(text.replace("\n", "\r\n")) == Design.new(

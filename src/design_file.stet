@@ -134,6 +134,11 @@ pub fn DesignFile.open(take path: Path) -> DesignFile {
   DesignFile { seen: file_changes.snapshot(path), path }
 }
 
+// A file that the design has yet to be saved in. Nothing is expected to be there.
+pub fn DesignFile.new(take path: Path) -> DesignFile {
+  DesignFile { path, seen: Snapshot { bytes: none } }
+}
+
 // Returns none if the file doesn't exist yet.
 pub fn DesignFile.design(self) -> Design? { decode(try @seen.bytes) }
 

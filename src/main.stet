@@ -9,6 +9,7 @@ import system
 import terminal
 import extra/term_ui as ui
 import ./app { App, SaveRequest }
+import ./csv_file
 import ./design { Design }
 import ./design_file { DesignFile, SaveResult }
 import ./view
@@ -21,12 +22,19 @@ claim never uses Design.confirm except [
 ]
 
 // Saving is the only way that a file is changed.
-claim never uses files except [file_changes.snapshot, io.stat, io.is_within, DesignFile.save]
+claim never uses files except [
+  file_changes.snapshot,
+  io.read,
+  io.stat,
+  io.is_within,
+  DesignFile.save,
+]
 
 // Finds which columns of a sample decide which, and shows how to split it.
 data Options {
-  file: cli.File?,  // the design to open or start, design.json by default
-  blank: Bool,      // start a new design with an empty table, and not the example
+  // the design to open or start, design.json by default, or a .csv file to start from
+  file: cli.File?,
+  blank: Bool,  // start a new design with an empty table, and not the example
 }
 
 Options is cli.Cli { file as "FILE" }
@@ -60,7 +68,17 @@ fn run_on_screen(edit state: State) -> ui.Ending {
   ending
 }
 
+fn open_csv(path: Path, design_name: Str) -> State {
+  design = csv_file.decode(io.read(path))
+
+  // Only its ending differs from the name on the command line.
+  file = DesignFile(system.any_path(design_name))
+  State { app: App(design, design_name, is_unsaved: true), file }
+}
+
 fn open(path: Path, starts_blank: Bool) -> State {
+  if csv_file.design_name(path.display()) is some(name) { return open_csv(path, name) }
+
   file = DesignFile.open(path)
   design = file.design() else if starts_blank { Design.blank() } else { Design.example() }
   State { app: App(design, path.display()), file }
@@ -75,6 +93,10 @@ fn main() -> u8 {
       design_file.Invalid(invalid) => io.report(
         1,
         "columns: {path.display()} isn't a design. {system.unquoted_line(invalid.reason)}",
+      )
+      csv_file.Invalid(invalid) => io.report(
+        1,
+        "columns: can't start from {path.display()}. {system.unquoted_line(invalid.reason)}",
       )
     }
   }

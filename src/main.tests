@@ -3,8 +3,9 @@ import sockets { FakeSignals }
 import system { FakeDisk, FakeEnv, FakeLog, FakeStdin, FakeStdout }
 import tasks
 import unix { FakeTerminal }
-import ./learner { Learner, escape }
-import ./samples { shipments }
+import ./learner { Learner, down, escape }
+import ./rules { Rule }
+import ./samples { parse_rows, shipments }
 
 with Env = FakeEnv.new(),
   Fs, Disk, FileInfo, FileControl = FakeDisk.new(),
@@ -327,4 +328,107 @@ test "no order of saves destroys a file unasked, or calls a design saved that is
       break
     }
   }
+}
+
+const orders_csv = """
+  order,customer,city,product,price,quantity
+  1001,Ada,Leeds,PEN,2.50,4
+  1001,Ada,Leeds,INK,6.00,1
+  1002,Ben,York,PEN,2.50,1
+  1002,Ben,York,PAD,3.75,1
+  1003,Cleo,Leeds,INK,6.00,1
+  1004,Ada,Leeds,PAD,3.75,4
+  1004,Ada,Leeds,PEN,2.50,1
+  """
+
+test "a CSV file starts a design, which s saves beside it" {
+  io.save("orders.csv", orders_csv)
+  var sitting = Sitting("orders.csv")
+  expect sitting.title() == "orders.json (unsaved)" and io.list_names(".") == ["orders.csv"]
+  expect sitting.learner.sees("Rules: 0 confirmed, 9 guesses")
+  expect sitting.learner.frame.text().lines()[1..] == Learner().frame.text().lines()[1..]
+
+  sitting.learner.toggle_rule("product → price")
+  expect sitting.learner.sees("Sample: 4 repeats")
+  sitting.press("s")
+  expect sitting.learner.sees("Saved in orders.json.") and sitting.title() == "orders.json"
+  expect io.read_text("orders.csv") == orders_csv
+
+  var expected = Design.example()
+  expected.confirm(Rule { given: [3], decided: 4 })
+  expect Sitting("orders.json").learner.app.design() == expected
+}
+
+test "the design keeps a CSV file's folder, and the rest of its name" {
+  io.make_folders("in")
+  text = "\u{feff} sku , note\n007,\"Pen, blue\"\n7,\"12\"\" ruler\"\n\n8,\"two\nlines\"\n9,"
+  io.save("in/Q1.sales.CSV", text.replace("\n", "\r\n"))
+  var sitting = Sitting("in/Q1.sales.CSV")
+  expect sitting.title() == "in/Q1.sales.json (unsaved)"
+  expect sitting.learner.lines_in("Sample")
+    == ["sku note", "1 007 Pen, blue", "2 7 12\" ruler", "3 8 two lines", "4 9 ·"]
+
+  sitting.press("s")
+  expect saved_design("in/Q1.sales.json") == sitting.learner.app.design()
+}
+
+test "a CSV file's identical rows are repeats, and undoing an edit leaves it unsaved" {
+  io.save("twice.csv", "a,b\n1,p\n1, p \n2,q\n")
+  var sitting = Sitting("twice.csv")
+  sitting.learner.toggle_rule("a → b")
+  sitting.press("2")
+  expect sitting.learner.sees("The sample has 1 repeat. These tables have none. │ │ Only identical")
+  sitting.press("1{down}d2")
+  expect sitting.learner.lines_in("Proposed")[0].starts_with("The rules in use repeat no fact")
+
+  sitting.press("uu")
+  expect sitting.learner.app.design() == Design.new(["a", "b"], parse_rows("1 p, 1 p, 2 q"))
+  expect sitting.title() == "twice.json (unsaved)"
+}
+
+test "a CSV file of only names has no rows, and nothing to undo" {
+  io.save("names.csv", "a,b\n")
+  var sitting = Sitting("names.csv")
+  expect sitting.learner.app.design() == Design.new(["a", "b"], [])
+  sitting.press("u")
+  expect sitting.learner.sees("There's nothing to undo.")
+  sitting.press("cde\r231ax\r")
+  expect sitting.learner.app.design() == Design.new(["a", "b"], [["x", ""]])
+}
+
+test "quitting a design from a CSV file asks first, and only saves if she says so" {
+  run_as_written()
+  io.save("names.csv", "a,b\n")
+  Env.arguments = each(["names.csv"], ["--blank", "names.csv"])
+  saves = each(true, false)
+  expect run_typing(["q", if saves { "s" } else { "d" }]) == 0
+  expect Stdout.out.contains("aren't saved") and io.read_text("names.csv") == "a,b\n"
+  if saves {
+    expect saved_design("names.json") == Design.new(["a", "b"], [])
+  } else {
+    expect io.list_names(".") == ["names.csv"]
+  }
+}
+
+test "a bad CSV file is refused by name and with the reason, and nothing is written" {
+  (contents, reason): (List<u8>, Str) = each(
+    (concat(["a,b\n1,\"x\ny\"\n2\n"]), "The row on line 4 has 1 value, for 2 columns."),
+    (concat(["a,b\n1,2,3\n"]), "The row on line 2 has 3 values, for 2 columns."),
+    (concat(["a,b\n1,12\" ruler\n"]), "On line 2, an unquoted cell contains a quote."),
+    (concat(["a,b\n1,\"x"]), "On line 2, a quote isn't closed."),
+    (concat(["id,ID\n1,2\n"]), "Two columns can't have the same name."),
+    (concat(["a,,b\n1,2,3\n"]), "A column needs a name."),
+    (concat([""]), "It has no column names."),
+    (concat(["a,b\n1,", [u8(0xff)]]), "It isn't UTF-8."),
+  )
+  io.save("bad.csv", contents)
+  Env.arguments = ["bad.csv"]
+  expect run_typing(["sq"]) == 1 and Log.lines == ["columns: can't start from bad.csv. {reason}"]
+  expect io.list_names(".") == ["bad.csv"] and io.read("bad.csv") == contents
+}
+
+test "a missing CSV file is refused, even with --blank" {
+  Env.arguments = each(["gone.csv"], ["--blank", "gone.csv"])
+  expect run_typing(["sq"]) == 1 and io.list_names(".").is_empty()
+  expect Log.lines == [`columns: can't read "gone.csv": no such file or folder`]
 }

@@ -122,8 +122,9 @@ pub fn decode(contents: [u8]) -> Design fails Invalid {
   design_from(saved) catch design.Refusal(refusal) { fail Invalid { reason: refusal.message } }
 }
 
-// A design's file, and what it held when this program last read or wrote it.
-pub type DesignFile { path: Path, seen: Snapshot }
+// A design's file, and what it held when this program last read or wrote it. A new one is only a
+// name so far, and any file that has that name is someone else's.
+pub type DesignFile { pub readonly path: Path, seen: Snapshot, pub readonly is_new: Bool = false }
 
 pub type SaveResult = saved | changed_elsewhere | name_taken | failed(Text)
 
@@ -134,9 +135,9 @@ pub fn DesignFile.open(take path: Path) -> DesignFile {
   DesignFile { seen: file_changes.snapshot(path), path }
 }
 
-// A file that the design has yet to be saved in. Nothing is expected to be there.
+// Its first save has to be by `save_as`, which looks at what's there.
 pub fn DesignFile.new(take path: Path) -> DesignFile {
-  DesignFile { path, seen: Snapshot { bytes: none } }
+  DesignFile { path, seen: Snapshot { bytes: none }, is_new: true }
 }
 
 // Returns none if the file doesn't exist yet.
@@ -211,7 +212,7 @@ pub fn DesignFile.save_as(edit self, path: Path, design: Design, overwrites: Boo
     @path == old @path and @seen.bytes == (old @seen).bytes
   }
 
-  is_own = @is_at(path)
+  is_own = not @is_new and @is_at(path)
   is_taken = has_file(path) catch e { return failure(e) }
   if is_taken and not is_own and not overwrites { return :name_taken }
 

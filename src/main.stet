@@ -49,10 +49,14 @@ const time_to_stop = 5s
 const screen_options = ui.Options { uses_mouse: false, uses_alt: false }
 
 fn save(edit file: DesignFile, design: Design, request: SaveRequest) -> SaveResult {
-  name = request.name else return file.save(design, request.overwrites)
-
-  // She typed the name herself, so it may lead anywhere, as one on the command line may.
-  file.save_as(system.any_path(name), design, request.overwrites)
+  if request.name is some(name) {
+    // She typed the name herself, so it may lead anywhere, as one on the command line may.
+    file.save_as(system.any_path(name), design, request.overwrites)
+  } else if file.is_new {
+    file.save_as(file.path, design, request.overwrites)
+  } else {
+    file.save(design, request.overwrites)
+  }
 }
 
 // Takes over the terminal, runs the view until it ends, and then puts the terminal back.

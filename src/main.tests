@@ -276,10 +276,17 @@ fn files_now() -> List<List<u8>?> { file_names.map(name => copy Fs.files.get(nam
 
 test "no order of saves destroys a file unasked, or calls a design saved that isn't" (
   steps: Steps,
+  starts_from_csv: Bool,
 ) {
   io.save("notes.txt", "hello")
   var sitting = with_a_change()
   var last_written = copy Fs.files["a.json"]
+  if starts_from_csv {
+    // a.json is then a file that she hasn't opened.
+    io.save("a.csv", orders_csv)
+    (sitting, last_written) = (Sitting("a.csv"), [])
+  }
+
   for at, step in steps {
     keys = match step {
       :change => "c"
@@ -431,4 +438,51 @@ test "a missing CSV file is refused, even with --blank" {
   Env.arguments = each(["gone.csv"], ["--blank", "gone.csv"])
   expect run_typing(["sq"]) == 1 and io.list_names(".").is_empty()
   expect Log.lines == [`columns: can't read "gone.csv": no such file or folder`]
+}
+
+test "a file that already has the design's name is only overwritten after a question" {
+  held = each("", "hello", design_file.encode(shipments()))
+  io.save("orders.json", held)
+  io.save("orders.csv", orders_csv)
+  var sitting = Sitting("orders.csv")
+  expect sitting.learner.app.design() == Design.example()
+
+  keys = each("s", "qs", "Sorders.json\r", "S./orders.json\r")
+  sitting.press(keys)
+  expect sitting.learner.sees("orders.json already exists")
+  sitting.press(escape)
+  expect io.read_text("orders.json") == held and sitting.title() == "orders.json (unsaved)"
+
+  sitting.press("{keys}o")
+  expect saved_design("orders.json") == Design.example()
+
+  // From then on, it's her own file.
+  sitting.press("ds")
+  expect saved_design("orders.json") == sitting.learner.app.design()
+  io.save("orders.json", held)
+  sitting.press("s")
+  expect sitting.learner.sees("Something else has changed")
+}
+
+test "a folder that has the design's name stops the save, and not the start" {
+  io.make_folders("orders.json")
+  io.save("orders.csv", orders_csv)
+  var sitting = Sitting("orders.csv")
+  sitting.press("s")
+  expect sitting.learner.sees("Not saved: {system.FsError.is_folder}")
+  expect sitting.title() == "orders.json (unsaved)"
+}
+
+test "of two designs from one CSV file that are saved at the same time, one is asked" {
+  run_as_written()
+  io.save("orders.csv", orders_csv)
+  sittings = tasks.map(["cs", "ds"], keys => {
+    var sitting = Sitting("orders.csv")
+    sitting.press(keys)
+    sitting
+  })
+
+  [kept] = sittings.filter(it => it.title() == "orders.json") else panic("one should be saved")
+  expect saved_design("orders.json") == kept.learner.app.design()
+  expect sittings.count(it => it.learner.sees("orders.json already exists")) == 1
 }

@@ -143,6 +143,13 @@ pub fn DesignFile.new(take path: Path) -> DesignFile {
 // Returns none if the file doesn't exist yet.
 pub fn DesignFile.design(self) -> Design? { decode(try @seen.bytes) }
 
+pub fn DesignFile.has_design(self) -> Bool {
+  (@design() is not none) catch _ { false }
+}
+
+// Fails if the file doesn't exist.
+pub fn DesignFile.contents(self) -> [u8] { @seen.bytes else fail io.error(@path, :missing) }
+
 // Leaves the file alone if something else has changed it, unless `overwrites` is set.
 pub fn DesignFile.save(edit self, design: Design, overwrites: Bool) -> SaveResult {
   claim never uses files except [io.save, Snapshot.replace_if_unchanged]

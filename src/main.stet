@@ -22,13 +22,7 @@ claim never uses Design.confirm except [
 ]
 
 // Saving is the only way that a file is changed.
-claim never uses files except [
-  file_changes.snapshot,
-  io.read,
-  io.stat,
-  io.is_within,
-  DesignFile.save,
-]
+claim never uses files except [file_changes.snapshot, io.stat, io.is_within, DesignFile.save]
 
 // Finds which columns of a sample decide which, and shows how to split it.
 data Options {
@@ -72,8 +66,8 @@ fn run_on_screen(edit state: State) -> ui.Ending {
   ending
 }
 
-fn open_csv(path: Path, design_name: Str) -> State {
-  design = csv_file.decode(io.read(path))
+fn start_from_csv(contents: [u8], design_name: Str) -> State {
+  design = csv_file.decode(contents)
 
   // Only its ending differs from the name on the command line.
   file = DesignFile(system.any_path(design_name))
@@ -81,9 +75,13 @@ fn open_csv(path: Path, design_name: Str) -> State {
 }
 
 fn open(path: Path, starts_blank: Bool) -> State {
-  if csv_file.design_name(path.display()) is some(name) { return open_csv(path, name) }
-
   file = DesignFile.open(path)
+
+  // S saves under any name, so a design has to come back even if its name ends in .csv.
+  if csv_file.design_name(path.display()) is some(name) and not file.has_design() {
+    return start_from_csv(file.contents(), name)
+  }
+
   design = file.design() else if starts_blank { Design.blank() } else { Design.example() }
   State { app: App(design, path.display()), file }
 }

@@ -486,3 +486,19 @@ test "of two designs from one CSV file that are saved at the same time, one is a
   expect saved_design("orders.json") == kept.learner.app.design()
   expect sittings.count(it => it.learner.sees("orders.json already exists")) == 1
 }
+
+test "a design that was saved under a name that ends in .csv comes back as it was" {
+  io.save("orders.csv", orders_csv)
+  var sitting = Sitting("orders.csv")
+  sitting.learner.toggle_rule("product → price")
+  sitting.press("Sorders.csv\r")
+  expect sitting.learner.sees("orders.csv already exists")
+  expect io.read_text("orders.csv") == orders_csv
+  sitting.press("o")
+
+  var again = Sitting("orders.csv")
+  expect again.learner.app.design() == sitting.learner.app.design()
+  expect again.title() == "orders.csv"
+  again.press("ds")
+  expect saved_design("orders.csv") == again.learner.app.design()
+}

@@ -2,6 +2,7 @@
 # Opens samples far larger than anyone would type in the built program, PROGRAM, and goes through
 # each screen. It prints how long each step took. It also saves under names that a fake disk lacks.
 import contextlib
+import csv
 import fcntl
 import json
 import os
@@ -62,8 +63,12 @@ def press(terminal, keys, expected):
 @contextlib.contextmanager
 def running(design, path, rows, columns):
     """Opens the design in the program, and gives its terminal. The program has to quit by itself."""
-    with open(path, "w") as file:
-        json.dump(design, file)
+    if path.endswith(".csv"):
+        with open(path, "w", encoding="utf-8-sig", newline="") as file:
+            csv.writer(file).writerows([design["columns"]] + design["rows"])
+    else:
+        with open(path, "w") as file:
+            json.dump(design, file)
 
     terminal, child_side = pty.openpty()
     fcntl.ioctl(terminal, termios.TIOCSWINSZ, struct.pack("HHHH", rows, columns, 0, 0))
@@ -150,8 +155,34 @@ def read_and_save_elsewhere(folder):
     assert all(saved[field] == design[field] for field in design)
 
 
+def start_from_csv(design, folder):
+    print(f"a CSV file of {len(design['columns'])} columns, {len(design['rows'])} rows")
+    design["rows"][-1][-1] = 'a 12" ruler, ' + "é" * 1000
+    with tempfile.TemporaryDirectory(dir=folder) as own:
+        # The name isn't UTF-8.
+        stem = os.path.join(own, os.fsdecode(b"caf\xe9"))
+        with running(design, stem + ".csv", 24, 80) as terminal:
+            assert len(os.listdir(own)) == 1
+            press(terminal, "s", "Saved")
+            os.write(terminal, b"q")
+
+        with open(stem + ".json") as file:
+            saved = json.load(file)
+        assert saved["columns"] == design["columns"] and saved["rows"] == design["rows"]
+        assert saved["confirmed"] == saved["own_split"] == []
+
+        os.remove(stem + ".json")
+        with open(stem + ".csv", "a") as file:
+            file.write("too few")
+        refused = subprocess.run([os.environ["PROGRAM"], stem + ".csv"], capture_output=True)
+        assert refused.returncode == 1 and len(os.listdir(own)) == 1
+        assert f"line {len(design['rows']) + 2} has 1 value".encode() in refused.stderr
+
+
 with tempfile.TemporaryDirectory() as folder:
     for design in [orders(30), orders(1000), wide(40, 30)]:
         go_through(design, folder)
     follow_repeats(folder)
     read_and_save_elsewhere(folder)
+    for design in [orders(20_000), wide(200, 30)]:
+        start_from_csv(design, folder)

@@ -35,9 +35,8 @@ fn check_name(name: Str, others: [Text]) {
 }
 
 pub fn Design.new(take names: List<Text>, take rows: List<Row>) -> Design {
-  claim if succeeds {
-    result.names == old names and result.rows == old rows and result.confirmed.is_empty()
-  }
+  claim if succeeds { result.names == old names and result.rows == old rows }
+  claim if succeeds { result.confirmed.is_empty() and result.split.is_empty() }
 
   if names.is_empty() { fail Refusal.no_columns }
   for at, name in names { check_name(name, names[..at]) }

@@ -210,6 +210,9 @@ pub fn DesignFile.save_as(edit self, path: Path, design: Design, overwrites: Boo
         or (DesignFile.is_at(_, path) returned true and target.seen.bytes == (old @seen).bytes))
   }
 
+  // A design that has never been saved has no file of its own to replace.
+  claim before DesignFile.save(target, _, _) { not old @is_new or target.seen.bytes is none }
+
   claim if result is :saved {
     DesignFile.save returned :saved
       and @path == path

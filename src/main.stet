@@ -67,6 +67,9 @@ fn run_on_screen(edit state: State) -> ui.Ending {
 }
 
 fn start_from_csv(contents: [u8], design_name: Str) -> State {
+  claim if succeeds { result.app.design() == csv_file.decode(contents) }
+  claim if succeeds { result.app.has_unsaved_changes() and result.file.is_new }
+
   design = csv_file.decode(contents)
 
   // Only its ending differs from the name on the command line.
@@ -75,6 +78,8 @@ fn start_from_csv(contents: [u8], design_name: Str) -> State {
 }
 
 fn open(path: Path, starts_blank: Bool) -> State {
+  claim never uses files except [file_changes.snapshot]
+
   file = DesignFile.open(path)
 
   // S saves under any name, so a design has to come back even if its name ends in .csv.
@@ -87,6 +92,9 @@ fn open(path: Path, starts_blank: Bool) -> State {
 }
 
 fn main() -> u8 {
+  // A file that's refused is never followed by a save.
+  claim before DesignFile.save(_, _, _) { open returned _ }
+
   options = cli.read<Options>("columns") catch e { return cli.report(e) }
   path: Path = options.file?.path() else "design.json"
   var state = open(path, options.blank) catch e {

@@ -36,7 +36,6 @@ fn rows_in(text: Str) -> List<Row> {
 
   var reader = csv.reader(text, ','), rows = List<Row>()
   while reader.next() {
-    invariant rows.size <= cells_in(text).size
     invariant csv.has_same_cells(rows, cells_in(text)[..rows.size])
     invariant csv.table_of(reader.remaining(), ',') == cells_in(text)[rows.size..]
     invariant csv.is_table(reader.remaining(), ',', system.no_limit)

@@ -5,6 +5,7 @@ A full-screen terminal program for learning why one big table causes trouble. Ed
     stet build
     tmp/main                     # opens design.json, or starts it with an example of orders
     tmp/main --blank mine.json   # opens mine.json, or starts it with an empty table
+    tmp/main orders.csv          # starts a new design from a CSV file
 
 ## A first lesson
 1. Move to the price in row 3, press Enter and then Backspace. `product → price` breaks, and rows 1 and 3 show why. Press Esc to put the price back.
@@ -15,6 +16,19 @@ A full-screen terminal program for learning why one big table causes trouble. Ed
 6. Press p to copy them to your own split. Put `city` in Table 1 with Space. No row is false, but the verdict turns yellow, since cities now repeat. Take it out again.
 7. Take `product` out of Table 1 and put `price` in. No row is false, but the program says that's only a guess.
 8. Take `price` out again, and 11 false rows appear. Press s to save.
+
+## Starting from a CSV file
+Save the spreadsheet as CSV in UTF-8, with the columns' names in the first row, and name that file on the command line. Its name has to end in `.csv`, in capitals or not.
+
+    order,product,note
+    1001,PEN,"Blue, fine"
+    1002,RULER,"12"" long"
+
+Only commas separate values, so semicolons and tabs don't. A value that holds a comma, a line break or a quote goes in double quotes, with its own quotes doubled. Names and values lose the spaces at their ends, and line breaks and tabs inside them become a space.
+
+The design from `orders.csv` is called `orders.json`, and is unsaved until you press s. That asks first if `orders.json` already exists. Open `orders.json` to carry on later, since `orders.csv` starts afresh each time.
+
+If the file can't be read whole, the program says why, with the line of a bad row or quote, and exits with 1.
 
 ## Keys
 The bottom of the screen lists the keys that work at the moment.
@@ -57,7 +71,9 @@ These hold for tables of any size. They're about what the program works out for 
 - Your own split is called safe for any sample just when the confirmed rules that the sample keeps guarantee it. If it's called safe, or its safety is called only a guess, it does rejoin exactly for this sample, however large the rejoin.
 
 **Files**
-- The text that's saved has your columns, rows, confirmed rules and split, and the proposal. A design that opens has just the columns, rows, rules and split that its file names.
+- The text that's saved has your columns, rows, confirmed rules and split, and the proposal. A saved design that opens has just the columns, rows, rules and split that its file names.
+- A design from a CSV file has the first row as its names, and just the other rows as its sample, each tidied, in order, identical ones too. The file is never opened in part: all of it has to be standard CSV, with rows of one length. The design starts unsaved, with no confirmed rules and no split.
+- Opening a file, or refusing it, writes nothing.
 - Saving is the only way that the program changes a file. It reports success only after a write has succeeded. Unless it's told to overwrite, it writes only through the library's check that the file is as it was last seen.
 - Saving under another name writes only there. Unless it's told to overwrite, the check is that no file is there, or, if the name was found to be the present file's, that it's as it was last seen. Finding that is only tested.
 - When the screen is told that a save didn't succeed, it keeps the file's name and the unsaved mark. Whatever it's told, the design and what can be undone stay as they were.
@@ -69,13 +85,15 @@ These hold for tables of any size. They're about what the program works out for 
 - That e keeps to the same cells until you finish, and that Esc or one undo puts them all back.
 - That a rejoin stops early only when a step of it makes very many rows.
 - That a saved file is always accepted when it's opened, and so comes back as it was. That depends on the columns' names staying different.
+- Which files are read as CSV, the name that their design takes, and that their cells are tidied as a paste is. That a good CSV file is accepted, and the reason and line that are given for a bad one.
+- That a design from a CSV file asks before it overwrites a file of its name.
 - That saving is only told to overwrite after you've been asked, and that a crash or a power cut leaves the old design or the new.
 - That the screen is told each save's real result, that the name on the top line is that of the file which was written, and that S quits only from the question before quitting, once it has saved.
 - That quitting asks first if anything is unsaved, and what undo takes back.
 - That every visible character of a rule and its reason can be read at 80 by 24 or larger.
 - What each key does, including which rule it selects or writes, and how all of the results are worded, marked and drawn.
 
-The guesses, the repeats and the screens are compared with plain, slow versions on generated designs of five columns, and the proposal on nine. test/large.py runs the built program on 1,000 rows, on 40 columns and on a value of a million letters. NOTES.md has the finer rules.
+The guesses, the repeats and the screens are compared with plain, slow versions on generated designs of five columns, and the proposal on nine. test/large.py runs the built program on 1,000 rows, on 40 columns, on a value of a million letters and on a CSV file of 20,000 rows. NOTES.md has the finer rules.
 
 ## What's checked as it runs
-A file is checked as it's opened, and refused if it isn't a design. Whether something else has changed the file, or taken a new name, is checked just before each save, so another program's write in the moment after that check can still be lost.
+A file is checked as it's opened, and refused if it's neither a design nor a good CSV file. Whether something else has changed the file, or taken a new name, is checked just before each save, so another program's write in the moment after that check can still be lost.

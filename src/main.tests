@@ -502,3 +502,12 @@ test "a design that was saved under a name that ends in .csv comes back as it wa
   again.press("ds")
   expect saved_design("orders.csv") == again.learner.app.design()
 }
+
+test "once a design from a CSV file is saved, only a real change marks it unsaved" {
+  io.save("orders.csv", orders_csv)
+  var sitting = Sitting("orders.csv")
+  sitting.press("sc")
+  expect sitting.title() == "orders.json (unsaved)"
+  sitting.press("d")
+  expect sitting.title() == "orders.json"
+}

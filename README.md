@@ -45,55 +45,62 @@ Two rows share a fact in a column when the other columns that both have and agre
 S asks for a file's name, and asks again if that file exists. From then on, s saves there. S also works when you're asked about overwriting or quitting. In a cell or a name, e, S and ? are ordinary characters.
 
 ## What's proved
-These hold for tables of any size. They're about what the program works out for the screen and the file, and stop short of how that's worded and drawn. They don't show that the program always finishes, or never panics.
+These hold for tables of any size. They're about what the program works out for the screen and the file, and stop short of how that's worded and drawn. They don't show that the program is quick, always finishes or never panics.
 
 **Rules**
 - Whatever you've edited or undone, each rule that's listed as broken has two rows of the current sample that contradict it. Every other listed rule fits the sample, whether it's confirmed or a guess.
 - A rule is listed as confirmed just if it's among the design's confirmed rules, and all of those are listed.
-- Only three things confirm a rule: confirming the selected one, confirming one that you wrote, and opening a file that has it. Each confirms no other. Undo can bring back a rule that was confirmed before, and that's only tested.
+- A rule becomes confirmed only when you confirm it in the list, write it yourself, or open a file that has it. None of those confirms any other rule. Undo can also bring one back, and that's only tested.
 - Deleting a column drops just the rules that mention it. The other rules, and your own tables, keep the same named columns. No other edit of the sample or of your split changes the confirmed rules.
 
 **Repeats**
-- The cells that are worked out as repeats, in the sample as it stands and in your own split, are just those whose fact an earlier row shares.
-- A cell has an explanation just if it's a repeat. That has the first row that shares the fact, and columns that the two rows agree in and that decide it, with none to spare.
-- The cells that are found for e are the one under the cursor and all of its copies, and no others. Typing gives those one value, and leaves every other cell as it was. Doing that breaks no confirmed rule that decides their column.
+- In the sample and in your own split, a cell is found to be a repeat just when an earlier row shares its fact.
+- Every repeat has an explanation, and no other cell does. It names the first row that shares the fact, and columns that decide the fact and that both rows agree in, with none to spare.
+- e finds the cell under the cursor and all of its copies, and no others. Typing gives those one value, and leaves every other cell as it was. Doing that breaks no confirmed rule that decides their column.
 
 **The proposal,** on the screen and in a saved file
 - It's worked out from all the confirmed rules that the sample keeps, and from no others.
 - Rejoining it gives exactly the sample's distinct rows, and would for any other sample that keeps those rules.
-- It stores each fact once. Every table is in Boyce-Codd normal form, and no fact is in two tables. A table that has all of a rule's columns has just one row for each value of the columns before the arrow.
+- It stores each fact once. Every table is in Boyce-Codd normal form, and no fact is in two tables. So if `product → price` is one of those rules, a table with both columns has just one row for each product.
 - Its tables have no repeats.
 
 **Any split,** proposed or your own
 - What's shown is worked out from the design as it stands.
-- Each smaller table has its piece of every row, once, and nothing else. The columns that are worked out as its key decide all of it, with none to spare.
-- A row that's called false does come out of the rejoin, and isn't in the sample. Each row that it's said to be made of supplies one table's piece of it. No rejoined row is listed twice, and unless the rejoin stopped early, none is missed.
-- Your own split is called safe for any sample just when the confirmed rules that the sample keeps guarantee it. If it's called safe, or its safety is called only a guess, it does rejoin exactly for this sample, however large the rejoin.
+- Each smaller table has its piece of every row, once, and nothing else. Its key decides all of it, with no column to spare.
+- A row that's called false does come out of the rejoin, and isn't in the sample. Each row that it's said to be made of supplies one table's piece of it.
+- No rejoined row is listed twice. None is missed, unless the rejoin says that it's too large.
+- Your own split is called safe for any sample just when the confirmed rules that the sample keeps guarantee it. Whenever you're told that it rejoins exactly for this sample, it does.
 
 **Files**
-- The text that's saved has your columns, rows, confirmed rules and split, and the proposal. A saved design that opens has just the columns, rows, rules and split that its file names.
-- A design from a CSV file has the first row as its names, and just the other rows as its sample, each tidied, in order, identical ones too. The file is never opened in part: all of it has to be standard CSV, with rows of one length. The design starts unsaved, with no confirmed rules and no split.
-- Opening a file, or refusing it, writes nothing.
-- Saving is the only way that the program changes a file. It reports success only after a write has succeeded. Unless it's told to overwrite, it writes only through the library's check that the file is as it was last seen.
-- Saving under another name writes only there. Unless it's told to overwrite, the check is that no file is there, or, if the name was found to be the present file's, that it's as it was last seen. Finding that is only tested.
-- When the screen is told that a save didn't succeed, it keeps the file's name and the unsaved mark. Whatever it's told, the design and what can be undone stay as they were.
+
+These are proved of the steps that read and write a design. That the steps are given the right file and design, and that their results reach the screen, is only tested.
+- The text that's saved has your columns, rows, confirmed rules and split, and the proposal. A saved design that opens has just the columns, rows, rules and split that are in its file.
+- A CSV file is never opened in part: all of it has to be standard CSV, with rows of one length.
+- A CSV file's first row gives the names, and its other rows give the sample, in order, identical ones too. Empty lines aren't rows. Each row is then tidied, and it's only tested that this changes nothing but spaces, tabs and line breaks.
+- A design from a CSV file starts unsaved, with no confirmed rules and no split.
+- Opening a file, or refusing it, writes nothing. Only saving changes a file, and it reports success only after the write has succeeded.
+- Unless it's told to overwrite, a save first checks that the file is as the program last saw it.
+- Saving under another name writes only there. Unless it's told to overwrite, it first checks that no other file has that name. Telling another file from your present one is only tested.
+- A save that fails leaves the name on the top line and the unsaved mark as they were. No save changes the design, or what you can undo.
 
 ## What's only tested
+- That the example starts with no confirmed rules.
 - That the guesses are all of the shortest rules that fit the sample, and which of them are untested.
 - That no proposed table is part of another, and which rules only a join can check.
 - That the marks and the counts on the screen are those of the repeats that were worked out, and that the verdict's color follows them.
 - That e keeps to the same cells until you finish, and that Esc or one undo puts them all back.
 - That a rejoin stops early only when a step of it makes very many rows.
 - That a saved file is always accepted when it's opened, and so comes back as it was. That depends on the columns' names staying different.
-- Which files are read as CSV, the name that their design takes, and that their cells are tidied as a paste is. That a good CSV file is accepted, and the reason and line that are given for a bad one.
+- Which files are read as CSV, and the name that their design takes. That a good CSV file is accepted, and the reason and line that are given for a bad one.
 - That a design from a CSV file asks before it overwrites a file of its name.
-- That saving is only told to overwrite after you've been asked, and that a crash or a power cut leaves the old design or the new.
-- That the screen is told each save's real result, that the name on the top line is that of the file which was written, and that S quits only from the question before quitting, once it has saved.
+- That nothing is saved until you ask, and that a save is only told to overwrite after you've agreed.
+- That a crash or a power cut leaves the old design or the new.
+- That the top line names the file that was written, and that S quits only from the question before quitting, once it has saved.
 - That quitting asks first if anything is unsaved, and what undo takes back.
 - That every visible character of a rule and its reason can be read at 80 by 24 or larger.
 - What each key does, including which rule it selects or writes, and how all of the results are worded, marked and drawn.
 
-The guesses, the repeats and the screens are compared with plain, slow versions on generated designs of five columns, and the proposal on nine. test/large.py runs the built program on 1,000 rows, on 40 columns, on a value of a million letters and on a CSV file of 20,000 rows. NOTES.md has the finer rules.
+The guesses, the repeats and the screens are compared with plain, slow versions on generated designs of five columns, and the proposal on nine. test/large.py runs the built program on 1,000 rows, on 40 columns and on a value of a million letters. It also opens and saves a CSV file of 20,000 rows. NOTES.md has the finer rules.
 
 ## What's checked as it runs
 A file is checked as it's opened, and refused if it's neither a design nor a good CSV file. Whether something else has changed the file, or taken a new name, is checked just before each save, so another program's write in the moment after that check can still be lost.

@@ -458,3 +458,26 @@ test "however long its notes are, her split shows each of them, and its first tw
   expect learner.sees("repeats: 2 in Table 3") and learner.sees("Only a join can check:")
   expect lines.any(line => line.starts_with("2 1002"))
 }
+
+// Six rows of 40 columns with long names, and no split.
+fn order_details() -> Design {
+  Design.new(
+    List.filled_by(40, at => "Customer order detail {at + 1}"),
+    List.filled_by(6, row => List.filled_by(40, at => "{if at < 39 { row / 2 } else { row }}")),
+  )
+}
+
+test "a long list of left-out columns is cut, and leaves room for her table and its repeats" {
+  (height, list_end) = each((24, "…"), (60, "detail 40."))
+  var learner = Learner(order_details(), (80, height))
+  learner.press("\t\r3a {right} {right} ")
+  for title in ["Rejoined", "Your tables"] {
+    (list, rest) = learner.lines_in(title).join(" ").cut_text(" No repeats in these rows.")
+    expect list.starts_with("Not in any table yet: Customer order detail 4,")
+    expect list.ends_with(list_end) and rest is not none
+    learner.press("v")
+  }
+
+  learner.press("v")
+  expect learner.lines_in("Your tables").last_items(3) == ["1 0 0 0", "2 1 1 1", "3 2 2 2"]
+}

@@ -481,3 +481,39 @@ test "a long list of left-out columns is cut, and leaves room for her table and 
   learner.press("v")
   expect learner.lines_in("Your tables").last_items(3) == ["1 0 0 0", "2 1 1 1", "3 2 2 2"]
 }
+
+type ColumnCount = Int where 3 <= it <= 60
+type TableCount = Int where 1 <= it <= 12
+
+test "whatever is left out, its list has up to a third of the panel, and hides nothing" (
+  width: ColumnCount,
+  name_size: LongName,
+  tables: TableCount,
+  wider: u8,
+  taller: u8,
+) {
+  names = List.filled_by(width, at => "{["x", "ab ", "日"][at % 3].repeat(name_size)}{at}")
+  var design = Design.new(names, [List.filled(width, "p")])
+  design.confirm(Rule { given: [0], decided: 1 })
+  design.set_split(List.filled(tables, [0, 1]))
+  var learner = Learner(design, (80 + wider % 50, 24 + taller % 40))
+  (keys, title) = each(("3", "Rejoined"), ("3v", "Your tables"))
+  learner.press(keys)
+
+  screen = learner.frame.text().lines()
+  top = screen.find_where(line => line.starts_with("╭ {title}")) else panic("it has no panel")
+  third = screen[top..].count(line => line.starts_with("│")) / 3
+  lines = learner.lines_in(title)
+  count = if tables == 1 { "No repeats in these rows." } else { "{tables - 1} repeat" }
+  list_height = lines.find_where(line => line.starts_with(count)) else panic("the count is hidden")
+
+  whole = "Not in any table yet: {names[2..].join(", ")}.".replace(" ", "")
+  shown = lines[..list_height].join("").replace(" ", "")
+  if shown.strip_suffix("…") is some(start) {
+    expect list_height == third and whole.starts_with(start)
+  } else {
+    expect list_height <= third and shown == whole
+  }
+
+  expect keys == "3" or lines.any(line => line.starts_with("1 p p"))
+}

@@ -18,6 +18,7 @@
 12. e changes only a cell and its copies, and never breaks a confirmed rule that decides their column.
 13. A sample that starts from a CSV file has just the file's rows, in order, identical ones too. A file is never opened in part.
 14. Opening a file, or refusing it, writes nothing.
+15. At 80 by 24 or larger, the list of left-out columns never hides my split's count of repeats.
 
 ## Other rules
 - A terminal of 80 by 24 has to do.
@@ -43,7 +44,7 @@
 - A cell's copies are the cells of its column, above or below, that share its fact, and their copies in turn. e fixes which they are when it's pressed, and changes them all as one step to undo. However she finishes, she's told how many cells changed, if several did.
 - "Each fact once" means Boyce-Codd normal form, with no fact in two tables. That can spread one rule's columns over several tables, and the proposal says so when it does.
 - When rules are in use and the proposal is one table, it says "Only identical rows repeat a fact" if the sample has repeats, and otherwise that the rules repeat no fact.
-- The notes above the proposal take at most half of its panel, and those under her own split's verdict at most half of the room that's left. One that's cut ends in an ellipsis, and a taller terminal shows more of it.
+- The notes above the proposal take at most half of its panel. In both views of her own split, the list of left-out columns takes at most a third of the lines inside the panel, and the notes under the verdict at most half of the room that's left. One that's cut ends in an ellipsis, and a taller terminal shows more of it.
 - A split that leaves out a column isn't rejoined.
 - A rejoin adds one table at a time. It stops once a step has 10,000 more rows than the sample, even if later tables would discard them, and the screen says so. If it has found no false row by then and the confirmed rules don't guarantee the split, it gives no verdict, which can happen at a few hundred rows.
 - There's no redo.

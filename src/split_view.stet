@@ -99,24 +99,32 @@ fn own_results(edit app: App) {
     height: :fill,
     padding: (1, 0),
     children: () => {
-      if trial.tables.is_empty() {
-        ui.text("Press a to add a table, or p to start from the proposal.")
-      } else {
-        verdict_line(trial.value, app.design())
-      }
-
-      ui.with_size((columns, rows) => {
-        show_notes(own_notes(trial.value, app.design().names), columns, rows / 2)
-        if app.shows_tables {
-          tables_grid(edit app, trial.value)
-        } else {
-          rejoined_grid(edit app, trial.value)
-        }
+      ui.with_size((_, rows) => {
+        own_verdict(trial.value, app.design(), rows)
+        ui.with_size((columns, rows_left) => {
+          show_notes(own_notes(trial.value, app.design().names), columns, rows_left / 2)
+          if app.shows_tables {
+            tables_grid(edit app, trial.value)
+          } else {
+            rejoined_grid(edit app, trial.value)
+          }
+        })
       })
 
       if ui.is_pressed(:tab, help: "edit split") { ui.focus("split") }
     },
   )
+}
+
+fn own_verdict(trial: Trial, design: Design, panel_rows: Size) {
+  if trial.tables.is_empty() {
+    ui.text("Press a to add a table, or p to start from the proposal.")
+  } else if trial.verdict is :leaves_out(_) {
+    // This verdict lists columns, so it alone can be of any length.
+    ui.column(height: :at_most(panel_rows / 3), children: () => verdict_line(trial, design))
+  } else {
+    verdict_line(trial, design)
+  }
 }
 
 fn own_notes(trial: Trial, names: [Text]) -> List<Run> {

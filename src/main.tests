@@ -511,3 +511,33 @@ test "once a design from a CSV file is saved, only a real change marks it unsave
   sitting.press("d")
   expect sitting.title() == "orders.json"
 }
+
+test "once a save finds her file changed or gone, the design is unsaved until it's saved" {
+  var sitting = Sitting("design.json")
+  sitting.press("s")
+  if each(true, false) { io.save("design.json", "other") } else { io.remove("design.json") }
+  theirs = copy Fs.files.get("design.json")
+  for keys in ["s{escape}", "d", "u"] {
+    sitting.press(keys)
+    expect sitting.title() == "design.json (unsaved)"
+  }
+
+  sitting.press(each("q", "\x03"))
+  expect sitting.learner.sees("aren't saved") and not sitting.learner.session.has_quit()
+  sitting.press(escape)
+  expect Fs.files.get("design.json") == theirs
+
+  sitting.press("so")
+  expect sitting.title() == "design.json" and saved_design() == Design.example()
+  sitting.press("q")
+  expect sitting.learner.session.has_quit()
+}
+
+test "declining to overwrite another file leaves a saved design saved" {
+  io.save("notes.txt", "hello")
+  var sitting = Sitting("design.json")
+  sitting.press("sSnotes.txt\r{escape}")
+  expect sitting.title() == "design.json"
+  sitting.press("q")
+  expect sitting.learner.session.has_quit()
+}

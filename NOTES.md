@@ -18,7 +18,8 @@
 12. e changes only a cell and its copies, and never breaks a confirmed rule that decides their column.
 13. A sample that starts from a CSV file has just the file's rows, in order, identical ones too. A file is never opened in part.
 14. Opening a file, or refusing it, writes nothing.
-15. At 80 by 24 or larger, the list of left-out columns never hides my split's count of repeats.
+15. Once I'm told that my file has changed, quitting asks first until I've saved.
+16. At 80 by 24 or larger, the list of left-out columns never hides my split's count of repeats.
 
 ## Other rules
 - A terminal of 80 by 24 has to do.
@@ -51,12 +52,13 @@
 - A saved design is a JSON file with the sample, the confirmed rules, the proposal and the learner's split. The proposal in it is for readers, and is worked out again when the file is opened.
 - Nothing is saved until the learner asks. With unsaved changes, q and Ctrl-C ask first. What's being typed counts, unless it's a name that would be refused. A second Ctrl-C, a signal or a closed terminal drops them.
 - A file that isn't a design is refused and left alone, unless its name ends in `.csv`, in capitals or not. If the file has changed since it was opened or last saved, saving asks before it overwrites.
+- Once a save finds the present file changed or gone, the design is unsaved until a save succeeds, whatever is undone. The file is also gone if its folder is, or if a folder or a pipe has its name. Any other failure, or declining to overwrite another file, leaves the mark as it was. The file isn't watched between saves.
 - A CSV file's names and values are tidied as a paste is. A byte-order mark at its start and empty lines are skipped. A line of only spaces, commas or `""` isn't empty, and is a row.
 - A CSV file is refused if it's missing, has no names, isn't UTF-8, has a name that a column can't have, has a row with too many or too few values, or has a stray or unclosed quote. A space outside a value's quotes makes them stray. A CR outside quotes with no LF after it is refused too. `--blank` changes nothing for a CSV file.
 - A refusal gives the line where a bad row starts, where a stray quote or CR is, or where an unclosed quote opens. Empty lines and line breaks inside quotes count.
 - A design from a CSV file is unsaved until it's first saved, whatever is undone. If a file already has its `.json` name, that file isn't opened, and s asks before it overwrites it, as S does.
 - S asks for a file's name, on any screen and in the questions about outside changes and quitting. Spaces at either end are dropped, and Enter on an empty name does nothing. The name means what it would on the command line, and no folder is made. There's no shell, so `~` and `$HOME` aren't expanded. A folder, a pipe or a device is refused.
 - S asks before it overwrites any file that exists, but the present file's own name acts as s does. So does another spelling of it, or a symbolic link to it, and the top line then shows what she typed. A hard link is another file.
-- After S has saved, the design belongs to the new file, the old one is left as it was, and undo still works. If it fails, or she cancels or declines, she's back on her screen and nothing has changed.
+- After S has saved, the design belongs to the new file, the old one is left as it was, and undo still works. If it fails, or she cancels or declines, she's back on her screen and nothing has changed, unless it found her present file changed or gone.
 - S from the question before quitting quits once it has saved, even if it had to ask about overwriting on the way, and only then.
 - A name that's too long for the top line is cut at its end, with an ellipsis.

@@ -59,7 +59,8 @@ pub type App {
   now: Version,
   past: List<Version> = [],
   pub readonly file_name: Text,
-  // The design as it was last saved, or else as it started. It's none if it started unsaved.
+  // The design as it was last saved, or else as it started. It's none if it started unsaved, or
+  // if a save has since found its file changed or gone.
   saved: Frozen<Design>?,
   pub readonly screen: Screen = :sample,
   // The split that the screen shows. It's only worked out for a screen that has one.
@@ -77,6 +78,9 @@ pub type App {
 }
   // The split on the screen is never left over from another screen or an earlier design.
   claim @trial == trial_for(@screen, @now.design.value)
+
+  // So no edit or undo makes up for a file that was lost.
+  claim every method except [record_save] { @saved == old @saved }
 
 fn trial_for(screen: Screen, design: Design) -> Frozen<Trial>? {
   match screen {
@@ -367,12 +371,15 @@ pub fn App.record_save(edit self, request: SaveRequest, outcome: SaveResult) {
   claim @now == old @now and @past == old @past
   claim if outcome is :saved {
     @saved == @now.design and @file_name == (request.name else old @file_name)
+  } else if outcome is :changed_elsewhere | :gone(_) {
+    @saved is none and @file_name == old @file_name
   } else {
     @saved == old @saved and @file_name == old @file_name
   }
 
   name = copy (request.name else @file_name)
   @dialog = none
+  if outcome is :changed_elsewhere | :gone(_) { @saved = none }
   match outcome {
     :saved => {
       (@saved, @file_name) = (@now.design, name)
@@ -382,12 +389,14 @@ pub fn App.record_save(edit self, request: SaveRequest, outcome: SaveResult) {
       :overwrite("Something else has changed {name}. Saving would erase those changes.", request)
     :name_taken =>
       @dialog = :overwrite("{name} already exists. Saving would erase what it holds.", request)
-    :failed(reason) => @notice = :warning("Not saved: {reason}")
+    :failed(reason) | :gone(reason) => @notice = :warning("Not saved: {reason}")
   }
 }
 
 // Returns false if there's nothing to save, and so nothing to ask.
 pub fn App.ask_before_quitting(edit self) -> Bool {
+  claim if old @saved is none { result and @dialog is some(:quit_unsaved) }
+
   if not @finish_typing() { @cancel_typing() }
   if not @has_unsaved_changes() { return false }
   @dialog = :quit_unsaved

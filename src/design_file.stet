@@ -126,10 +126,16 @@ pub fn decode(contents: [u8]) -> Design fails Invalid {
 // name so far, and any file that has that name is someone else's.
 pub type DesignFile { pub readonly path: Path, seen: Snapshot, pub readonly is_new: Bool = false }
 
-pub type SaveResult = saved | changed_elsewhere | name_taken | failed(Text)
+// `gone` is a failure which shows that the design's own file is no longer there.
+pub type SaveResult = saved | changed_elsewhere | name_taken | failed(Text) | gone(Text)
 
-// The reason comes first, since a long path runs off the screen.
-fn failure(error: io.Error) -> SaveResult { :failed("{error.reason}: {error.path}") }
+// `had_file` is whether the design's own file was at that path when it was last seen.
+fn failure(error: io.Error, had_file: Bool) -> SaveResult {
+  // The reason comes first, since a long path runs off the screen.
+  reason = "{error.reason}: {error.path}"
+  is_gone = had_file and error.reason is :missing | :not_folder | :is_folder | :not_file
+  if is_gone { :gone(reason) } else { :failed(reason) }
+}
 
 pub fn DesignFile.open(take path: Path) -> DesignFile {
   DesignFile { seen: file_changes.snapshot(path), path }
@@ -178,7 +184,8 @@ pub fn DesignFile.save(edit self, design: Design, overwrites: Bool) -> SaveResul
   } else {
     @seen.replace_if_unchanged(@path, contents)
   }) catch e {
-    return if e.reason is :changed { :changed_elsewhere } else { failure(e) }
+    if e.reason is :changed { return :changed_elsewhere }
+    return failure(e, had_file: @seen.bytes is not none)
   }
 
   @seen.bytes = contents.into_bytes()
@@ -186,9 +193,11 @@ pub fn DesignFile.save(edit self, design: Design, overwrites: Bool) -> SaveResul
 }
 
 // Whether the path is this file's, however it's spelled. A hard link isn't, since a save parts it
-// from the file. If the file's folder can't be searched, other names still have to work.
+// from the file. If a folder can't be searched, only the spelling is left to go by.
 fn DesignFile.is_at(self, path: Path) -> Bool {
-  (io.is_within(path, @path) and io.is_within(@path, path)) catch _ { false }
+  (io.is_within(path, @path) and io.is_within(@path, path)) catch _ {
+    path.display() == @path.display()
+  }
 }
 
 // Fails for a folder or a device. A save to /dev/null would succeed, and keep nothing.
@@ -223,7 +232,10 @@ pub fn DesignFile.save_as(edit self, path: Path, design: Design, overwrites: Boo
   }
 
   is_own = not @is_new and @is_at(path)
-  is_taken = has_file(path) catch e { return failure(e) }
+  is_taken = has_file(path) catch e {
+    return failure(e, had_file: is_own and @seen.bytes is not none)
+  }
+
   if is_taken and not is_own and not overwrites { return :name_taken }
 
   var target = DesignFile { path, seen: if is_own { @seen } else { Snapshot { bytes: none } } }

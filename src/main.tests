@@ -101,7 +101,7 @@ test "a file that changes meanwhile is only overwritten after a question" {
   run_as_written()
   overwrites = each(true, false)
   _ = tasks.all(
-    () => run_typing(["s", if overwrites { "o" } else { "\x1b" }, "q"]),
+    () => run_typing(["s"] + if overwrites { ["o", "q"] } else { ["\x1b", "qd"] }),
     () => {
       _ = tasks.sleep(500ms)
       io.save("design.json", design_file.encode(Design.blank()))
@@ -326,6 +326,8 @@ test "no order of saves destroys a file unasked, or calls a design saved that is
     if is_told_saved {
       last_written = copy Fs.files[sitting.title()]
       expect design_file.decode(last_written) == app.design()
+    } else if sitting.learner.sees("Something else has changed") {
+      expect sitting.title() == old_title.trim_suffix(" (unsaved)") + " (unsaved)"
     } else if not step is :change {
       expect sitting.title() == old_title
     }

@@ -3,7 +3,7 @@ import sockets { FakeSignals }
 import system { FakeDisk, FakeEnv, FakeLog, FakeStdin, FakeStdout }
 import tasks
 import unix { FakeTerminal }
-import ./learner { Learner, down, escape }
+import ./learner { Learner, down, escape, right }
 import ./rules { Rule }
 import ./samples { parse_rows, shipments }
 
@@ -615,4 +615,23 @@ test "she's asked before quitting just if the last save or an edit left her desi
       expect leaving.session.has_quit() == is_safe
     }
   }
+}
+
+test "Alt and a key doesn't drop what she's typing, or delete its row" {
+  run_as_written()
+  expect run_typing(["{right}\r Lovelace", "\x1bd", "\x1bb", "X\r", "sq", "\x03\x03"]) == 0
+  var expected = Design.example()
+  expected.set_cell(0, 1, "Ada XLovelace")
+  expect saved_design() == expected
+}
+
+test "Esc and a key a quarter of a second later are two keys" {
+  run_as_written()
+  undoes = each(true, false)
+  Stdin.after(1s, "{right}\rx{escape}")
+  Stdin.after(1250ms, "d")
+  Stdin.after(2s, if undoes { "usq" } else { "sq" })
+  var expected = Design.example()
+  if not undoes { expected.remove_row(0) }
+  expect main() == 0 and saved_design() == expected
 }

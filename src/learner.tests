@@ -18,6 +18,9 @@ pub const page_down = "\x1b[6~"
 pub const backspace = "\x7f"
 pub const escape = "\x1b"
 
+// A terminal sends Alt and a key as Esc and that key together.
+pub fn alt(key: Str) -> Text { "{escape}{key}" }
+
 pub type Learner { pub app: App, pub session: ui.Session, pub frame: Frame }
 
 pub fn Learner.new(take design: Design = Design.example(), size: (Int, Int) = (80, 24)) -> Learner {
@@ -36,7 +39,7 @@ pub fn Learner.press(edit self, keys: Str) {
 }
 
 pub fn Learner.press_with(edit self, keys: Str, save: fn(Design, SaveRequest) -> SaveResult) {
-  @session.send_keys(keys, uses_alt: false)
+  @session.send_keys(keys, uses_alt: view.options.uses_alt)
   @frame =
     @session.render((edit provider) => with ui.View = edit provider { view.show(edit @app, save) })
 }

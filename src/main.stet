@@ -38,10 +38,6 @@ type State { app: App, file: DesignFile }
 // How long the program has to finish after a signal such as SIGTERM.
 const time_to_stop = 5s
 
-// With the mouse off, the terminal can select text. With Alt off, a key right after Esc still
-// counts.
-const screen_options = ui.Options { uses_mouse: false, uses_alt: false }
-
 fn save(edit file: DesignFile, design: Design, request: SaveRequest) -> SaveResult {
   if request.name is some(name) {
     // She typed the name herself, so it may lead anywhere, as one on the command line may.
@@ -56,7 +52,7 @@ fn save(edit file: DesignFile, design: Design, request: SaveRequest) -> SaveResu
 // Takes over the terminal, runs the view until it ends, and then puts the terminal back.
 fn run_on_screen(edit state: State) -> ui.Ending {
   (ending, received) = terminal.full_screen(time_to_stop, screen => with ScreenIo = screen.io() {
-    ui.run(edit state, screen_options, (edit draft, edit provider) => with ui.View = edit provider {
+    ui.run(edit state, view.options, (edit draft, edit provider) => with ui.View = edit provider {
       view.show(edit draft.app, (design, request) => save(edit draft.file, design, request))
     })
   })

@@ -13,6 +13,10 @@ import ./sample_view
 import ./split_view
 import ./wording
 
+// With the mouse off, the terminal can select text. With Alt off, a key right after Esc still
+// counts.
+pub const options = ui.Options { uses_mouse: false, uses_alt: false }
+
 // This runs again after every key, so it changes the state only inside a handler.
 pub fn show(edit app: App, save: fn(Design, SaveRequest) -> SaveResult) {
   ui.intercept_keys(event => take_key_first(edit app, event))

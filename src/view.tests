@@ -1,7 +1,9 @@
 import ./repeats
 import ./samples
 import ./trial
-import ./learner { Learner, backspace, down, end, escape, left, page_up, right, up }
+import ./learner {
+  Learner, alt, backspace, down, end, escape, home, left, page_down, page_up, right, up,
+}
 
 const shift_tab = "\x1b[Z"
 const confirm_a_rule = "\t\r\t"
@@ -139,4 +141,65 @@ test "S and ? are ordinary characters in a cell and in a column's name" {
   expect learner.app.dialog is none
   learner.press("\t{backspace}S?\r{up}{backspace}?S\r")
   expect learner.app.design().rows[0][0] == "S?" and learner.app.design().names[0] == "?S"
+}
+
+// Each panel and dialog, in a design that gives its keys something to do.
+const places: List<Text> = [
+  "{down}{right}",
+  "\t{down}",
+  "2",
+  "2\t",
+  "3",
+  "3\t",
+  "3v\t",
+  "w {down}{right} ",
+  "\t?",
+  "{down}{right}?",
+  "q",
+]
+
+// The cursor is between two words.
+const places_to_type: List<Text> =
+  ["\r", "{up}\r", "{right}e", "S"].map(start => { "{start} one two{left.repeat(4)}" })
+
+const word_keys: List<Text> = ["b", "f", "d", backspace, left, right]
+
+fn every_key() -> List<Text> {
+  // Two of Esc are just that, and a terminal has no way to tell them from Alt-Esc.
+  List.filled_by(128, code => "{Char(u8(code))}").filter(key => key != escape)
+    + ["é", up, down, left, right, home, end, page_up, page_down, shift_tab, "\x1b[3~"]
+}
+
+test "Alt with a key does nothing anywhere, apart from the keys for words in a text" {
+  place = each(places + places_to_type)
+  var learner = Learner(samples.orders([[0, 1, 2, 3, 4, 5]]))
+  learner.press("c{place}")
+
+  // Any key clears the notice.
+  learner.press("\x1bOP")
+  before = copy learner
+  for key in every_key() {
+    if places_to_type.has(place) and word_keys.has(key) { continue }
+    learner.press_with(alt(key), (_, _) => panic("it saved"))
+    expect (key, learner.frame.runs()) == (key, before.frame.runs())
+    expect learner.frame.cursor == before.frame.cursor and not learner.session.has_quit()
+    expect learner.app.design() == before.app.design()
+  }
+}
+
+test "Alt moves and deletes by a word in a cell and in a name, and she's still typing" {
+  var learner = Learner()
+  learner.press(each("{right}\r", "{right}e", "{up}{backspace}Ada", "SAda"))
+  for (pressed, text) in [
+    (" Lovelace", "Ada Lovelace"),
+    (alt("d"), "Ada Lovelace"),
+    (alt("b") + "X", "Ada XLovelace"),
+    (alt("d"), "Ada X"),
+    (alt(backspace), "Ada "),
+    (home + alt("f") + "m", "Adam "),
+  ] {
+    learner.press(pressed)
+    expect learner.app.typing?.editor.text() == text or learner.app.dialog == :save_as(text, false)
+    expect learner.app.design().rows.size == 7
+  }
 }

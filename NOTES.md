@@ -26,6 +26,7 @@
 - The sample's size has no limit. 1,000 rows or 40 columns are quick, and it's accepted that the proposal takes about 4 seconds at 20,000 rows, or at 200 columns with 100 rules.
 - A blank cell is a value, and equals any other blank, unlike SQL's NULL.
 - Values are compared as text, so `2.5` isn't `2.50` and `pen` isn't `PEN`. Spaces at either end of a typed value are dropped. A paste goes into one cell, with a space for any line breaks or tabs inside it.
+- For the Alt keys, a word is a run of letters, digits and underscores, and a file's name is a name too. Alt-Left and Alt-Right also move by a word. Esc twice together is two of Esc, since a terminal sends Alt-Esc the same way.
 - Column names can't be blank, and can't differ only in case. A name that's left empty stays as it was.
 - A rule has at least one column before its arrow, and one after it. So a column that never varies is guessed to follow from each other column.
 - It takes two different rows to suggest a guess. A guess is marked untested if no two different rows agree in the columns before its arrow, and those are listed last.

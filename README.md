@@ -40,6 +40,8 @@ The bottom of the screen lists the keys that work at the moment.
 | Rules | Enter confirms a rule, or takes that back. ? shows it in full with its reason, where the keys that move scroll it and Esc closes it. w writes a rule that isn't listed. x clears broken guesses. |
 | Your split | a and d add and delete a table. Space puts a column in or out. v shows the tables or the rejoined rows, and ? explains a repeat in the tables. p copies the proposal. |
 
+In a cell or a name, Alt-B and Alt-F move by a word, and Alt-Backspace and Alt-D delete one. Alt with a key is never a command. A terminal sends Alt-D as Esc and `d` together, so Esc and a key that arrive together count as Alt. A quarter of a second apart, they're two keys.
+
 Two rows share a fact in a column when the other columns that both have and agree in decide it, by confirmed rules that aren't broken. A cell is a repeat when a row above it, or in a lower-numbered table, shares its fact. Its copies are the cells above or below that share its fact, and their copies in turn.
 
 S asks for a file's name, and asks again if that file exists. From then on, s saves there. S also works when you're asked about overwriting or quitting. In a cell or a name, e, S and ? are ordinary characters.

@@ -282,7 +282,8 @@ test "a value of 3,000 letters can be scrolled through, and End shows the last s
   learner.press(up)
   expect learner.sees("↓ more")
 
-  learner.press("{escape}?")
+  learner.press(escape)
+  learner.press("?")
   expect learner.sees("confirmed, broken")
 }
 

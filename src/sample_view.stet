@@ -87,7 +87,7 @@ pub fn handle_typing(edit app: App, event: tui.Event) -> Bool {
     :key(:char('z' | 'l'), :ctrl) => return false
     :key(:enter, :plain) => _ = app.finish_typing()
     :key(:tab, :plain) => app.type_in_next_column()
-    :key(:escape, _) => app.cancel_typing()
+    :key(:escape, :plain) => app.cancel_typing()
 
     // These go on to move the cursor.
     :key(:up | :down, :plain) => return not app.finish_typing()

@@ -13,9 +13,8 @@ import ./sample_view
 import ./split_view
 import ./wording
 
-// With the mouse off, the terminal can select text. With Alt off, a key right after Esc still
-// counts.
-pub const options = ui.Options { uses_mouse: false, uses_alt: false }
+// With the mouse off, the terminal can select text.
+pub const options = ui.Options { uses_mouse: false }
 
 // This runs again after every key, so it changes the state only inside a handler.
 pub fn show(edit app: App, save: fn(Design, SaveRequest) -> SaveResult) {

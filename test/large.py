@@ -16,6 +16,7 @@ import termios
 import time
 
 PATIENCE_SECONDS = 60
+DOWN, RIGHT, LEFT = "\x1b[B", "\x1b[C", "\x1b[D"
 
 
 def orders(count):
@@ -37,6 +38,17 @@ def orders(count):
     }
 
 
+def order_lines(count):
+    """The example's six columns. An order decides its customer, and so its city."""
+    rows = []
+    for line in range(count):
+        order, product = line // 3, line % 500
+        customer = order % 997
+        facts = [order, f"C{customer}", f"T{customer % 40}", f"P{product}", product % 70, line % 7]
+        rows.append([str(value) for value in facts])
+    return {"columns": "order customer city product price quantity".split(), "rows": rows}
+
+
 def wide(width, count):
     """Each even column decides the next."""
     rng = random.Random(2)
@@ -51,13 +63,16 @@ def wide(width, count):
 
 
 def press(terminal, keys, expected):
+    """Returns the seconds that it took to show what's expected."""
     started, output = time.monotonic(), b""
     os.write(terminal, keys.encode())
     while expected.encode() not in output:
         ready, _, _ = select.select([terminal], [], [], PATIENCE_SECONDS)
         assert ready, f"after {keys!r}, it didn't show {expected!r}"
         output += os.read(terminal, 1 << 16)
-    print(f"  {keys!r}: {time.monotonic() - started:.3f} s")
+    seconds = time.monotonic() - started
+    print(f"  {keys!r}: {seconds:.3f} s")
+    return seconds
 
 
 @contextlib.contextmanager
@@ -179,6 +194,21 @@ def start_from_csv(design, folder):
         assert f"line {len(design['rows']) + 2} has 1 value".encode() in refused.stderr
 
 
+def split_order_lines(folder):
+    print("a split of 6 columns, 100000 rows")
+    with running(order_lines(100_000), os.path.join(folder, "lines.csv"), 24, 80) as terminal:
+        for count, given in enumerate([0, 1, 3], 1):
+            press(terminal, f"w{RIGHT * given} {DOWN}{RIGHT} \r", f"{count} confirmed")
+        for keys, expected in [
+            ("2", "The sample has 265,169 repeats. These tables have none."),
+            ("p", "Rejoining gives back exactly the sample's 100,000 distinct rows."),
+            (f"{RIGHT * 2} ", "66,666 repeats: 66,666 in Table 1."),
+        ]:
+            # It's a second or two, unless the machine is busy.
+            assert press(terminal, keys, expected) < 15
+        os.write(terminal, b"qd")
+
+
 with tempfile.TemporaryDirectory() as folder:
     for design in [orders(30), orders(1000), wide(40, 30)]:
         go_through(design, folder)
@@ -186,3 +216,4 @@ with tempfile.TemporaryDirectory() as folder:
     read_and_save_elsewhere(folder)
     for design in [orders(20_000), wide(200, 30)]:
         start_from_csv(design, folder)
+    split_order_lines(folder)

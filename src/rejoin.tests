@@ -51,3 +51,29 @@ test "a proposal rejoins to exactly the distinct rows" (small: List<SmallRow>, p
   expect rejoined.is_complete and rejoined.false_rows.is_empty()
   expect rejoined.true_rows.sorted() == Set.of(sample).keys().sorted()
 }
+
+test "a step of a join keeps the order of both sides, and its first rows if it stops" (
+  small: List<SmallRow>,
+  first: Mask,
+  second: Mask,
+  max_rows: u8,
+) {
+  (sample, known, table) = (rows_of(small), samples.columns_of(first), samples.columns_of(second))
+  stored = stored_rows(sample, table)
+  var expected = List<Row>()
+  for row in sample {
+    for source in stored {
+      if table.any(at => known.has(at) and row[at] != source[at]) { continue }
+      expected.push(List.filled_by(row.size, at => if table.has(at) {
+        source[at]
+      } else {
+        row[at]
+      }))
+    }
+  }
+
+  joined =
+    Partial { rows: sample, known, is_complete: true }.join(stored, samples.width, table, max_rows)
+  expect joined.rows == expected.first_items(max_rows)
+  expect joined.is_complete == (expected.size <= max_rows)
+}

@@ -16,7 +16,9 @@ import termios
 import time
 
 PATIENCE_SECONDS = 60
-DOWN, RIGHT, LEFT = "\x1b[B", "\x1b[C", "\x1b[D"
+DOWN, RIGHT, LEFT, END = "\x1b[B", "\x1b[C", "\x1b[D", "\x1b[F"
+# Ctrl-L draws the whole screen, and not just the letters that have changed.
+REDRAW = "\x0c"
 
 
 def orders(count):
@@ -47,6 +49,24 @@ def order_lines(count):
         facts = [order, f"C{customer}", f"T{customer % 40}", f"P{product}", product % 70, line % 7]
         rows.append([str(value) for value in facts])
     return {"columns": "order customer city product price quantity".split(), "rows": rows}
+
+
+def few_customers(count):
+    """Five customers, whose rows all share one city. Two columns each decide the customer, and
+    between them they tie each of a customer's rows to the next."""
+    rows = []
+    for line in range(count):
+        customer = line * 5 // count
+        order, invoice = f"{customer}-{line // 2}", f"{customer}-{(line + 1) // 2}"
+        rows.append([order, invoice, f"C{customer}", f"T{customer % 2}"])
+    rules = [("order", "customer"), ("invoice", "customer"), ("customer", "city")]
+    return {
+        "columns": ["order", "invoice", "customer", "city"],
+        "rows": rows,
+        "confirmed": [{"given": [given], "decided": decided} for given, decided in rules],
+        # Only a chain of rules finds Table 1's repeats.
+        "own_split": [["order", "invoice", "city"], ["order", "customer"]],
+    }
 
 
 def wide(width, count):
@@ -209,6 +229,37 @@ def split_order_lines(folder):
         os.write(terminal, b"qd")
 
 
+def time_each_command(count, folder):
+    print(f"each command on 4 columns, {count} rows")
+    steps = [
+        (f"{RIGHT * 2}e{REDRAW}", "escape cancel"),
+        ("x\r", f"Changed {count // 5:,} cells."),
+        (f"{RIGHT}e{REDRAW}", "escape cancel"),
+        ("x\r", f"Changed {count // 5:,} cells."),
+        (f"{END}?", f"is row {count * 4 // 5 + 1}."),
+        ("\x1b", "Why"),
+        ("2", f"exactly the sample's {count:,} distinct rows"),
+        ("3", f"{count - 5:,} in Table 1."),
+        (f"v\t{END}{RIGHT * 2}?", f"is row {count - 1} of Table 1."),
+        ("\x1b", "Your tables"),
+        (f"v{DOWN} ", "invents at least"),
+        ("p", "No repeats in these rows."),
+        ("d", "Not in any table yet"),
+        ("s", "Saved"),
+    ]
+    with running(few_customers(count), os.path.join(folder, "few.json"), 24, 80) as terminal:
+        waits = [(keys, press(terminal, keys, expected)) for keys, expected in steps]
+        os.write(terminal, b"q")
+    return waits
+
+
+def keep_in_step_with_rows(folder):
+    """Four times the rows take four times as long, or sixteen if each is compared with the rest."""
+    small, large = time_each_command(15_000, folder), time_each_command(60_000, folder)
+    for (keys, short), (_, long) in zip(small, large):
+        assert long < 8 * short + 1, f"{keys!r} went from {short:.1f} s to {long:.1f} s"
+
+
 with tempfile.TemporaryDirectory() as folder:
     for design in [orders(30), orders(1000), wide(40, 30)]:
         go_through(design, folder)
@@ -217,3 +268,4 @@ with tempfile.TemporaryDirectory() as folder:
     for design in [orders(20_000), wide(200, 30)]:
         start_from_csv(design, folder)
     split_order_lines(folder)
+    keep_in_step_with_rows(folder)

@@ -26,6 +26,53 @@ pub proof fn agreeing_rows_project_alike(a: [Text], b: [Text], columns: [Size]) 
   claim agree(a, b, columns) == (values_in(a, columns) == values_in(b, columns))
 }
 
+// For each set of values in the columns, the positions of the rows that have it, in order.
+pub spec fn are_groups(groups: Map<Row, List<Size>>, rows: [Row], columns: [Size]) -> Bool {
+  (every at, row in rows {
+    groups.get(values_in(row, columns)) is some(group) and group.has(at)
+  })
+    and every values, group in groups {
+      (every at in group { at < rows.size and values_in(rows[at], columns) == values })
+        and every later in 0..group.size {
+          every earlier in 0..later { group[earlier] < group[later] }
+        }
+    }
+}
+
+pub fn group_rows(rows: [Row], columns: [Size]) -> Map<Row, List<Size>> {
+  claim are_groups(result, rows, columns)
+  claim every row in rows {
+    every column in columns { column < row.size }
+  }
+
+  var groups = Map<Row, List<Size>>()
+  for at, row in rows {
+    invariant are_groups(groups, rows[..at], columns)
+    invariant every earlier in rows[..at] {
+      every column in columns { column < earlier.size }
+    }
+
+    groups.get_or_insert(project(row, columns), []).push(at)
+  }
+
+  groups
+}
+
+// The group for a row's values has just the rows that agree with it.
+pub proof fn group_agrees(groups: Map<Row, List<Size>>, rows: [Row], columns: [Size], row: [Text]) {
+  require are_groups(groups, rows, columns)
+  require every column in columns {
+    column < row.size and every other in rows { column < other.size }
+  }
+
+  claim every at, other in rows {
+    agree(row, other, columns)
+      == (groups.get(values_in(row, columns)) is some(group) and group.has(at))
+  } by {
+    agreeing_rows_project_alike(row, other, columns)
+  }
+}
+
 pub fn all_columns(width: Size) -> Columns {
   claim result.size == width
   claim every at, column in result { column == at }

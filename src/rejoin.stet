@@ -1,7 +1,7 @@
 // Splits a sample into tables and joins them again, to see which rows come out.
 import ./columns {
-  Columns, Row, agree, all_have_width, appears, are_alike, are_distinct_in, covers, has_no_repeats,
-  is_in_join,
+  Columns, Row, agree, all_have_width, appears, are_distinct_in, covers, group_rows, has_no_repeats,
+  is_in_join, project, values_in,
 }
 
 // Ten rows in ten tables of one column rejoin to ten billion, so a join has to stop somewhere. It
@@ -25,9 +25,23 @@ pub spec fn stores(table: [Size], stored: [Row], sample: [Row]) -> Bool {
 pub fn stored_rows(sample: [Row], table: [Size]) -> List<Row> {
   claim stores(table, result, sample)
 
-  var stored = List<Row>()
-  for row in sample {
-    if not stored.any(kept => are_alike(row, kept, table)) { stored.push(row) }
+  var stored = List<Row>(), pieces = Set<Row>()
+  for done, row in sample {
+    invariant stores(table, stored, sample[..done])
+    invariant every kept in stored {
+      pieces.has(values_in(kept, table)) and every column in table { column < kept.size }
+    }
+
+    invariant every piece in pieces {
+      any kept in stored { values_in(kept, table) == piece }
+    }
+
+    piece = project(row, table)
+    prove every kept in stored { agree(row, kept, table) == (values_in(kept, table) == piece) } by {
+      columns.agreeing_rows_project_alike(row, kept, table)
+    }
+
+    if pieces.add(piece) { stored.push(row) }
   }
 
   stored
@@ -84,21 +98,30 @@ fn Partial.join(self, stored: [Row], width: Size, table: [Size], max_rows: Int) 
 
   shared = table.filter(column => @known.has(column))
   known = copy @known + table
+  groups = group_rows(stored, shared)
   var rows = List<Row>()
   spec starts_distinct = are_distinct_in(@rows, @known) and are_distinct_in(stored, table)
   for done, row in @rows {
     invariant every made in rows { appears(made, @rows[..done], @known) }
     invariant every earlier in @rows[..done] { is_extended(rows, earlier, stored, table, shared) }
 
-    for at, source in stored {
+    key = project(row, shared)
+    proof columns.group_agrees(groups, stored, shared, row)
+    matches = groups.get(key) else continue
+    for next, at in matches {
       invariant every made in rows {
         appears(made, @rows[..done], @known)
-          or (agree(made, row, @known) and appears(made, stored[..at], table))
+          or (agree(made, row, @known)
+            and any other in matches[..next] { agree(made, stored[other], table) })
       }
 
-      invariant is_extended(rows, row, stored[..at], table, shared)
+      invariant every other in matches[..next] {
+        any made in rows { is_merge(made, row, stored[other], table) }
+      }
 
-      if not are_alike(row, source, shared) { continue }
+      source = stored[at]
+      prove agree(row, source, shared)
+      prove every other in matches[..next] { other < at }
       if rows.size >= max_rows { return Partial { rows, known, is_complete: false } }
 
       merged = merge(row, source, table)
@@ -188,9 +211,10 @@ pub fn rejoin(sample: [Row], width: Size, tables: [Columns]) -> Rejoined {
   }
 
   joined = join_all(sample, width, tables, sample.size + max_extra_rows)
+  in_sample = Set.of(sample)
   Rejoined {
-    true_rows: joined.rows.filter(row => sample.has(row)),
-    false_rows: joined.rows.filter(row => not sample.has(row)),
+    true_rows: joined.rows.filter(row => in_sample.has(row)),
+    false_rows: joined.rows.filter(row => not in_sample.has(row)),
     is_complete: joined.is_complete,
   }
 }

@@ -2,8 +2,8 @@
 part proofs/repeats
 
 import ./columns {
-  Columns, Row, agree, all_columns, are_distinct_in, has_all, includes, project, shrink, values_in,
-  without,
+  Columns, Row, agree, all_columns, are_distinct_in, group_rows, has_all, includes, project, shrink,
+  values_in, without,
 }
 import ./design { Design }
 import ./normal_form { holds_fact, store_each_fact_once }
@@ -112,25 +112,6 @@ fn agreeing(a: [Text], b: [Text], columns: [Size]) -> Columns {
   }
 
   columns.filter(column => a[column] == b[column])
-}
-
-fn group_rows(rows: [Row], columns: [Size]) -> Map<Row, List<Size>> {
-  claim are_groups(result, rows, columns)
-  claim every row in rows {
-    every column in columns { column < row.size }
-  }
-
-  var groups = Map<Row, List<Size>>()
-  for at, row in rows {
-    invariant are_groups(groups, rows[..at], columns)
-    invariant every earlier in rows[..at] {
-      every column in columns { column < earlier.size }
-    }
-
-    groups.get_or_insert(project(row, columns), []).push(at)
-  }
-
-  groups
 }
 
 // Whether the cell's fact is shared by an earlier row among these rows of the table `source`. Many

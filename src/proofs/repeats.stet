@@ -1,16 +1,6 @@
 // The terms and lemmas that the proofs about repeats use. None of this runs.
 part of repeats
 
-// For each set of values in the columns, the positions of the rows that have it.
-spec fn are_groups(groups: Map<Row, List<Size>>, rows: [Row], columns: [Size]) -> Bool {
-  (every at, row in rows {
-    groups.get(values_in(row, columns)) is some(group) and group.has(at)
-  })
-    and every values, group in groups {
-      every at in group { at < rows.size and values_in(rows[at], columns) == values }
-    }
-}
-
 // Each answer says whether its columns decide this one.
 spec fn are_right(answers: Map<Columns, Bool>, column: Size, rules: [Rule]) -> Bool {
   every given, answer in answers { answer == implies(rules, given, column) }

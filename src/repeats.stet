@@ -7,7 +7,7 @@ import ./columns {
 }
 import ./design { Design }
 import ./normal_form { holds_fact, store_each_fact_once }
-import ./rules { Agreement, Rule, closure, contradict, implies }
+import ./rules { Agreement, Rule, closure, contradict, implies, more_implies_more }
 
 // Tables, their rows and the rules in use. Each row is given as a whole row of the sample, of which
 // its table has only its own columns.
@@ -97,6 +97,51 @@ fn just_enough(column: Size, given: [Size], rules: [Rule]) -> Columns {
   shrink(given, fewer => is_decided(column, fewer, rules))
 }
 
+// Returns each set of these columns that decides this one with none to spare. There can be very
+// many, so it returns none if it hasn't finished after `max_tries`.
+fn deciding_sets(column: Size, among: [Size], rules: [Rule], max_tries: Size) -> List<Columns>? {
+  claim if result is some(sets) {
+    (every set in sets { includes(among, set) and implies(rules, set, column) })
+      and accounts_for_all(sets, [], column, among, rules)
+  }
+
+  var sets = List<Columns>(), waiting: List<Columns> = [copy among]
+  for _ in 0..max_tries {
+    invariant every set in sets { includes(among, set) and implies(rules, set, column) }
+    invariant every within in waiting { includes(among, within) }
+    invariant accounts_for_all(sets, waiting, column, among, rules)
+
+    within = waiting.pop() else return sets
+    prove every given: Columns {
+      if includes(within, given) and implies(rules, given, column) {
+        implies(rules, within, column)
+      }
+    } by {
+      if includes(within, given) { more_implies_more(rules, given, within) }
+    }
+
+    if not is_decided(column, within, rules) { continue }
+    set = copy sets.first_where(it => has_all(within, it)) else just_enough(column, within, rules)
+    sets.push_unique(set)
+
+    // Any other set lacks one of this one's columns.
+    smaller = set.map(lacking => without(within, lacking))
+    prove every given: Columns {
+      if includes(within, given) and not includes(given, set) {
+        any fewer in smaller { includes(fewer, given) }
+      }
+    } by {
+      prove every at, lacking in set {
+        if includes(within, given) and not given.has(lacking) { includes(smaller[at], given) }
+      }
+    }
+
+    waiting.append(smaller)
+  }
+
+  none
+}
+
 // The columns that two tables both have, apart from this one.
 fn others_in_both(a: [Size], b: [Size], column: Size) -> Columns {
   claim every other: Size {
@@ -145,7 +190,7 @@ fn Storage.is_shared_in(
 
 // Adds the cells of `table` that repeat a fact from `source`, by a chain that ends in this rule.
 fn Storage.add_repeats_by(self, edit found: Set<Cell>, table: Size, source: Size, rule: Rule) {
-  proved require source <= table, @rules.has(rule)
+  proved require source <= table, implies(@rules, rule.given, rule.decided)
   claim every cell in old found { found.has(cell) }
   claim every cell in found { (old found).has(cell) or @is_repeat(cell) }
   claim every cell: Cell {
@@ -170,6 +215,30 @@ fn Storage.add_repeats_by(self, edit found: Set<Cell>, table: Size, source: Size
   // If both tables have all that the rule is given, no chain is needed.
   is_direct = has_all(others, rule.given)
   groups = group_rows(@stored[source], rule.given)
+
+  // A chain is followed for each pair of rows in a group. If the groups are large, it's quicker to
+  // find the columns that chains can start from, and to take those as rules that need no chain.
+  largest = groups.map((_, group) => group.size).max() else 0
+  if not is_direct and deciding_sets(column, others, @rules, max_tries: largest) is some(sets) {
+    for done, given in sets {
+      invariant every cell in old found { found.has(cell) }
+      invariant every cell in found { (old found).has(cell) or @is_repeat(cell) }
+      invariant every cell: Cell {
+        every set in sets[..done] {
+          if cell.table == table
+              and @repeats_by(cell, source, Rule { given: set, decided: column }) {
+            found.has(cell)
+          }
+        }
+      }
+
+      @add_repeats_by(edit found, table, source, Rule { given, decided: column })
+    }
+
+    proof @some_set_finds_each(table, source, rule, others, sets)
+    return
+  }
+
   var answers = Map<Columns, Bool>()
   for row, values in @stored[table] {
     invariant are_right(answers, column, @rules)

@@ -60,6 +60,34 @@ test "every pair of tables has the plain version's repeats, where chains of rule
     == Set.of(plain_repeats(split_pieces(design.rows, tables), design.confirmed).keys())
 }
 
+test "the sets that decide a column are just those with none to spare" (
+  picks: FewRules,
+  mask: Mask,
+) {
+  rules = design_of([], picks).confirmed
+  among = columns_of(mask).filter(at => at != 0)
+  deciding = List.filled_by(32, bits => columns_of(bits)).filter(given => {
+    has_all(among, given) and samples.plainly_implies(rules, Rule { given, decided: 0 })
+  })
+
+  shortest = deciding.filter(set => deciding.all(other => other == set or not has_all(set, other)))
+  expect deciding_sets(0, among, rules, max_tries: 100)?.sorted() == shortest.sorted()
+}
+
+test "repeats are found where chains can start from a million sets of columns" {
+  // Either of two columns decides each of 20 that the table lacks, and those decide the last.
+  rows = List.filled_by(
+    40,
+    row => List.filled_by(61, at => "{if at < 40 and at % 2 == 1 { row } else { row / 20 }}"),
+  )
+  var design = Design.new(List.filled_by(61, at => "c{at}"), rows)
+  for at in 0..40 { design.confirm(Rule { given: [at], decided: 40 + at / 2 }) }
+  design.confirm(Rule { given: List.filled_by(20, at => 40 + at), decided: 60 })
+  found = storage_of(design, [all_columns(40) + [60]]).repeats()
+  expect found
+    == Set.of(all_columns(40).filter(row => row % 20 != 0).map(row => Cell { row, column: 60 }))
+}
+
 test "the plain version finds no repeat in the proposal" (small: SomeRows, picks: FewRules) {
   design = each(design_of(small, picks), fitting_design(small, picks))
   tables = trial.proposed_tables(design)

@@ -6,6 +6,23 @@ spec fn are_right(answers: Map<Columns, Bool>, column: Size, rules: [Rule]) -> B
   every given, answer in answers { answer == implies(rules, given, column) }
 }
 
+// Any of the columns in `among` that decide this one include one of the sets, or else are all
+// within one that's still waiting to be searched.
+spec fn accounts_for_all(
+  sets: [Columns],
+  waiting: [Columns],
+  column: Size,
+  among: [Size],
+  rules: [Rule],
+) -> Bool {
+  every given: Columns {
+    if includes(among, given) and implies(rules, given, column) {
+      (any set in sets { includes(given, set) })
+        or any within in waiting { includes(within, given) }
+    }
+  }
+}
+
 // This row of the table `source` comes before the cell's, and shares its fact.
 spec fn Storage.repeats_from(self, cell: Cell, source: Size, row: Size) -> Bool {
   earlier = Cell { table: source, row, column: cell.column }
@@ -62,6 +79,51 @@ pub proof fn Storage.has_last_rule(self, a: Cell, b: Cell) {
   }
 
   prove not pair.keeps(@rules)
+}
+
+// Two rows that share a fact agree in one of the sets that decide it.
+proof fn Storage.some_set_finds_each(
+  self,
+  table: Size,
+  source: Size,
+  rule: Rule,
+  others: [Size],
+  sets: [Columns],
+) {
+  require table < @tables.size, source < @tables.size
+  require every other: Size {
+    others.has(other)
+      == (other != rule.decided and @tables[source].has(other) and @tables[table].has(other))
+  }
+
+  require accounts_for_all(sets, [], rule.decided, others, @rules)
+  claim every cell: Cell {
+    if cell.table == table and @repeats_by(cell, source, rule) {
+      any given in sets {
+        @repeats_by(cell, source, Rule { given, decided: rule.decided })
+      }
+    }
+  }
+
+  prove every a: Cell {
+    every b: Cell {
+      if a.table == source
+          and b.table == table
+          and b.column == rule.decided
+          and a.is_before(b)
+          and @share_fact(a, b) {
+        any given in sets {
+          @repeats_by(b, source, Rule { given, decided: rule.decided })
+        }
+      }
+    }
+  } by {
+    if a.table == source and b.table == table and b.column == rule.decided and @share_fact(a, b) {
+      prove includes(others, @in_common(a, b))
+      prove any given in sets { includes(@in_common(a, b), given) }
+      prove any given in sets { agree(@row_of(a), @row_of(b), given) }
+    }
+  }
 }
 
 proof fn Storage.every_rule_finds_all(self, found: Set<Cell>, table: Size, source: Size) {

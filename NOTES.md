@@ -23,7 +23,7 @@
 
 ## Other rules
 - A terminal of 80 by 24 has to do.
-- The sample's size has no limit. 1,000 rows or 40 columns are quick, and it's accepted that the proposal takes about 4 seconds at 20,000 rows, or at 200 columns with 100 rules.
+- The sample's size has no limit. 1,000 rows or 40 columns are quick. At 100,000 rows of six columns, each key on the split screens takes a few seconds at most, and twice the rows take about twice as long. It's accepted that the proposal takes about 4 seconds at 200 columns with 100 rules.
 - A blank cell is a value, and equals any other blank, unlike SQL's NULL.
 - Values are compared as text, so `2.5` isn't `2.50` and `pen` isn't `PEN`. Spaces at either end of a typed value are dropped. A paste goes into one cell, with a space for any line breaks or tabs inside it.
 - For the Alt keys, a word is a run of letters, digits and underscores, and a file's name is a name too. Alt-Left and Alt-Right also move by a word. Esc twice together is two of Esc, since a terminal sends Alt-Esc the same way.

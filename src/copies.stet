@@ -1,7 +1,7 @@
 // Finds a cell's copies in the sample, so that a fact can be changed everywhere at once.
 part proofs/copies
 
-import ./columns { Row, agree, are_alike }
+import ./columns { Row, agree, group_rows, project, values_in }
 import ./design { Design, is_set_in }
 import ./repeats { Cell, Storage }
 import ./rules { Rule, fits }
@@ -90,7 +90,11 @@ fn tied_rows(rows: [Row], start: Size, rules: [Rule]) -> List<Size> {
 
   var found: List<Size> = [start], done: Size = 0
   var is_found = List.filled_by(rows.size, at => at == start)
+
+  // For each rule, the groups of rows that it ties together. Each is taken out once it's reached.
+  var groups = rules.map(rule => group_rows(rows, rule.given))
   while done < found.size {
+    invariant has_unfound(groups, is_found, rows, rules)
     invariant found.first() == start and are_linked(found, rows, rules)
     invariant every at, is_in in is_found { is_in == found.has(at) }
     invariant every a in found[..done] {
@@ -99,23 +103,45 @@ fn tied_rows(rows: [Row], start: Size, rules: [Rule]) -> List<Size> {
       }
     }
 
+    invariant has_one_value(found, start, rows, rules)
+
     from = found[done]
-    for other, values in rows {
+    for at, rule in rules {
       invariant found.first() == start and are_linked(found, rows, rules)
-
-      invariant every b in 0..other {
-        if are_tied(rows[from], rows[b], rules) { is_found[b] }
+      invariant done < found.size and found[done] == from
+      invariant has_unfound(groups, is_found, rows, rules)
+      invariant every b, is_in in is_found { is_in == found.has(b) }
+      invariant has_one_value(found, start, rows, rules)
+      invariant every b, other in rows {
+        if are_tied(rows[from], other, rules[..at]) { is_found[b] }
       }
 
-      invariant every column: Size {
-        if (every rule in rules { rule.decided == column and fits(rule, rows) }) {
-          every at in found { rows[at].get(column) == rows[start].get(column) }
+      key = project(rows[from], rule.given)
+      prove every other in rows {
+        agree(rows[from], other, rule.given) == (values_in(other, rule.given) == key)
+      } by {
+        columns.agreeing_rows_project_alike(rows[from], other, rule.given)
+      }
+
+      group = groups[at].swap_remove(key) else continue
+      prove every other in group {
+        other < rows.size and agree(rows[from], rows[other], rule.given)
+      }
+
+      spec was_found = is_found
+      for next, other in group {
+        invariant found.first() == start and are_linked(found, rows, rules)
+        invariant done < found.size and found[done] == from
+        invariant has_one_value(found, start, rows, rules)
+        invariant is_found.size == rows.size
+        invariant every b, is_in in is_found {
+          is_in == found.has(b) and is_in == (was_found[b] or group[..next].has(b))
         }
-      }
 
-      if not is_found[other] and rules.any(rule => are_alike(rows[from], values, rule.given)) {
-        is_found[other] = true
-        found.push(other)
+        if not is_found[other] {
+          is_found[other] = true
+          found.push(other)
+        }
       }
     }
 

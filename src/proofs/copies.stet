@@ -14,6 +14,34 @@ spec fn are_linked(found: [Size], rows: [Row], rules: [Rule]) -> Bool {
     }
 }
 
+// If the rules all decide one column, the rows that are found have the same value in it.
+spec fn has_one_value(found: [Size], start: Size, rows: [Row], rules: [Rule]) -> Bool {
+  every column: Size {
+    if (every rule in rules { rule.decided == column and fits(rule, rows) }) {
+      every at in found {
+        (rows.get(at) else []).get(column) == (rows.get(start) else []).get(column)
+      }
+    }
+  }
+}
+
+// Each rule's groups still have every row that isn't found, under its values in the given columns.
+spec fn has_unfound(
+  groups: [Map<Row, List<Size>>],
+  is_found: [Bool],
+  rows: [Row],
+  rules: [Rule],
+) -> Bool {
+  groups.size == rules.size and is_found.size == rows.size and every at, rule in rules {
+    (every b, row in rows {
+      is_found[b] or (groups[at].get(values_in(row, rule.given)) is some(group) and group.has(b))
+    })
+      and every values, group in groups[at] {
+        every b in group { b < rows.size and values_in(rows[b], rule.given) == values }
+      }
+  }
+}
+
 // Rows of the sample have every column, so they never need a chain of rules.
 proof fn tied_rows_share(design: Design, sample: Storage, a: Size, b: Size, column: Size) {
   require sample.is_sample_of(design), sample.keeps_rules()

@@ -17,7 +17,7 @@ import time
 PATIENCE_SECONDS = 60
 # Other programs may be using the machine.
 SLACK_SECONDS = 0.5
-RIGHT, LEFT = "\x1b[C", "\x1b[D"
+UP, RIGHT, LEFT = "\x1b[A", "\x1b[C", "\x1b[D"
 FRAME_END = b"\x1b[?2026l"
 ADDRESS = "Leave at the side door, 14 Station Road"
 
@@ -49,6 +49,11 @@ class Terminal:
             *frames, self.unread = self.unread.split(FRAME_END)
             self.draw(b"".join(frames).decode())
 
+    def wait(self, seconds):
+        end = time.monotonic() + seconds
+        while (left := end - time.monotonic()) > 0:
+            self.read(left)
+
     def press(self, keys, is_done):
         """Returns the seconds until the screen is as it should be."""
         started = time.monotonic()
@@ -65,9 +70,7 @@ class Terminal:
         """Presses five keys a second."""
         for key in keys:
             os.write(self.descriptor, key.encode())
-            next_key = time.monotonic() + 0.2
-            while (left := next_key - time.monotonic()) > 0:
-                self.read(left)
+            self.wait(0.2)
 
 
 @contextlib.contextmanager
@@ -127,5 +130,37 @@ def type_an_address(folder):
                 assert json.load(file)["rows"] == [rows[0][:-1] + [value]] + rows[1:]
 
 
+def type_anywhere(folder):
+    """No key in any text may cost a pass over the sample, even while the rules are behind."""
+    names, rows = orders(100_000)
+    confirmed = [{"given": ["order"], "decided": "customer"}]
+    path = os.path.join(folder, "large.json")
+    with open(path, "w") as file:
+        json.dump({"columns": names, "rows": rows, "confirmed": confirmed}, file)
+
+    with running(path) as terminal:
+        terminal.press_and_see(RIGHT + "\r", "escape cancel")
+        paste = terminal.press_and_see(pasted("!"), "confirmed, broken")
+
+        def answers_at_once(keys, is_done):
+            wait = terminal.press(keys, is_done)
+            print(f"  {len(keys)} bytes: {wait:.2f} s")
+            assert wait < paste / 4 + SLACK_SECONDS
+
+        print(f"100,000 rows: a paste takes {paste:.2f} s")
+        answers_at_once("\x1b", lambda: "escape cancel" not in terminal.text())
+        for start in ["\r", "e", "\x7f", f"{UP}\r", "S", "2S"]:
+            print(f"typing after {start!r}")
+            terminal.press_and_see(start, "escape cancel")
+            answers_at_once("long " * 60 + "END", lambda: "END" in terminal.text())
+
+            # By now the rules are being worked out.
+            terminal.wait(0.5)
+            column = terminal.column
+            answers_at_once((LEFT + RIGHT) * 100 + LEFT * 9, lambda: terminal.column == column - 9)
+            answers_at_once("\x1b", lambda: "escape cancel" not in terminal.text())
+
+
 with tempfile.TemporaryDirectory() as folder:
     type_an_address(folder)
+    type_anywhere(folder)

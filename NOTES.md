@@ -18,12 +18,15 @@
 12. e changes only a cell and its copies, and never breaks a confirmed rule that decides their column.
 13. A sample that starts from a CSV file has just the file's rows, in order, identical ones too. A file is never opened in part.
 14. Opening a file, or refusing it, writes nothing.
-15. Once I'm told that my file has changed, quitting asks first until I've saved.
-16. At 80 by 24 or larger, the list of left-out columns never hides my split's count of repeats.
+15. However fast I type, no key is lost, and what I confirm, split or save has all that I typed.
+16. Once I'm told that my file has changed, quitting asks first until I've saved.
+17. At 80 by 24 or larger, the list of left-out columns never hides my split's count of repeats.
 
 ## Other rules
 - A terminal of 80 by 24 has to do.
 - The sample's size has no limit. 1,000 rows or 40 columns are quick. At 100,000 rows of six columns, each key on the split screens takes a few seconds at most, and twice the rows take about twice as long. It's accepted that the proposal takes about 4 seconds at 200 columns with 100 rules.
+- Up to 1,000 rows, the rules follow every key in a cell. In a larger sample they're checked in the background, and may skip values. Until they catch up, the screen says "Checking the rules…", and all but the cell that's being typed shows the last value that was checked.
+- However long the value, the rules catch up within three times a paste's wait, and a key that changes no text answers at once. Finishing a cell is the exception, since it waits for rules that are behind.
 - A blank cell is a value, and equals any other blank, unlike SQL's NULL.
 - Values are compared as text, so `2.5` isn't `2.50` and `pen` isn't `PEN`. Spaces at either end of a typed value are dropped. A paste goes into one cell, with a space for any line breaks or tabs inside it.
 - For the Alt keys, a word is a run of letters, digits and underscores, and a file's name is a name too. Alt-Left and Alt-Right also move by a word. Esc twice together is two of Esc, since a terminal sends Alt-Esc the same way.

@@ -53,6 +53,7 @@ These hold for tables of any size. They're about what the program works out for 
 - Whatever you've edited or undone, each rule that's listed as broken has two rows of the current sample that contradict it. Every other listed rule fits the sample, whether it's confirmed or a guess.
 - A rule is listed as confirmed just if it's among the design's confirmed rules, and all of those are listed.
 - A rule becomes confirmed only when you confirm it in the list, write it yourself, or open a file that has it. None of those confirms any other rule. Undo can also bring one back, and that's only tested.
+- When you finish a cell, the sample has all the text that's in it, however far behind the rules were. Up to 1,000 rows, that's so after every key. A check that ends after you've typed more changes nothing. That each key reaches the cell is only tested.
 - Deleting a column drops just the rules that mention it. The other rules, and your own tables, keep the same named columns. No other edit of the sample or of your split changes the confirmed rules.
 
 **Repeats**

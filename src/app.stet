@@ -3,7 +3,7 @@ import unicode
 import extra/tui { Editor }
 import ./columns { Columns, toggled, without }
 import ./copies { rows_with_copies }
-import ./design { Design, one_line }
+import ./design { Design, is_set_in, one_line }
 import ./design_file { SaveResult }
 import ./grid { Cursor, title_row }
 import ./repeats { Cell, Explanation, Storage }
@@ -11,6 +11,10 @@ import ./review { Finding, Review, review }
 import ./rules { Rule }
 import ./trial { Trial, proposed_tables, try_own_split, try_proposal }
 import ./wording
+
+// In a larger sample, the rules are checked in the background, and may skip values as they're
+// typed.
+const max_rows_checked_at_each_key = 1000
 
 // The app is copied at every key, so what's large is frozen, and shared with the undo history.
 type Version { design: Frozen<Design>, review: Frozen<Review>, repeats: Frozen<Set<Cell>> }
@@ -30,6 +34,36 @@ fn Version.new(take design: Design, earlier: [Finding]) -> Version {
 // A cell or a column's name that's being typed, and how things stood before. `rows` are those that
 // take the value, and a name has none.
 pub data Typing { editor: Editor, before: Version, rows: List<Size> }
+
+// Each of the cells has all that's been typed.
+spec fn Typing.is_in(self, design: Design, column: Size) -> Bool {
+  every row in @rows {
+    design.rows.get(row)?.get(column) is some(value)
+      and (value == @editor.text() or value == unicode.trim(@editor.text()))
+  }
+}
+
+// A value that has been typed for these cells.
+pub data Entry { value: Text, column: Size, rows: List<Size>, before: Version }
+
+// The sample has the entry's value in its cells, and is otherwise as it was before.
+spec fn Entry.is_in(self, design: Design) -> Bool {
+  is_set_in(design.rows, @before.design.rows, @rows, @column, unicode.trim(@value))
+    and every row in @rows { row < design.rows.size and @column < design.names.size }
+}
+
+// An entry, and the version that it makes.
+pub type Checked { entry: Entry, after: Version }
+  claim @entry.is_in(@after.design.value)
+
+// This takes seconds in a large sample.
+pub fn Entry.check(self) -> Checked {
+  claim identical(result.entry, self)
+
+  var changed = copy @before.design.value
+  changed.set_cells(@rows, @column, @value)
+  Checked { entry: self, after: Version(changed, @before.review.findings) }
+}
 
 // A line about the last key, which the next one clears.
 pub type Notice = info(Text) | warning(Text)
@@ -127,6 +161,10 @@ fn App.show_edited(edit self, take design: Design, before: Version) {
   if design.width() < before.design.width() { return @show(Version(design, [])) }
 
   @show(Version(design, before.review.findings))
+  @tell_news(before)
+}
+
+fn App.tell_news(edit self, before: Version) {
   news = @review().news_since(before.review.value)
   if news.broke.first() is some(broken) {
     @select(broken.rule)
@@ -218,23 +256,63 @@ pub fn App.start_typing_in_copies(edit self) {
   if edit @typing is some(typing) { typing.rows = rows }
 }
 
-// A cell's value takes effect at every key. A name waits for Enter, since it may be refused.
+// What's been typed in a cell, if the design doesn't have it yet. A name waits for Enter, since it
+// may be refused.
+pub fn App.unchecked_entry(self) -> Entry? {
+  typing = try @typing
+  (value, column) = (typing.editor.text(), @cursor.column)
+  is_shown = typing.rows.all(row => {
+    // A value from a file keeps any spaces at its ends until it's changed.
+    cell = @design().rows[row][column]
+    cell == value or cell == unicode.trim(value)
+  })
+
+  if is_shown {
+    none
+  } else {
+    Entry { value, column, rows: typing.rows, before: typing.before }
+  }
+}
+
+// Does nothing if she has typed more since, or has left that cell.
+pub fn App.show_checked(edit self, checked: Checked) {
+  claim @now == old @now
+    or ((old self).unchecked_entry() == checked.entry and checked.entry.is_in(@design()))
+
+  if @unchecked_entry() != checked.entry { return }
+  @show(checked.after)
+  @tell_news(checked.entry.before)
+}
+
+fn App.catch_up(edit self) {
+  claim if @typing is some(typing) { typing.is_in(@design(), @cursor.column) }
+  claim @now == old @now
+    or (@typing is some(typing)
+      and is_set_in(
+        @now.design.rows,
+        typing.before.design.rows,
+        typing.rows,
+        @cursor.column,
+        unicode.trim(typing.editor.text()),
+      ))
+
+  entry = @unchecked_entry() else return
+  @show(entry.check().after)
+  @tell_news(entry.before)
+}
+
 fn App.show_typed(edit self) {
-  claim if @typing is some(typing) and not typing.rows.is_empty() {
-    design.is_set_in(
-      @now.design.rows,
-      typing.before.design.rows,
-      typing.rows,
-      @cursor.column,
-      unicode.trim(typing.editor.text()),
-    )
+  claim if @typing is some(typing) and (old self).design().rows.size <= 1000 {
+    typing.is_in(@design(), @cursor.column)
   }
 
   typing = @typing else return
-  if typing.rows.is_empty() { return }
-  var changed = copy typing.before.design.value
-  changed.set_cells(typing.rows, @cursor.column, typing.editor.text())
-  @show_edited(changed, typing.before)
+  if @unchecked_entry() is none {
+    // The key has changed no cell, so what she was told still holds.
+    if not typing.rows.is_empty() { @tell_news(typing.before) }
+  } else if @design().rows.size <= max_rows_checked_at_each_key {
+    @catch_up()
+  }
 }
 
 pub fn App.type_event(edit self, event: tui.Event) {
@@ -252,6 +330,12 @@ pub fn App.type_event(edit self, event: tui.Event) {
 
 // Returns false if what was typed is refused, and so is still being typed.
 pub fn App.finish_typing(edit self) -> Bool {
+  // However far behind the rules are, the design gets all that she typed.
+  claim if old @typing is some(typing) and @cursor.row >= 0 {
+    typing.is_in(@design(), @cursor.column)
+  }
+
+  @catch_up()
   typing = copy @typing else return true
   column = @cursor.column
   if @cursor_row() is none {

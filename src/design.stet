@@ -88,6 +88,7 @@ pub spec fn is_set_in(after: [Row], before: [Row], rows: [Size], column: Size, v
 pub fn Design.set_cells(edit self, rows: [Size], column: Size, value: Str) {
   claim is_set_in(@rows, old @rows, rows, column, unicode.trim(value))
   claim @names == old @names and @split == old @split
+  claim every row in rows { row < @rows.size and column < @names.size }
 
   for row in rows { @set_cell(row, column, value) }
 }

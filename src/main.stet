@@ -6,9 +6,11 @@ import file_changes
 import io
 import screen_io { ScreenIo }
 import system
+import tasks
 import terminal
 import extra/term_ui as ui
 import ./app { App, SaveRequest }
+import ./checker
 import ./csv_file
 import ./design { Design }
 import ./design_file { DesignFile, SaveResult }
@@ -49,12 +51,18 @@ fn save(edit file: DesignFile, design: Design, request: SaveRequest) -> SaveResu
   }
 }
 
+fn run_view(edit state: State) -> ui.Ending {
+  options = ui.Options { ..view.options, redraw_on: checker.has_answer }
+  ui.run(edit state, options, (edit draft, edit provider) => with ui.View = edit provider {
+    checker.keep_up(edit draft.app)
+    view.show(edit draft.app, (design, request) => save(edit draft.file, design, request))
+  })
+}
+
 // Takes over the terminal, runs the view until it ends, and then puts the terminal back.
 fn run_on_screen(edit state: State) -> ui.Ending {
   (ending, received) = terminal.full_screen(time_to_stop, screen => with ScreenIo = screen.io() {
-    ui.run(edit state, view.options, (edit draft, edit provider) => with ui.View = edit provider {
-      view.show(edit draft.app, (design, request) => save(edit draft.file, design, request))
-    })
+    tasks.cancel_when(() => run_view(edit state), checker.run)
   })
 
   // If a signal stopped the program, it exits by that signal once main has returned.

@@ -3,7 +3,7 @@ import sockets { FakeSignals }
 import system { FakeDisk, FakeEnv, FakeLog, FakeStdin, FakeStdout }
 import tasks
 import unix { FakeTerminal }
-import ./learner { Learner, down, escape, right }
+import ./learner { Learner, backspace, down, escape, right }
 import ./rules { Rule }
 import ./samples { parse_rows, shipments }
 
@@ -634,4 +634,28 @@ test "Esc and a key a quarter of a second later are two keys" {
   var expected = Design.example()
   if not undoes { expected.remove_row(0) }
   expect main() == 0 and saved_design() == expected
+}
+
+test "in a large sample, the rules catch up with her last key by themselves" {
+  run_as_written()
+  io.save("design.json", design_file.encode(samples.price_list(1001)))
+
+  // The second cell gets the same text as the first had.
+  Stdin.after(1s, "{right}\r{backspace}x{escape}")
+  Stdin.after(1100ms, "{down}{down}{backspace}x")
+  _ = tasks.all(main, () => {
+    _ = tasks.sleep(2s)
+    expect Stdout.out.contains("Now rows 3 and 4 break product → price.")
+    Stdin.after(1s, "\x03d")
+  })
+}
+
+test "in a large sample, what she saves has all that she typed, however she leaves the cell" {
+  run_as_written()
+  var expected = samples.price_list(1001)
+  io.save("design.json", design_file.encode(expected))
+  finish = each("\rsq", "{down}sq", "\t\rsq", "\x03s")
+  expect run_typing(["\r, blue{finish}"]) == 0
+  expected.set_cell(0, 0, "P0, blue")
+  expect saved_design() == expected
 }

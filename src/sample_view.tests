@@ -1,3 +1,4 @@
+import ./app { Checked }
 import ./design { Design }
 import ./learner { Learner, backspace, down, escape, left, right, up }
 import ./samples {
@@ -306,4 +307,65 @@ test "e changes just the plain version's copies, and breaks no rule that decides
   expect kept.all(rule => rule.decided != column or plainly_fits(rule, rows))
   changed = List.filled_by(rows.size, at => rows[at] != design.rows[at]).count(it => it)
   expect learner.sees("Changed {changed} cells.") == (changed > 1)
+}
+
+test "at 1,000 rows the rules follow every key" {
+  var learner = Learner(samples.price_list(1000))
+  learner.press("{right}\r")
+  for (key, is_broken) in [("5", true), (left, true), (right, true), (backspace, false)] {
+    learner.press(key)
+    expect learner.sees("confirmed, broken product → price") == is_broken
+    expect learner.sees("Now rows 1 and 2 break") == is_broken
+  }
+}
+
+test "in a larger sample the cell follows every key, and the rules follow once they're checked" {
+  var learner = Learner(samples.price_list(1001))
+  learner.press("{right}\r{left}{right}")
+  expect learner.app.unchecked_entry() is none
+
+  learner.press(".50")
+  expect learner.sees("1 P0 0.50") and learner.sees("Checking the rules…")
+  expect not learner.sees("broken")
+
+  entry = learner.app.unchecked_entry() else panic("it isn't behind")
+  learner.app.show_checked(entry.check())
+  for key in ["", left] {
+    learner.press(key)
+    expect learner.sees("Now rows 1 and 2 break product → price.") and not learner.sees("Checking")
+  }
+}
+
+const typing_keys: List<Text> = ["\r", "e", "1", "1", backspace, left, "\t", down, escape, "u"]
+
+// A check of what she has typed so far starts, or one that started earlier ends.
+type Happening = key(u8) | check_starts | check_ends(u8)
+type Happenings = List<Happening> where it.size <= 16
+
+test "however late or stale its checks are, a large sample ends up with all that she typed" (
+  happenings: Happenings,
+) {
+  set_time_limit(120s)
+  var late = Learner(samples.price_list(1001)), started = List<Checked>()
+  late.press("{right}\r1")
+  var prompt = copy late
+  for happening in happenings + [:key(0)] {
+    match happening {
+      :key(pick) => {
+        key = typing_keys[pick % typing_keys.size]
+        if prompt.app.unchecked_entry() is some(entry) { prompt.app.show_checked(entry.check()) }
+        prompt.press(key)
+        late.press(key)
+      }
+      :check_starts => if late.app.unchecked_entry() is some(entry) { started.push(entry.check()) }
+      :check_ends(pick) => if not started.is_empty() {
+        late.app.show_checked(started[pick % started.size])
+      }
+    }
+
+    expect late.app.typing?.editor.text() == prompt.app.typing?.editor.text()
+    if late.app.typing is none {
+      expect late.app.design() == prompt.app.design() and late.app.review() == prompt.app.review()
+    }
+  }
 }

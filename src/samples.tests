@@ -158,6 +158,14 @@ pub fn orders(take split: List<Columns> = []) -> Design {
   design
 }
 
+// Each product has two rows and one price, and that rule is confirmed.
+pub fn price_list(row_count: Size) -> Design {
+  rows: List<Row> = List.filled_by(row_count, row => ["P{row / 2}", "{row / 2}"])
+  var design = Design.new(["product", "price"], rows)
+  design.confirm(Rule { given: [0], decided: 1 })
+  design
+}
+
 // Either a or b decides c. Rows 1 and 2 share no fact, but each shares one with row 3.
 pub fn linked_by_third_row() -> Design {
   var design = Design.new(["a", "b", "c"], parse_rows("1 p x, 2 q x, 1 q x, 3 r x"))

@@ -164,6 +164,10 @@ fn sample_screen(edit app: App) {
 }
 
 fn notice_line(app: App) {
+  if app.unchecked_entry() is not none {
+    return ui.label("Checking the rules…", style: Style { dim: true })
+  }
+
   match app.notice {
     some(:info(text)) => ui.label(text, style: Style { color: :cyan })
     some(:warning(text)) => ui.label(text, style: Style { color: :red, bold: true })

@@ -112,8 +112,12 @@ def type_an_address(folder):
 
     with running(path) as terminal:
         terminal.press_and_see(RIGHT * 11 + "\r", "escape cancel")
-        paste = terminal.press_and_see(pasted(ADDRESS), f"3{ADDRESS}", "551 guesses")
+        paste = terminal.press(
+            pasted(ADDRESS),
+            lambda: f"3{ADDRESS}" in terminal.text() and "Checking" not in terminal.text(),
+        )
         after_paste = terminal.text()
+        assert "551 guesses" in after_paste
 
     with running(path) as terminal:
         terminal.press_and_see(RIGHT * 11 + "\r", "escape cancel")

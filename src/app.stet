@@ -5,7 +5,7 @@ import ./columns { Columns, toggled, without }
 import ./copies { rows_with_copies }
 import ./design { Design, is_set_in, one_line }
 import ./design_file { SaveResult }
-import ./grid { Cursor, title_row }
+import ./grid { Column, Cursor, title_row }
 import ./repeats { Cell, Explanation, Storage }
 import ./review { Finding, Review, review }
 import ./rules { Rule }
@@ -16,8 +16,14 @@ import ./wording
 // typed.
 const max_rows_checked_at_each_key = 1000
 
-// The app is copied at every key, so what's large is frozen, and shared with the undo history.
-type Version { design: Frozen<Design>, review: Frozen<Review>, repeats: Frozen<Set<Cell>> }
+// The app is copied at every key, so what's large is frozen, and shared with the undo history. It's
+// also drawn at every key, so whatever takes a pass over the sample is kept here.
+type Version {
+  design: Frozen<Design>,
+  review: Frozen<Review>,
+  repeats: Frozen<Set<Cell>>,
+  columns: Frozen<List<Column>>,
+}
   // Whatever keys were pressed, the list of rules is about the sample as it stands.
   claim review.is_fair_list(@review.findings, @design.value)
   claim Storage.of_sample(@design.value).has_just(@repeats.value)
@@ -27,6 +33,9 @@ fn Version.new(take design: Design, earlier: [Finding]) -> Version {
   Version {
     review: Frozen.of(review(design, earlier)),
     repeats: Frozen.of(Storage.of_sample(design).repeats()),
+    columns: Frozen.of(
+      List.filled_by(design.width(), at => Column.fitting(design.names[at], design.rows, at))
+    ),
     design: Frozen.of(design),
   }
 }
@@ -96,6 +105,7 @@ pub type App {
   // The design as it was last saved, or else as it started. It's none if it started unsaved, or
   // if a save has since found its file changed or gone.
   saved: Frozen<Design>?,
+  is_unsaved: Bool,
   pub readonly screen: Screen = :sample,
   // The split that the screen shows. It's only worked out for a screen that has one.
   pub readonly trial: Frozen<Trial>? = none,
@@ -113,7 +123,8 @@ pub type App {
   // The split on the screen is never left over from another screen or an earlier design.
   claim @trial == trial_for(@screen, @now.design.value)
 
-  // So no edit or undo makes up for a file that was lost.
+  // The unsaved mark is never out of date, and no edit or undo makes up for a file that was lost.
+  claim @is_unsaved == (@saved != @now.design)
   claim every method except [record_save] { @saved == old @saved }
 
 fn trial_for(screen: Screen, design: Design) -> Frozen<Trial>? {
@@ -126,7 +137,7 @@ fn trial_for(screen: Screen, design: Design) -> Frozen<Trial>? {
 
 pub fn App.new(take design: Design, file_name: Str, is_unsaved: Bool = false) -> App {
   now = Version(design, [])
-  App { saved: if is_unsaved { none } else { now.design }, now, file_name }
+  App { saved: if is_unsaved { none } else { now.design }, is_unsaved, now, file_name }
 }
 
 pub fn App.design(self) -> read Design { @now.design.value }
@@ -134,6 +145,9 @@ pub fn App.design(self) -> read Design { @now.design.value }
 pub fn App.review(self) -> read Review { @now.review.value }
 
 pub fn App.sample_repeats(self) -> read Set<Cell> { @now.repeats.value }
+
+// The sample's columns, each wide enough for all of its values.
+pub fn App.grid_columns(self) -> [Column] { @now.columns.value }
 
 pub fn App.selected_finding(self) -> read Finding? { @review().findings.get(@selected_rule) }
 
@@ -151,6 +165,7 @@ fn App.select(edit self, rule: Rule) {
 fn App.show(edit self, take version: Version) {
   selected = copy @selected_finding()?.rule
   @now = version
+  @is_unsaved = @saved != @now.design
   @trial = trial_for(@screen, @now.design.value)
   if selected is some(rule) { @select(rule) }
 }
@@ -448,7 +463,7 @@ pub fn App.copy_proposal(edit self) {
   @go_to(:own_split)
 }
 
-pub fn App.has_unsaved_changes(self) -> Bool { @saved != @now.design }
+pub fn App.has_unsaved_changes(self) -> Bool { @is_unsaved }
 
 pub fn App.record_save(edit self, request: SaveRequest, outcome: SaveResult) {
   // Only a save that succeeded changes the name on the top line, or clears the unsaved mark.
@@ -463,10 +478,10 @@ pub fn App.record_save(edit self, request: SaveRequest, outcome: SaveResult) {
 
   name = copy (request.name else @file_name)
   @dialog = none
-  if outcome is :changed_elsewhere | :gone(_) { @saved = none }
+  if outcome is :changed_elsewhere | :gone(_) { (@saved, @is_unsaved) = (none, true) }
   match outcome {
     :saved => {
-      (@saved, @file_name) = (@now.design, name)
+      (@saved, @is_unsaved, @file_name) = (@now.design, false, name)
       @notice = :info("Saved in {name}.")
     }
     :changed_elsewhere => @dialog =

@@ -2,7 +2,6 @@
 import extra/term_ui as ui
 import extra/tui { Run, Style }
 import ./app { App }
-import ./design { Design }
 import ./reading_dialog
 import ./review { Finding, Review }
 import ./wording
@@ -22,20 +21,23 @@ fn reason(app: App) {
   finding = app.selected_finding()
     else return ui.text("No pattern fits yet. It takes two different rows to suggest one.")
 
-  ui.styled_text(rule_and_reason(finding, app.design()))
+  ui.styled_text(rule_and_reason(finding, app))
 }
 
 // As one text, these are only cut at the end. Two texts would each give up some rows.
-fn rule_and_reason(finding: Finding, design: Design) -> List<Run> {
+fn rule_and_reason(finding: Finding, app: App) -> List<Run> {
   [
-    Run { text: wording.rule(finding.rule, design.names) + "\n", style: Style { bold: true } },
-    Run { text: wording.explanation(finding, design) },
+    Run {
+      text: wording.rule(finding.rule, app.design().names) + "\n",
+      style: Style { bold: true },
+    },
+    Run { text: wording.explanation(finding, app.design(), app.review()) },
   ]
 }
 
 pub fn show_in_full(edit app: App, finding: Finding) {
   label = Run { text: wording.status(finding) + "\n", style: style_of(finding) }
-  runs = [label] + rule_and_reason(finding, app.design())
+  runs = [label] + rule_and_reason(finding, app)
   reading_dialog.show(edit app, "Rule in full", runs)
 }
 

@@ -13,7 +13,7 @@ test "a rule breaks and mends as a price is typed" {
   expect learner.sees("guess, broken product → price rows 1, 3")
   expect learner.sees("Now rows 1 and 3 break product → price.")
   finding = learner.app.selected_finding() else panic("nothing is selected")
-  expect wording.explanation(finding, learner.app.design())
+  expect wording.explanation(finding, learner.app.design(), learner.app.review())
     == `Rows 1 and 3 both have product "PEN", but price is "2.50" in one and "2.5" in the other.`
 
   learner.press("0")
@@ -135,7 +135,7 @@ test "each rule is labeled and explained as the sample and her choices say" (
     rule = finding.rule
     label = if design.confirmed.has(rule) { "confirmed" } else { "guess" }
     said = rule.given.map(at => design.names[at]).join(" + ") + " → " + design.names[rule.decided]
-    reason = wording.explanation(finding, learner.app.design())
+    reason = wording.explanation(finding, learner.app.design(), learner.app.review())
     if plain_conflict(rule, rows) is some((first, second)) {
       expect learner.sees("│ {label}, broken {said} rows {first + 1}, {second + 1}")
       shared = rule.given.map(at => "{design.names[at]} \"{rows[second][at]}\"").join(" and ")
@@ -196,8 +196,9 @@ fn wordy_design(fillers: [Filler; 6]) -> Design {
 
 fn without_spaces(text: Str) -> Text { text.words().list().join("") }
 
-fn all_there_is_to_read(finding: Finding, design: Design) -> Text {
-  without_spaces(wording.rule(finding.rule, design.names) + wording.explanation(finding, design))
+fn all_there_is_to_read(finding: Finding, app: App) -> Text {
+  reason = wording.explanation(finding, app.design(), app.review())
+  without_spaces(wording.rule(finding.rule, app.design().names) + reason)
 }
 
 test "the Why panel leaves out only the end of the rule and its reason, and marks that" (
@@ -209,7 +210,7 @@ test "the Why panel leaves out only the end of the rule and its reason, and mark
   var learner = Learner(design, (80 + wider % 50, 24 + taller % 20))
   learner.press("\t")
   for finding in copy learner.app.review().findings {
-    whole = all_there_is_to_read(finding, design)
+    whole = all_there_is_to_read(finding, learner.app)
     shown = without_spaces(why_lines(learner).join(""))
     expect shown == whole or (shown.strip_suffix("…") is some(start) and whole.starts_with(start))
     learner.press(down)
@@ -261,7 +262,7 @@ test "at 80 by 24 or larger, every character of each rule and of its reason can 
   for finding in copy learner.app.review().findings {
     learner.press("?")
     expect read_to_end(edit learner)
-      == without_spaces(wording.status(finding)) + all_there_is_to_read(finding, design)
+      == without_spaces(wording.status(finding)) + all_there_is_to_read(finding, learner.app)
     learner.press(escape)
     expect learner.app.selected_finding() == finding and learner.app.design() == design
     learner.press(down)

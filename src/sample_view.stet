@@ -2,7 +2,7 @@
 import extra/term_ui as ui
 import extra/tui { Run, Style }
 import ./app { App }
-import ./grid { Column, Grid }
+import ./grid { Grid }
 import ./repeats { Cell }
 import ./review { Finding }
 import ./wording
@@ -20,10 +20,7 @@ fn sample_grid(edit app: App) {
   design = app.design()
   selected = app.selected_finding()
   layout = Grid {
-    columns: List.filled_by(
-      design.width(),
-      at => Column.fitting(design.names[at], design.rows, at),
-    ),
+    columns: app.grid_columns(),
     row_count: design.rows.size,
     label_width: "{design.rows.size}".size,
     can_select_titles: true,

@@ -189,12 +189,11 @@ fn show_notes(notes: [Run], columns: Size, rows: Size) {
 
 // Lays the tables side by side in one grid.
 fn tables_grid(edit app: App, trial: Trial) {
-  names = app.design().names
   var columns = List<Column>(), places = List<(Size, Size)>()
   for at, table in trial.tables {
     key = key_of(table, trial.rules)
     for position in table {
-      var column = Column.fitting(names[position], trial.stored[at], position)
+      var column = copy app.grid_columns()[position]
       column.heading = "Table {at + 1}"
       column.title.style.underline = key.has(position)
       columns.push(column)
@@ -246,8 +245,7 @@ fn verdict_line(trial: Trial, design: Design) {
 fn rejoined_grid(edit app: App, trial: Trial) {
   design = app.design()
   (false_rows, true_rows) = (trial.rejoined.false_rows[..], trial.rejoined.true_rows[..])
-  var columns =
-    List.filled_by(design.width(), at => Column.fitting(design.names[at], design.rows, at))
+  var columns = copy app.grid_columns()
   if not false_rows.is_empty() {
     column = Column("made of rows", Style { dim: true })
     widest = List.filled(trial.filled_tables().size, "{design.rows.size}").join(" + ").size

@@ -1,7 +1,7 @@
 // How values, rules and results are put into words.
 import ./design { Design }
 import ./repeats { Explanation }
-import ./review { Finding, News }
+import ./review { Finding, News, Review }
 import ./rules { Conflict, Rule, closure }
 import ./trial { Trial }
 
@@ -44,11 +44,11 @@ pub fn contradiction(broken: Rule, conflict: Conflict, design: Design) -> Text {
     + "{quoted(second[broken.decided])} in the other."
 }
 
-fn follows_from_confirmed(guess: Rule, design: Design) -> Bool {
-  closure(design.usable_rules(), guess.given).has(guess.decided)
+fn follows_from_confirmed(guess: Rule, review: Review) -> Bool {
+  closure(review.rules_in_use(), guess.given).has(guess.decided)
 }
 
-pub fn explanation(finding: Finding, design: Design) -> Text {
+pub fn explanation(finding: Finding, design: Design, review: Review) -> Text {
   given = columns(finding.rule.given, design.names, " and ")
   decided = design.names[finding.rule.decided]
   if finding.conflict is some(conflict) {
@@ -57,7 +57,7 @@ pub fn explanation(finding: Finding, design: Design) -> Text {
   } else if finding.is_confirmed {
     "You confirmed that the same {given} must always have the same {decided}. The sample fits, "
       + "and the proposal relies on it."
-  } else if follows_from_confirmed(finding.rule, design) {
+  } else if follows_from_confirmed(finding.rule, review) {
     "This follows from rules that you confirmed, so there's no need to confirm it."
   } else if finding.is_tested {
     "So far, rows with the same {given} have the same {decided}. That may be chance. Confirm it "

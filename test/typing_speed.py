@@ -17,7 +17,7 @@ import time
 PATIENCE_SECONDS = 60
 # Other programs may be using the machine.
 SLACK_SECONDS = 0.5
-UP, RIGHT, LEFT = "\x1b[A", "\x1b[C", "\x1b[D"
+UP, RIGHT, LEFT, HOME = "\x1b[A", "\x1b[C", "\x1b[D", "\x1b[H"
 FRAME_END = b"\x1b[?2026l"
 ADDRESS = "Leave at the side door, 14 Station Road"
 
@@ -160,8 +160,7 @@ def type_anywhere(folder):
 
             # By now the rules are being worked out.
             terminal.wait(0.5)
-            column = terminal.column
-            answers_at_once((LEFT + RIGHT) * 100 + LEFT * 9, lambda: terminal.column == column - 9)
+            answers_at_once((LEFT + RIGHT) * 100 + HOME, lambda: "END" not in terminal.text())
             answers_at_once("\x1b", lambda: "escape cancel" not in terminal.text())
 
 

@@ -1,7 +1,7 @@
 # Notes
 
 ## Open questions about the spec
-- **Should S refuse a name that ends in `.csv`?** It takes one today, and writes a design there, as it always has. Read as CSV, that file would be refused for a stray quote, against rule 7. So a `.csv` file that holds a saved design opens as that design, under its own name.
+- **Is it all right that Esc and a later key count as Alt if both are pressed while the program is busy?** In a large sample, a command such as `a`, or finishing a cell, can take seconds. Keys wait in the terminal meanwhile, and then arrive together, however far apart they were pressed. Esc and then `u` is read as Alt-U, which does nothing. Reading it as two keys would let Alt-D delete a row again.
 
 ## Rules that must always hold
 1. A rule is shown as broken only with two rows of my sample that contradict it.
@@ -62,6 +62,7 @@
 - A refusal gives the line where a bad row starts, where a stray quote or CR is, or where an unclosed quote opens. Empty lines and line breaks inside quotes count.
 - A design from a CSV file is unsaved until it's first saved, whatever is undone. If a file already has its `.json` name, that file isn't opened, and s asks before it overwrites it, as S does.
 - S asks for a file's name, on any screen and in the questions about outside changes and quitting. Spaces at either end are dropped, and Enter on an empty name does nothing. The name means what it would on the command line, and no folder is made. There's no shell, so `~` and `$HOME` aren't expanded. A folder, a pipe or a device is refused.
+- S takes a name that ends in `.csv`, and writes a design there. A `.csv` file that holds a saved design opens as that design, under its own name.
 - S asks before it overwrites any file that exists, but the present file's own name acts as s does. So does another spelling of it, or a symbolic link to it, and the top line then shows what she typed. A hard link is another file.
 - After S has saved, the design belongs to the new file, the old one is left as it was, and undo still works. If it fails, or she cancels or declines, she's back on her screen and nothing has changed, unless it found her present file changed or gone.
 - S from the question before quitting quits once it has saved, even if it had to ask about overwriting on the way, and only then.

@@ -40,11 +40,21 @@ The bottom of the screen lists the keys that work at the moment.
 | Rules | Enter confirms a rule, or takes that back. ? shows it in full with its reason, where the keys that move scroll it and Esc closes it. w writes a rule that isn't listed. x clears broken guesses. |
 | Your split | a and d add and delete a table. Space puts a column in or out. v shows the tables or the rejoined rows, and ? explains a repeat in the tables. p copies the proposal. |
 
-In a cell or a name, Alt-B and Alt-F move by a word, and Alt-Backspace and Alt-D delete one. Alt with a key is never a command. A terminal sends Alt-D as Esc and `d` together, so Esc and a key that arrive together count as Alt. A quarter of a second apart, they're two keys.
+In a cell or a name, Alt-B and Alt-F move by a word, and Alt-Backspace and Alt-D delete one. Alt with a key is never a command. A terminal sends Alt-D as Esc and `d` together, so Esc and a key that arrive together count as Alt. A quarter of a second apart, they're two keys, unless the program is still busy with an earlier command and so gets them together.
 
 Two rows share a fact in a column when the other columns that both have and agree in decide it, by confirmed rules that aren't broken. A cell is a repeat when a row above it, or in a lower-numbered table, shares its fact. Its copies are the cells above or below that share its fact, and their copies in turn.
 
 S asks for a file's name, and asks again if that file exists. From then on, s saves there. S also works when you're asked about overwriting or quitting. In a cell or a name, e, S and ? are ordinary characters.
+
+S takes a name that ends in `.csv` too, but what it writes is a design, not CSV, and opens as one. If a save finds that something else has changed or removed your file, the design counts as unsaved until you've saved it, so q and Ctrl-C ask first.
+
+## Large samples
+Up to 1,000 rows, the rules follow every key. In a larger sample they may skip values as you type, and the screen says `Checking the rules…` until they've caught up. Finishing a cell waits for that, so what you confirm, split or save has all that you typed.
+
+## Take care
+- Undo keeps every step, which takes much memory in a large sample.
+- A closed terminal drops unsaved work.
+- A new design's file doesn't take its CSV file's permissions, so others may be able to read it.
 
 ## What's proved
 These hold for tables of any size. They're about what the program works out for the screen and the file, and stop short of how that's worded and drawn. They don't show that the program is quick, always finishes or never panics.
@@ -102,9 +112,11 @@ These are proved of the steps that read and write a design. That the steps are g
 - That the top line names the file that was written, and that S quits only from the question before quitting, once it has saved.
 - That quitting asks first if anything is unsaved, and what undo takes back.
 - That every visible character of a rule and its reason can be read at 80 by 24 or larger.
+- That Alt with a key is never a command, and that the list of left-out columns leaves room for the count of repeats.
+- That the rules catch up by themselves in a large sample, and how long each key takes.
 - What each key does, including which rule it selects or writes, and how all of the results are worded, marked and drawn.
 
-The guesses, the repeats and the screens are compared with plain, slow versions on generated designs of five columns, and the proposal on nine. test/large.py runs the built program on 1,000 rows, on 40 columns and on a value of a million letters. It also opens and saves a CSV file of 20,000 rows. NOTES.md has the finer rules.
+The guesses, the repeats and the screens are compared with plain, slow versions on generated designs of five columns, and the proposal on nine. test/large.py runs the built program on 1,000 rows, on 40 columns and on a value of a million letters. It also opens and saves a CSV file of 20,000 rows, splits one of 100,000, and checks that the waits grow in step with the rows. test/typing_speed.py times typing at 20,000 and 100,000 rows. NOTES.md has the finer rules.
 
 ## What's checked as it runs
 A file is checked as it's opened, and refused if it's neither a design nor a good CSV file. Whether something else has changed the file, or taken a new name, is checked just before each save, so another program's write in the moment after that check can still be lost.

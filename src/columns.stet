@@ -69,6 +69,7 @@ pub proof fn group_agrees(groups: Map<Row, List<Size>>, rows: [Row], columns: [S
     agree(row, other, columns)
       == (groups.get(values_in(row, columns)) is some(group) and group.has(at))
   } by {
+    // Groups go by values, and rows agree just when their values are the same.
     agreeing_rows_project_alike(row, other, columns)
   }
 }

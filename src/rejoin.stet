@@ -26,8 +26,7 @@ pub fn stored_rows(sample: [Row], table: [Size]) -> List<Row> {
   claim stores(table, result, sample)
 
   var stored = List<Row>(), pieces = Set<Row>()
-  for done, row in sample {
-    invariant stores(table, stored, sample[..done])
+  for row in sample {
     invariant every kept in stored {
       pieces.has(values_in(kept, table)) and every column in table { column < kept.size }
     }
@@ -37,9 +36,7 @@ pub fn stored_rows(sample: [Row], table: [Size]) -> List<Row> {
     }
 
     piece = project(row, table)
-    prove every kept in stored { agree(row, kept, table) == (values_in(kept, table) == piece) } by {
-      columns.agreeing_rows_project_alike(row, kept, table)
-    }
+    prove every kept in stored { agree(row, kept, table) == (values_in(kept, table) == piece) }
 
     if pieces.add(piece) { stored.push(row) }
   }

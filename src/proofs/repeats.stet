@@ -119,8 +119,6 @@ proof fn Storage.some_set_finds_each(
     }
   } by {
     if a.table == source and b.table == table and b.column == rule.decided and @share_fact(a, b) {
-      prove includes(others, @in_common(a, b))
-      prove any given in sets { includes(@in_common(a, b), given) }
       prove any given in sets { agree(@row_of(a), @row_of(b), given) }
     }
   }

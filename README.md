@@ -94,7 +94,7 @@ These are proved of the steps that read and write a design. That the steps are g
 - Opening a file, or refusing it, writes nothing. Only saving changes a file, and it reports success only after the write has succeeded.
 - Unless it's told to overwrite, a save first checks that the file is as the program last saw it.
 - Saving under another name writes only there. Unless it's told to overwrite, it first checks that no other file has that name. Telling another file from your present one is only tested.
-- Once a save reports that your file has changed or gone, the design stays unsaved until a save succeeds, whatever you edit or undo. Noticing that it has gone is only tested.
+- Once a save reports that your file has changed or gone, the design stays unsaved until a save succeeds, whatever you edit or undo. That a save reports this rightly is only tested.
 - A save that fails leaves the name on the top line as it was, and in any other case the unsaved mark too. No save changes the design, or what you can undo.
 
 ## What's only tested

@@ -16,7 +16,7 @@ import termios
 import time
 
 PATIENCE_SECONDS = 60
-DOWN, RIGHT, LEFT, END = "\x1b[B", "\x1b[C", "\x1b[D", "\x1b[F"
+DOWN, RIGHT, END = "\x1b[B", "\x1b[C", "\x1b[F"
 # Ctrl-L draws the whole screen, and not just the letters that have changed.
 REDRAW = "\x0c"
 

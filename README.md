@@ -1,28 +1,66 @@
 # Which Columns Decide Which
 
-A full-screen terminal program for learning why one big table causes trouble. Edit a small sample and watch rules such as `product → price` appear and break. Confirm the ones that are meant, and it marks each fact that's stored again, and proposes smaller tables that store each fact once. Then try a split of your own, and see any false rows that rejoining it makes.
-
-    stet build
-    tmp/main                     # opens design.json, or starts it with an example of orders
-    tmp/main --blank mine.json   # opens mine.json, or starts it with an empty table
-    tmp/main orders.csv          # starts a new design from a CSV file
+This is a full-screen terminal program for learning why one big table causes trouble. You edit a small sample, and watch rules such as `product → price` appear and break. When you confirm the ones that are meant, it marks each fact that's stored again, and proposes smaller tables that store each fact once. Then you can try a split of your own, and see any false rows that rejoining it makes.
 
 ## A first lesson
-1. Move to the price in row 3, press Enter and then Backspace. `product → price` breaks, and rows 1 and 3 show why. Press Esc to put the price back.
-2. Press Tab to reach the rules. Confirm `order → customer`, `customer → city` and `product → price` with Enter. Leave `price → product`, which is a coincidence.
+Build the program, and run it in a terminal of at least 80 by 24.
+
+    stet build
+    tmp/main
+
+That opens `design.json`. Since you don't have one yet, it starts with an example of seven order lines.
+
+1. Move to the price in row 3 with the arrows, and press Enter and then Backspace. `product → price` breaks, and rows 1 and 3 show why. Press Esc to put the price back.
+2. Press Tab to reach the rules. Confirm `order → customer`, `customer → city` and `product → price`, by moving to each and pressing Enter. Leave `price → product`, which is a coincidence.
 3. The sample now has 11 repeats, each with a `*`. Press Tab to go back to it, move to the city in row 7 and press ?. Row 1 already says where Ada lives. Press Esc to close that.
 4. Ada is moving. Press e on that city, and replace Leeds with Hull. Four cells have to change for one fact, and Cleo stays in Leeds. Press Enter, and then u to undo it.
 5. Press 2 to see four smaller tables, which have no repeats and rejoin to the same seven rows.
 6. Press p to copy them to your own split. Put `city` in Table 1 with Space. No row is false, but the verdict turns yellow, since cities now repeat. Take it out again.
 7. Take `product` out of Table 1 and put `price` in. No row is false, but the program says that's only a guess.
-8. Take `price` out again, and 11 false rows appear. Press s to save.
+8. Take `price` out again, and 11 false rows appear. Press s to save, and q to quit.
+
+To work on another design, name its file. `tmp/main --blank mine.json` opens `mine.json`, or starts it with an empty table if it doesn't exist.
+
+## Rules and repeats
+A **rule** such as `product → price` says that rows with the same product have the same price. One that fits the sample is only a **guess** until you confirm it. It's **broken** when two rows contradict it.
+
+The confirmed rules that aren't broken are **in use**. Only they count toward the repeats, the proposal and the verdict on your own split. A confirmed rule that breaks stays confirmed, and is in use again once you mend the rows.
+
+Two rows **share a fact** in a column when the other columns that both have, and agree in, decide it by the rules in use. A chain of rules counts too, even by way of columns that neither row has.
+
+A cell is a **repeat** when an earlier row shares its fact. That's any row above it, even an identical one, or in a split also any row of a lower-numbered table. Each repeat has a `*`, and the sample's title counts them. A cell's **copies** are the cells above or below it that share its fact, and their copies in turn.
+
+## Keys
+The bottom of the screen lists the keys that work at the moment.
+
+| Where | Keys |
+|-|-|
+| Anywhere | 1, 2 and 3 choose a screen. Tab changes panel. The arrows, Page Up, Page Down, Home and End move. u undoes, and there's no redo. s saves, S saves under another name and q quits. |
+| Sample | Enter edits a cell or a column's name, and Backspace retypes it. e edits a cell together with its copies. ? explains a repeat. a, c and d add, copy and delete a row. A and D add and delete a column. |
+| Rules | Enter confirms a rule, or takes that back. ? shows it in full with its reason, where the keys that move scroll it and Esc closes it. w writes any rule that isn't listed. x clears broken guesses. |
+| Your split | a and d add and delete a table. Space puts a column in or out. v shows the tables or the rejoined rows, and ? explains a repeat in the tables. p copies the proposal. |
+| While you type | Enter finishes, Tab goes on to the next column and Esc cancels. Keys such as e, S and ? are ordinary characters. Alt-B and Alt-F, or Alt-Left and Alt-Right, move by a word. Alt-Backspace and Alt-D delete one. |
+
+Alt with a key is never a command. A terminal sends Alt-D as Esc and `d` together, so Esc and a key that arrive together count as Alt. A quarter of a second apart, they're two keys, unless the program is still busy with an earlier command and so gets them together.
+
+## Saving
+A design is saved as a JSON file, with your sample, your confirmed rules, the proposal and your own split. A file that isn't a design or a CSV file is refused, and left alone.
+
+Nothing is saved until you ask. s saves in the file that's named on the top line. While that line says `(unsaved)`, q and Ctrl-C ask before they quit.
+
+S asks for a file's name, and asks again before it overwrites another file. From then on, s saves there, and the old file is left as it was. S also works when you're asked about overwriting or quitting. It takes a name that ends in `.csv` too, but what it writes is a design and not CSV, and opens as a design under that name.
+
+The program doesn't watch your file between saves. If a save finds that something else has changed or removed it, you're asked before anything is overwritten, and the design counts as unsaved until you've saved it.
 
 ## Starting from a CSV file
-Save the spreadsheet as CSV in UTF-8, with the columns' names in the first row, and name that file on the command line. Its name has to end in `.csv`, in capitals or not.
+Save your spreadsheet as CSV in UTF-8, with the columns' names in the first row, and name that file on the command line. Its name has to end in `.csv`, in capitals or not. These commands make a small one and open it.
 
+    cat > tmp/orders.csv <<'END'
     order,product,note
     1001,PEN,"Blue, fine"
     1002,RULER,"12"" long"
+    END
+    tmp/main tmp/orders.csv
 
 Only commas separate values, so semicolons and tabs don't. A value that holds a comma, a line break or a quote goes in double quotes, with its own quotes doubled. Names and values lose the spaces at their ends, and line breaks and tabs inside them become a space.
 
@@ -30,30 +68,14 @@ The design from `orders.csv` is called `orders.json`, and is unsaved until you p
 
 If the file can't be read whole, the program says why, with the line of a bad row or quote, and exits with 1.
 
-## Keys
-The bottom of the screen lists the keys that work at the moment.
-
-| Where | Keys |
-|-|-|
-| Anywhere | 1, 2 and 3 choose a screen. Tab changes panel. The arrows, Page Up, Page Down, Home and End move. u undoes, s saves, S saves under another name and q quits. |
-| Sample | Enter edits a cell or a column's name, and Backspace retypes it. e edits a cell together with its copies. ? explains a repeat. a, c and d add, copy and delete a row. A and D add and delete a column. |
-| Rules | Enter confirms a rule, or takes that back. ? shows it in full with its reason, where the keys that move scroll it and Esc closes it. w writes a rule that isn't listed. x clears broken guesses. |
-| Your split | a and d add and delete a table. Space puts a column in or out. v shows the tables or the rejoined rows, and ? explains a repeat in the tables. p copies the proposal. |
-
-In a cell or a name, Alt-B and Alt-F move by a word, and Alt-Backspace and Alt-D delete one. Alt with a key is never a command. A terminal sends Alt-D as Esc and `d` together, so Esc and a key that arrive together count as Alt. A quarter of a second apart, they're two keys, unless the program is still busy with an earlier command and so gets them together.
-
-Two rows share a fact in a column when the other columns that both have and agree in decide it, by confirmed rules that aren't broken. A cell is a repeat when a row above it, or in a lower-numbered table, shares its fact. Its copies are the cells above or below that share its fact, and their copies in turn.
-
-S asks for a file's name, and asks again if that file exists. From then on, s saves there. S also works when you're asked about overwriting or quitting. In a cell or a name, e, S and ? are ordinary characters.
-
-S takes a name that ends in `.csv` too, but what it writes is a design, not CSV, and opens as one. If a save finds that something else has changed or removed your file, the design counts as unsaved until you've saved it, so q and Ctrl-C ask first.
-
 ## Large samples
 Up to 1,000 rows, the rules follow every key. In a larger sample they may skip values as you type, and the screen says `Checking the rules…` until they've caught up. Finishing a cell waits for that, so what you confirm, split or save has all that you typed.
 
+In a large, wide sample any edit takes seconds, even an edit of the split, because each one searches for rules again. At 100,000 rows of 12 columns, the wait has been 7 to 9 seconds.
+
 ## Take care
 - Undo keeps every step, which takes much memory in a large sample.
-- A closed terminal drops unsaved work.
+- A closed terminal, a signal or a second Ctrl-C drops unsaved work.
 - A new design's file doesn't take its CSV file's permissions, so others may be able to read it.
 
 ## What's proved

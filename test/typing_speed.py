@@ -89,7 +89,7 @@ def running(path):
 
 
 def orders(count):
-    """The orders of the second review in REVIEWS.md."""
+    """Twelve columns. An order decides its customer, a product its price, and the rest is noise."""
     pick = random.Random(1).randrange
     names = "order customer product price qty discount ship pay status rep channel note".split()
     rows = []

@@ -267,6 +267,21 @@ test "S on the way out quits once it has saved, even after a question" {
   expect saved_design(system.any_path(name)) == edited
 }
 
+test "on the way out, only S still quits after a question about overwriting" {
+  var sitting = Sitting("design.json")
+  sitting.press("sd")
+  io.save("design.json", "other")
+  (keys, name, quits) = each(
+    ("so", "design.json", false),
+    ("sSb.json\r", "b.json", false),
+    ("Sdesign.json\ro", "design.json", true),
+  )
+  sitting.press("q{keys}")
+  expect sitting.learner.session.has_quit() == quits
+  expect saved_design(system.any_path(name)) == sitting.learner.app.design()
+  expect (io.read_text("design.json") == "other") == (name == "b.json")
+}
+
 const file_names: List<Text> = ["a.json", "b.json", "notes.txt", "missing/x.json"]
 
 type Step = change | save | name(u8) | agree | go_back | quit | outside_write(u8) | fill_disk(Bool)
@@ -648,6 +663,19 @@ test "in a large sample, the rules catch up with her last key by themselves" {
     expect Stdout.out.contains("Now rows 3 and 4 break product → price.")
     Stdin.after(1s, "\x03d")
   })
+}
+
+test "in a large sample, keys that arrive together change every copy as one step" {
+  io.save("design.json", design_file.encode(samples.price_list(1001)))
+  var sitting = Sitting("design.json")
+  sitting.press("{right}e.50\r")
+  expect sitting.learner.app.design().rows[..3].map(row => row[1]) == ["0.50", "0.50", "1"]
+  expect sitting.learner.sees("Sample: 500 repeats") and sitting.learner.sees("Changed 2 cells.")
+  expect not sitting.learner.app.review().findings.any(it => it.is_broken())
+
+  sitting.press("u")
+  expect sitting.learner.app.design() == samples.price_list(1001)
+  expect sitting.title() == "design.json"
 }
 
 test "in a large sample, what she saves has all that she typed, however she leaves the cell" {

@@ -78,6 +78,22 @@ test "broken guesses can be cleared, but a confirmed rule stays" {
     and not learner.sees("guess, broken")
 }
 
+test "undo brings back a deleted column's broken guesses, and x isn't a step to undo" {
+  var learner = Learner()
+  broken = "guess, broken product → price rows 1, 3"
+  learner.press("{to_third_price}{backspace}9\r")
+  expect learner.sees(broken)
+  learner.press("{right}D")
+  expect not learner.sees("guess, broken")
+  learner.press("u")
+  expect learner.app.design().names.last() == "quantity" and learner.sees(broken)
+
+  learner.press("\tx")
+  expect not learner.sees("guess, broken")
+  learner.press("u")
+  expect learner.app.design() == Design.example() and not learner.sees("(unsaved)")
+}
+
 test "deleting a column leaves the other rules confirmed, under the same names" {
   var learner = Learner()
   intended: List<Text> = ["order → customer", "customer → city", "product → price"]

@@ -40,6 +40,19 @@ test "a paste keeps its spaces" {
   expect learner.app.design().rows[0][1] == "Ada Smith"
 }
 
+test "a value from a file keeps the space at its end until its text is changed" {
+  var learner = Learner(Design.new(["a", "b"], [["1 ", "p"], ["1", "q"]]))
+  expect learner.sees("guess a → b")
+  learner.press("\r{left}\r")
+  expect learner.app.design().rows[0][0] == "1 " and not learner.sees("(unsaved)")
+  learner.press("u")
+  expect learner.sees("There's nothing to undo.")
+
+  learner.press("\rx{backspace}\r")
+  expect learner.app.design().rows[0][0] == "1" and learner.sees("(unsaved)")
+  expect learner.sees("guess, broken a → b rows 1, 2")
+}
+
 type FewChars = List<u8> where it.size <= 12
 
 test "pasting one line is the same as typing it" (choices: FewChars) {

@@ -364,6 +364,24 @@ test "one big table keeps the verdict's words, in yellow" {
       + "keeps the confirmed rules. 11 repeats: 11 in Table 1."
 }
 
+test "one repeat is enough to turn the verdict yellow" {
+  var design = Design.new(["a", "b", "c"], samples.parse_rows("1 p x, 1 p y"))
+  design.confirm(Rule { given: [0], decided: 1 })
+  design.set_split([[0, 1, 2]])
+  var learner = Learner(design)
+  (keys, title) = each(("3", "Rejoined"), ("3v", "Your tables"))
+  learner.press(keys)
+  expect learner.marked_in(title, style => style.color == :yellow).join(" ")
+    == "Rejoining gives back exactly the sample's 2 distinct rows. It will for any sample that "
+      + "keeps the confirmed rules. 1 repeat: 1 in Table 1."
+
+  learner.press("1{down}d3")
+  expect learner.marked_in(title, style => style.color == :green).join(" ")
+    == "Rejoining gives back exactly the sample's 1 distinct row. It will for any sample that "
+      + "keeps the confirmed rules."
+  expect learner.lines_in(title)[2] == "No repeats in these rows."
+}
+
 test "a fact repeats through a column that its table lacks" {
   var learner = on_own_tables(orders([[0, 2, 3, 5], [0, 1], [3, 4]]))
   expect learner.sees("│ 3 repeats: 3 in Table 1. │")

@@ -203,3 +203,12 @@ test "Alt moves and deletes by a word in a cell and in a name, and she's still t
     expect learner.app.design().rows.size == 7
   }
 }
+
+test "a word has letters, digits and underscores, and two of Esc together cancel" {
+  var learner = Learner()
+  learner.press("{backspace}net unit_2-x{alt(left)}{alt(left)}A{alt(right)}B")
+  expect learner.app.design().rows[0][0] == "net Aunit_2B-x"
+  learner.press(escape + escape)
+  expect learner.app.typing is none and learner.app.design() == Design.example()
+  expect not learner.sees("(unsaved)")
+}

@@ -1,44 +1,21 @@
 // The state of the interface, and what the learner can do to it. Nothing here draws or uses a port.
 import unicode
 import extra/tui { Editor }
-import ./columns { Columns, toggled, without }
 import ./copies { rows_with_copies }
 import ./design { Design, is_set_in, one_line }
 import ./design_file { SaveResult }
+import ./draft { Draft }
 import ./grid { Column, Cursor, title_row }
 import ./repeats { Cell, Explanation, Storage }
-import ./review { Finding, Review, review }
+import ./review { Finding, Review }
 import ./rules { Rule }
 import ./trial { Trial, proposed_tables, try_own_split, try_proposal }
+import ./version { Version }
 import ./wording
 
 // In a larger sample, the rules are checked in the background, and may skip values as they're
 // typed.
 const max_rows_checked_at_each_key = 1000
-
-// The app is copied at every key, so what's large is frozen, and shared with the undo history. It's
-// also drawn at every key, so whatever takes a pass over the sample is kept here.
-type Version {
-  design: Frozen<Design>,
-  review: Frozen<Review>,
-  repeats: Frozen<Set<Cell>>,
-  columns: Frozen<List<Column>>,
-}
-  // Whatever keys were pressed, the list of rules is about the sample as it stands.
-  claim review.is_fair_list(@review.findings, @design.value)
-  claim Storage.of_sample(@design.value).has_just(@repeats.value)
-
-// Guesses from the `earlier` list stay listed if they're broken now.
-fn Version.new(take design: Design, earlier: [Finding]) -> Version {
-  Version {
-    review: Frozen.of(review(design, earlier)),
-    repeats: Frozen.of(Storage.of_sample(design).repeats()),
-    columns: Frozen.of(
-      List.filled_by(design.width(), at => Column.fitting(design.names[at], design.rows, at))
-    ),
-    design: Frozen.of(design),
-  }
-}
 
 // A cell or a column's name that's being typed, and how things stood before. `rows` are those that
 // take the value, and a name has none.
@@ -76,10 +53,6 @@ pub fn Entry.check(self) -> Checked {
 
 // A line about the last key, which the next one clears.
 pub type Notice = info(Text) | warning(Text)
-
-// A rule that's being written. The cursor's first row picks the given columns, and its second the
-// decided one.
-pub data Draft { given: Columns = [], decided: Size? = none, cursor: Cursor = Cursor {} }
 
 // A save that she has asked for. With no name, it's to the present file.
 pub data SaveRequest { name: Text? = none, overwrites: Bool = false, then_quits: Bool = false }
@@ -402,22 +375,6 @@ pub fn App.toggle_confirmed(edit self) {
   _ = @change(design => {
     if finding.is_confirmed { design.withdraw(finding.rule) } else { design.confirm(finding.rule) }
   })
-}
-
-// A column can only be on one side of a rule, so picking it takes it off the other.
-pub fn Draft.toggle_at_cursor(edit self) {
-  column = @cursor.column
-  if @cursor.row == 0 {
-    @given = toggled(@given, column)
-    if @decided == column { @decided = none }
-  } else {
-    @given = without(@given, column)
-    @decided = if @decided == column { none } else { column }
-  }
-}
-
-pub fn Draft.rule(self) -> Rule? {
-  if @given.is_empty() { none } else { Rule { given: @given, decided: try @decided } }
 }
 
 pub fn App.confirm_written(edit self, rule: Rule) {

@@ -1,8 +1,9 @@
 // A dialog for writing a rule that isn't among the guesses.
 import extra/term_ui as ui
 import extra/tui { Run, Style }
-import ./app { App, Draft }
+import ./app { App }
 import ./design { Design }
+import ./draft { Draft }
 import ./grid { Grid }
 import ./wording
 

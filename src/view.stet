@@ -2,9 +2,10 @@
 import unicode
 import extra/term_ui as ui
 import extra/tui { Run, Style }
-import ./app { App, Draft, SaveRequest, Screen }
+import ./app { App, SaveRequest, Screen }
 import ./design { Design }
 import ./design_file { SaveResult }
+import ./draft { Draft }
 import ./reading_dialog
 import ./repeats { Explanation }
 import ./rule_dialog

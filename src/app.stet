@@ -134,8 +134,8 @@ fn App.select(edit self, rule: Rule) {
   if @review().findings.find_where(it => it.rule == rule) is some(at) { @selected_rule = at }
 }
 
-// The same rule stays selected if it's still listed.
-fn App.show(edit self, take version: Version) {
+// Makes this the present version. The same rule stays selected if it's still listed.
+fn App.install(edit self, take version: Version) {
   selected = copy @selected_finding()?.rule
   @now = version
   @is_unsaved = @saved != @now.design
@@ -143,12 +143,9 @@ fn App.show(edit self, take version: Version) {
   if selected is some(rule) { @select(rule) }
 }
 
-// Shows the design that an edit has made from `before`, and says what that did to the rules.
-fn App.show_edited(edit self, take design: Design, before: Version) {
-  // Rules name columns by position, so old guesses mean nothing once a column has gone.
-  if design.width() < before.design.width() { return @show(Version(design, [])) }
-
-  @show(Version(design, before.review.findings))
+// Installs the version that an edit has made from `before`, and says what that did to the rules.
+fn App.install_edit(edit self, take after: Version, before: Version) {
+  @install(after)
   @tell_news(before)
 }
 
@@ -170,9 +167,13 @@ fn App.change(edit self, apply: fn(edit Design) fails design.Refusal) -> Bool {
     return false
   }
 
-  if changed != @design() {
-    @past.push(@now)
-    @show_edited(changed, @now)
+  if changed == @design() { return true }
+  @past.push(@now)
+  if changed.width() < @design().width() {
+    // Rules name columns by position, so old guesses mean nothing once a column has gone.
+    @install(Version(changed, []))
+  } else {
+    @install_edit(Version(changed, @review().findings), before: @now)
   }
 
   true
@@ -180,7 +181,7 @@ fn App.change(edit self, apply: fn(edit Design) fails design.Refusal) -> Bool {
 
 pub fn App.undo(edit self) {
   if @past.pop() is some(version) {
-    @show(version)
+    @install(version)
     @notice = :info("Undone.")
   } else {
     @notice = :info("There's nothing to undo.")
@@ -227,7 +228,7 @@ pub fn App.start_typing(edit self, keeps_text: Bool = true) {
   editor = Editor.with_text(if keeps_text { values[@cursor.column] } else { "" }, [])
   rows: List<Size> = if @cursor_row() is some(row) { [row] } else { [] }
   @typing = Typing { editor, before: @now, rows }
-  if not keeps_text { @show_typed() }
+  if not keeps_text { @follow_typing() }
 }
 
 // Edits the cell together with its copies, as they are now.
@@ -263,13 +264,12 @@ pub fn App.unchecked_entry(self) -> Entry? {
 }
 
 // Does nothing if she has typed more since, or has left that cell.
-pub fn App.show_checked(edit self, checked: Checked) {
+pub fn App.accept_check(edit self, checked: Checked) {
   claim @now == old @now
     or ((old self).unchecked_entry() == checked.entry and checked.entry.is_in(@design()))
 
   if @unchecked_entry() != checked.entry { return }
-  @show(checked.after)
-  @tell_news(checked.entry.before)
+  @install_edit(checked.after, checked.entry.before)
 }
 
 fn App.catch_up(edit self) {
@@ -285,11 +285,10 @@ fn App.catch_up(edit self) {
       ))
 
   entry = @unchecked_entry() else return
-  @show(entry.check().after)
-  @tell_news(entry.before)
+  @install_edit(entry.check().after, entry.before)
 }
 
-fn App.show_typed(edit self) {
+fn App.follow_typing(edit self) {
   claim if @typing is some(typing) and (old self).design().rows.size <= 1000 {
     typing.is_in(@design(), @cursor.column)
   }
@@ -313,7 +312,7 @@ pub fn App.type_event(edit self, event: tui.Event) {
     else => typing.editor.handle_event(event)
   }
 
-  @show_typed()
+  @follow_typing()
 }
 
 // Returns false if what was typed is refused, and so is still being typed.
@@ -349,7 +348,7 @@ pub fn App.type_in_next_column(edit self) {
 }
 
 pub fn App.cancel_typing(edit self) {
-  if @typing.take() is some(typing) { @show(typing.before) }
+  if @typing.take() is some(typing) { @install(typing.before) }
 }
 
 pub fn App.read_selected_rule(edit self) {
@@ -385,7 +384,7 @@ pub fn App.confirm_written(edit self, rule: Rule) {
   @select(rule)
 }
 
-pub fn App.clear_broken_guesses(edit self) { @show(Version(@design(), [])) }
+pub fn App.clear_broken_guesses(edit self) { @install(Version(@design(), [])) }
 
 pub fn App.add_table(edit self) {
   @split_cursor = Cursor { row: @design().split.size, column: 0 }

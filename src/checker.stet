@@ -37,7 +37,7 @@ default Checks = Desk {}
 
 // Asks for what she has typed to be checked, and shows the result if it's ready.
 pub fn keep_up(edit app: App) {
-  if Checks.ask(app.unchecked_entry()) is some(checked) { app.show_checked(checked) }
+  if Checks.ask(app.unchecked_entry()) is some(checked) { app.accept_check(checked) }
 }
 
 // Checks entries until it's canceled, and drops each as soon as another is wanted.

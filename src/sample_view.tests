@@ -342,7 +342,7 @@ test "in a larger sample the cell follows every key, and the rules follow once t
   expect not learner.sees("broken")
 
   entry = learner.app.unchecked_entry() else panic("it isn't behind")
-  learner.app.show_checked(entry.check())
+  learner.app.accept_check(entry.check())
   for key in ["", left] {
     learner.press(key)
     expect learner.sees("Now rows 1 and 2 break product → price.") and not learner.sees("Checking")
@@ -366,13 +366,13 @@ test "however late or stale its checks are, a large sample ends up with all that
     match happening {
       :key(pick) => {
         key = typing_keys[pick % typing_keys.size]
-        if prompt.app.unchecked_entry() is some(entry) { prompt.app.show_checked(entry.check()) }
+        if prompt.app.unchecked_entry() is some(entry) { prompt.app.accept_check(entry.check()) }
         prompt.press(key)
         late.press(key)
       }
       :check_starts => if late.app.unchecked_entry() is some(entry) { started.push(entry.check()) }
       :check_ends(pick) => if not started.is_empty() {
-        late.app.show_checked(started[pick % started.size])
+        late.app.accept_check(started[pick % started.size])
       }
     }
 

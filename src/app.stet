@@ -1,5 +1,6 @@
-// The state of the interface, and what the learner can do to it. Nothing here draws or uses a port.
-part app/typing
+// The state of the interface, and how one version of the design follows another. The parts have
+// the commands that change or save it. Nothing here draws or uses a port.
+part app/sample_edits, app/saving, app/split_edits, app/typing
 
 import unicode
 import extra/tui { Editor }
@@ -17,9 +18,6 @@ import ./wording
 
 // A line about the last key, which the next one clears.
 pub type Notice = info(Text) | warning(Text)
-
-// A save that she has asked for. With no name, it's to the present file.
-pub data SaveRequest { name: Text? = none, overwrites: Bool = false, then_quits: Bool = false }
 
 pub type Dialog =
   | write_rule(Draft)
@@ -155,38 +153,6 @@ pub fn App.undo(edit self) {
 // The row that the cursor is in, unless it's on the columns' names.
 fn App.cursor_row(self) -> Size? { Size.of(@cursor.row) }
 
-pub fn App.add_row(edit self) {
-  at = Size(@cursor.row + 1)
-  _ = @change(design => design.insert_blank_row(at))
-  @cursor = Cursor { row: at, column: 0 }
-  @start_typing()
-}
-
-pub fn App.repeat_row(edit self) {
-  row = @cursor_row() else return
-  _ = @change(design => design.repeat_row(row))
-  @cursor.row += 1
-}
-
-pub fn App.remove_row(edit self) {
-  row = @cursor_row() else return
-  _ = @change(design => design.remove_row(row))
-}
-
-pub fn App.add_column(edit self) {
-  _ = @change(design => design.add_column())
-  @cursor = Cursor { row: title_row, column: @design().width() - 1 }
-  @start_typing(keeps_text: false)
-}
-
-pub fn App.remove_column(edit self) {
-  column = @cursor.column
-  name = copy @design().names[column]
-  if @change(design => design.remove_column(column)) {
-    @notice = :info("Removed {name} and any rules about it. Press u to undo.")
-  }
-}
-
 pub fn App.read_selected_rule(edit self) {
   finding = copy @selected_finding() else return
   @dialog = :read_rule(finding)
@@ -200,96 +166,4 @@ pub fn App.read_repeat(edit self, cell: Cell) {
 
 pub fn App.read_repeat_in_sample(edit self) {
   if @cursor_row() is some(row) { @read_repeat(Cell { row, column: @cursor.column }) }
-}
-
-// Confirms the selected rule, or makes it a guess again.
-pub fn App.toggle_confirmed(edit self) {
-  claim before Design.confirm(_, rule) { (old self).selected_finding()?.rule == rule }
-
-  finding = copy @selected_finding() else return
-  _ = @change(design => {
-    if finding.is_confirmed { design.withdraw(finding.rule) } else { design.confirm(finding.rule) }
-  })
-}
-
-pub fn App.confirm_written(edit self, rule: Rule) {
-  claim before Design.confirm(_, confirmed) { confirmed == rule }
-
-  @dialog = none
-  _ = @change(design => design.confirm(rule))
-  @select(rule)
-}
-
-pub fn App.clear_broken_guesses(edit self) { @install(Version(@design(), [])) }
-
-pub fn App.add_table(edit self) {
-  @split_cursor = Cursor { row: @design().split.size, column: 0 }
-  _ = @change(design => design.add_table())
-}
-
-// The table that the cursor is on, unless the split has none.
-fn App.cursor_table(self) -> Size? {
-  if @design().split.is_empty() { none } else { Size(@split_cursor.row) }
-}
-
-pub fn App.remove_table(edit self) {
-  at = @cursor_table() else return
-  _ = @change(design => design.remove_table(at))
-}
-
-pub fn App.toggle_in_table(edit self) {
-  at = @cursor_table() else return
-  column = @split_cursor.column
-  _ = @change(design => design.toggle_in_table(at, column))
-}
-
-pub fn App.copy_proposal(edit self) {
-  tables = proposed_tables(@design())
-  if tables == @design().split {
-    @notice = :info("Your split is already a copy of the proposal.")
-  } else {
-    _ = @change(design => design.set_split(tables))
-    @notice = :info("Your split is now a copy of the proposal. Press u to undo.")
-  }
-
-  @go_to(:own_split)
-}
-
-pub fn App.has_unsaved_changes(self) -> Bool { @is_unsaved }
-
-pub fn App.record_save(edit self, request: SaveRequest, outcome: SaveResult) {
-  // Only a save that succeeded changes the name on the top line, or clears the unsaved mark.
-  claim @now == old @now and @past == old @past
-  claim if outcome is :saved {
-    @saved == @now.design and @file_name == (request.name else old @file_name)
-  } else if outcome is :changed_elsewhere | :gone(_) {
-    @saved is none and @file_name == old @file_name
-  } else {
-    @saved == old @saved and @file_name == old @file_name
-  }
-
-  name = copy (request.name else @file_name)
-  @dialog = none
-  if outcome is :changed_elsewhere | :gone(_) { (@saved, @is_unsaved) = (none, true) }
-  match outcome {
-    :saved => {
-      (@saved, @is_unsaved, @file_name) = (@now.design, false, name)
-      @notice = :info("Saved in {name}.")
-    }
-    :changed_elsewhere => @dialog =
-      :overwrite("Something else has changed {name}. Saving would erase those changes.", request)
-    :name_taken =>
-      @dialog = :overwrite("{name} already exists. Saving would erase what it holds.", request)
-    :failed(reason) | :gone(reason) => @notice = :warning("Not saved: {reason}")
-  }
-}
-
-// Returns false if there's nothing to save, and so nothing to ask.
-pub fn App.ask_before_quitting(edit self) -> Bool {
-  claim if old @saved is none { result and @dialog is some(:quit_unsaved) }
-
-  if not @finish_typing() { @cancel_typing() }
-  if not @has_unsaved_changes() { return false }
-  @dialog = :quit_unsaved
-  true
 }

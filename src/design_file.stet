@@ -141,7 +141,7 @@ pub fn DesignFile.open(take path: Path) -> DesignFile {
   DesignFile { seen: file_changes.snapshot(path), path }
 }
 
-// Its first save has to be by `save_as`, which looks at what's there.
+// For a design that has never been saved. It doesn't look at what's at the path.
 pub fn DesignFile.new(take path: Path) -> DesignFile {
   DesignFile { path, seen: Snapshot { bytes: none }, is_new: true }
 }
@@ -156,8 +156,9 @@ pub fn DesignFile.has_design(self) -> Bool {
 // Fails if the file doesn't exist.
 pub fn DesignFile.contents(self) -> [u8] { @seen.bytes else fail io.error(@path, :missing) }
 
-// Leaves the file alone if something else has changed it, unless `overwrites` is set.
-pub fn DesignFile.save(edit self, design: Design, overwrites: Bool) -> SaveResult {
+// Every save ends here. Leaves the file alone if it isn't as it was last seen, unless `overwrites`
+// is set.
+fn DesignFile.write(edit self, design: Design, overwrites: Bool) -> SaveResult {
   claim never uses files except [io.save, Snapshot.replace_if_unchanged]
   claim before io.save(path, written, _) {
     overwrites and path == old @path and written == encode(design)
@@ -211,7 +212,7 @@ fn has_file(path: Path) -> Bool {
 // alone, unless `overwrites` is set.
 pub fn DesignFile.save_as(edit self, path: Path, design: Design, overwrites: Bool) -> SaveResult {
   // It writes only at that path, and expects to find nothing there unless it's the present file.
-  claim before DesignFile.save(target, written, is_forced) {
+  claim before DesignFile.write(target, written, is_forced) {
     target.path == path
       and written == design
       and is_forced == overwrites
@@ -220,10 +221,10 @@ pub fn DesignFile.save_as(edit self, path: Path, design: Design, overwrites: Boo
   }
 
   // A design that has never been saved has no file of its own to replace.
-  claim before DesignFile.save(target, _, _) { not old @is_new or target.seen.bytes is none }
+  claim before DesignFile.write(target, _, _) { not old @is_new or target.seen.bytes is none }
 
   claim if result is :saved {
-    DesignFile.save returned :saved
+    DesignFile.write returned :saved
       and @path == path
       and @seen.bytes is some(seen)
       and seen == encode(design)
@@ -239,7 +240,32 @@ pub fn DesignFile.save_as(edit self, path: Path, design: Design, overwrites: Boo
   if is_taken and not is_own and not overwrites { return :name_taken }
 
   var target = DesignFile { path, seen: if is_own { @seen } else { Snapshot { bytes: none } } }
-  outcome = target.save(design, overwrites)
+  outcome = target.write(design, overwrites)
   if outcome is :saved { self = target }
   if outcome is :changed_elsewhere and not is_own { :name_taken } else { outcome }
+}
+
+// Saves in the design's own file. Leaves someone else's file or changes alone, unless `overwrites`
+// is set.
+pub fn DesignFile.save(edit self, design: Design, overwrites: Bool) -> SaveResult {
+  // It writes only at its own path, and expects to find there what it last saw, or else nothing.
+  claim before DesignFile.write(target, written, is_forced) {
+    target.path == old @path
+      and written == design
+      and is_forced == overwrites
+      and if old @is_new {
+        target.seen.bytes is none
+      } else {
+        target.seen.bytes == (old @seen).bytes
+      }
+  }
+
+  claim if result is :saved {
+    DesignFile.write returned :saved and @seen.bytes is some(seen) and seen == encode(design)
+  } else {
+    @seen.bytes == (old @seen).bytes
+  }
+
+  // A new design has no file of its own yet, so its first save is one under a new name.
+  if @is_new { @save_as(@path, design, overwrites) } else { @write(design, overwrites) }
 }

@@ -162,6 +162,17 @@ test "after a save under a new name, the old file is left, and the new one is wa
   expect file.save(Design.example(), overwrites: false) == :changed_elsewhere
 }
 
+test "a new design's first save takes any file of its name for someone else's" {
+  io.save("d.json", "theirs")
+  var file = DesignFile("d.json")
+  expect file.save(Design.blank(), overwrites: false) == :name_taken
+  expect io.read_text("d.json") == "theirs"
+  expect file.save(Design.blank(), overwrites: true) == :saved
+
+  io.save("d.json", "theirs")
+  expect file.save(Design.blank(), overwrites: false) == :changed_elsewhere
+}
+
 test "a name that's taken is only overwritten when that's asked for, whatever it holds" {
   var file = blank_file()
   held = each("", "hello", encode(Design.blank()), encode(Design.example()))

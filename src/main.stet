@@ -24,7 +24,7 @@ claim never uses Design.confirm except [
 ]
 
 // Saving is the only way that a file is changed.
-claim never uses files except [file_changes.snapshot, io.stat, io.is_within, DesignFile.save]
+claim never uses files except [file_changes.snapshot, io.stat, io.is_within, DesignFile.write]
 
 // Finds which columns of a sample decide which, and shows how to split it.
 data Options {
@@ -44,8 +44,6 @@ fn save(edit file: DesignFile, design: Design, request: SaveRequest) -> SaveResu
   if request.name is some(name) {
     // She typed the name herself, so it may lead anywhere, as one on the command line may.
     file.save_as(system.any_path(name), design, request.overwrites)
-  } else if file.is_new {
-    file.save_as(file.path, design, request.overwrites)
   } else {
     file.save(design, request.overwrites)
   }
@@ -97,7 +95,7 @@ fn open(path: Path, starts_blank: Bool) -> State {
 
 fn main() -> u8 {
   // A file that's refused is never followed by a save.
-  claim before DesignFile.save(_, _, _) { open returned _ }
+  claim before DesignFile.write(_, _, _) { open returned _ }
 
   options = cli.read<Options>("columns") catch e { return cli.report(e) }
   path: Path = options.file?.path() else "design.json"

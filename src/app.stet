@@ -24,7 +24,7 @@ pub type Dialog =
   | read_rule(Finding)
   | read_repeat(Explanation)
   | quit_unsaved
-  | save_as(typed: Text, then_quits: Bool)
+  | save_as(typed: Text, after: AfterSave)
   | overwrite(question: Text, SaveRequest)
 
 pub table Screen | title: Str {

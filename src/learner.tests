@@ -1,9 +1,8 @@
 // Presses keys and reads the screen, with no terminal.
 import extra/term_ui as ui
 import extra/tui { Frame, Style }
-import ./app { App, SaveRequest }
+import ./app { App, Saver }
 import ./design { Design }
-import ./design_file { SaveResult }
 import ./view
 import ./wording
 
@@ -38,7 +37,7 @@ pub fn Learner.press(edit self, keys: Str) {
   @press_with(keys, (_, _) => :failed("there's no disk"))
 }
 
-pub fn Learner.press_with(edit self, keys: Str, save: fn(Design, SaveRequest) -> SaveResult) {
+pub fn Learner.press_with(edit self, keys: Str, save: Saver) {
   @session.send_keys(keys, uses_alt: view.options.uses_alt)
   @frame =
     @session.render((edit provider) => with ui.View = edit provider { view.show(edit @app, save) })

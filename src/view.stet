@@ -2,9 +2,7 @@
 import unicode
 import extra/term_ui as ui
 import extra/tui { Run, Style }
-import ./app { App, SaveRequest, Screen }
-import ./design { Design }
-import ./design_file { SaveResult }
+import ./app { AfterSave, App, SaveRequest, Saver, Screen }
 import ./draft { Draft }
 import ./reading_dialog
 import ./repeats { Explanation }
@@ -18,7 +16,7 @@ import ./wording
 pub const options = ui.Options { uses_mouse: false }
 
 // This runs again after every key, so it changes the state only inside a handler.
-pub fn show(edit app: App, save: fn(Design, SaveRequest) -> SaveResult) {
+pub fn show(edit app: App, save: Saver) {
   ui.intercept_keys(event => take_key_first(edit app, event))
   title_line(app)
   match app.screen {
@@ -40,7 +38,7 @@ pub fn show(edit app: App, save: fn(Design, SaveRequest) -> SaveResult) {
     some(:read_rule(finding)) => rules_view.show_in_full(edit app, finding)
     some(:read_repeat(explanation)) => repeat_dialog(edit app, explanation)
     some(:quit_unsaved) => quit_dialog(edit app, save)
-    some(:save_as(typed, then_quits)) => save_as_dialog(edit app, typed, then_quits, save)
+    some(:save_as(typed, after)) => save_as_dialog(edit app, typed, after, save)
     some(:overwrite(question, request)) => overwrite_dialog(edit app, question, request, save)
     none => {}
   }
@@ -57,25 +55,25 @@ fn take_key_first(edit app: App, event: tui.Event) -> Bool {
   app.typing is not none and sample_view.handle_typing(edit app, event)
 }
 
-fn shortcuts(edit app: App, save: fn(Design, SaveRequest) -> SaveResult) {
+fn shortcuts(edit app: App, save: Saver) {
   for at, screen in Screen.all {
     if ui.is_pressed(:char(Char('1' + u8(at)))) { app.go_to(screen) }
   }
 
   if ui.is_pressed(:char('u'), help: "undo") { app.undo() }
   if ui.is_pressed(:char('s'), help: "save") { carry_out(edit app, SaveRequest {}, save) }
-  offer_save_as(edit app, then_quits: false)
+  offer_save_as(edit app, after: :stay)
   if ui.is_pressed(:char('q'), help: "quit") and not app.ask_before_quitting() { ui.quit() }
 }
 
-fn offer_save_as(edit app: App, then_quits: Bool) {
-  if ui.is_pressed(:char('S'), help: "save as") { app.dialog = :save_as("", then_quits) }
+fn offer_save_as(edit app: App, after: AfterSave) {
+  if ui.is_pressed(:char('S'), help: "save as") { app.dialog = :save_as("", after) }
 }
 
-fn carry_out(edit app: App, request: SaveRequest, save: fn(Design, SaveRequest) -> SaveResult) {
+fn carry_out(edit app: App, request: SaveRequest, save: Saver) {
   outcome = save(app.design(), request)
   app.record_save(request, outcome)
-  if request.then_quits and outcome is :saved { ui.quit() }
+  if outcome is :saved and request.after != :stay { ui.quit() }
 }
 
 fn repeat_dialog(edit app: App, explanation: Explanation) {
@@ -83,35 +81,29 @@ fn repeat_dialog(edit app: App, explanation: Explanation) {
   reading_dialog.show(edit app, "Repeat in full", [Run { text }])
 }
 
-fn quit_dialog(edit app: App, save: fn(Design, SaveRequest) -> SaveResult) {
+fn quit_dialog(edit app: App, save: Saver) {
   ui.dialog("quit", "Quit", width: :fixed(72), gap: 1, children: () => {
     ui.text("Your changes aren't saved.")
+
+    // These differ on purpose. After a question about overwriting, S still quits, and s doesn't.
     if ui.is_pressed(:char('s'), help: "save and quit") {
-      carry_out(edit app, SaveRequest {}, save)
-      if not app.has_unsaved_changes() { ui.quit() }
+      carry_out(edit app, SaveRequest { after: :quit_unless_asked }, save)
     }
 
-    offer_save_as(edit app, then_quits: true)
+    offer_save_as(edit app, after: :quit)
     if ui.is_pressed(:char('d'), help: "discard and quit") { ui.quit() }
     if ui.is_pressed(:escape, help: "go back") { app.dialog = none }
     ui.key_help()
   })
 }
 
-fn save_as_dialog(
-  edit app: App,
-  shown: Str,
-  then_quits: Bool,
-  save: fn(Design, SaveRequest) -> SaveResult,
-) {
+fn save_as_dialog(edit app: App, shown: Str, after: AfterSave, save: Saver) {
   ui.dialog("save as", "Save as", width: :fixed(60), gap: 1, children: () => {
     var typed = copy shown
     is_entered = ui.text_input("name", edit typed, placeholder: "the file's name")
-    app.dialog = :save_as(typed, then_quits)
+    app.dialog = :save_as(typed, after)
     name = unicode.trim(typed)
-    if is_entered and not name.is_empty() {
-      carry_out(edit app, SaveRequest { name, then_quits }, save)
-    }
+    if is_entered and not name.is_empty() { carry_out(edit app, SaveRequest { name, after }, save) }
 
     if ui.is_pressed(:escape, help: "cancel") { app.dialog = none }
 
@@ -120,19 +112,14 @@ fn save_as_dialog(
   })
 }
 
-fn overwrite_dialog(
-  edit app: App,
-  question: Str,
-  request: SaveRequest,
-  save: fn(Design, SaveRequest) -> SaveResult,
-) {
+fn overwrite_dialog(edit app: App, question: Str, request: SaveRequest, save: Saver) {
   ui.dialog("overwrite", "Not saved", width: :fixed(60), gap: 1, children: () => {
     ui.text(question)
     if ui.is_pressed(:char('o'), help: "overwrite") {
       carry_out(edit app, SaveRequest { ..request, overwrites: true }, save)
     }
 
-    offer_save_as(edit app, request.then_quits)
+    offer_save_as(edit app, request.after)
     if ui.is_pressed(:escape, help: "go back") { app.dialog = none }
     ui.key_help()
   })

@@ -1,3 +1,5 @@
+import ./design { Design }
+import ./design_file
 import ./repeats
 import ./samples
 import ./trial
@@ -199,7 +201,7 @@ test "Alt moves and deletes by a word in a cell and in a name, and she's still t
     (home + alt("f") + "m", "Adam "),
   ] {
     learner.press(pressed)
-    expect learner.app.typing?.editor.text() == text or learner.app.dialog == :save_as(text, false)
+    expect learner.app.typing?.editor.text() == text or learner.app.dialog == :save_as(text, :stay)
     expect learner.app.design().rows.size == 7
   }
 }

@@ -122,7 +122,7 @@ pub spec fn are_distinct_in(rows: [Row], columns: [Size]) -> Bool {
   }
 }
 
-pub spec fn has_no_repeats(rows: [Row]) -> Bool {
+pub spec fn are_distinct(rows: [Row]) -> Bool {
   every a in 0..rows.size {
     every b in 0..a { rows[a] != rows[b] }
   }

@@ -35,7 +35,7 @@ pub fn rows_with_copies(design: Design, row: Size, column: Size) -> List<Size> {
 
   claim every after: List<Row> {
     every value: Text {
-      every rule in design.kept_rules() {
+      every rule in design.rules_in_use() {
         if rule.decided == column and is_set_in(after, design.rows, result, column, value) {
           fits(rule, after)
         }
@@ -59,7 +59,7 @@ pub fn rows_with_copies(design: Design, row: Size, column: Size) -> List<Size> {
 
   prove every after: List<Row> {
     every value: Text {
-      every rule in design.kept_rules() {
+      every rule in design.rules_in_use() {
         if rule.decided == column and is_set_in(after, design.rows, found, column, value) {
           fits(rule, after)
         }

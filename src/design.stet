@@ -95,7 +95,7 @@ pub fn Design.set_cells(edit self, rows: [Size], column: Size, value: Str) {
 
 pub fn Design.insert_blank_row(edit self, at: Size) { @rows.insert(at, List.filled(@width(), "")) }
 
-pub fn Design.repeat_row(edit self, at: Size) { @rows.insert(at + 1, @rows[at]) }
+pub fn Design.copy_row(edit self, at: Size) { @rows.insert(at + 1, @rows[at]) }
 
 pub fn Design.remove_row(edit self, at: Size) { _ = @rows.remove(at) }
 
@@ -167,12 +167,13 @@ pub fn Design.withdraw(edit self, rule: Rule) {
   @confirmed.retain(other => other != rule)
 }
 
-// The confirmed rules that the sample keeps.
-pub spec fn Design.kept_rules(self) -> List<Rule> { @confirmed.filter(rule => fits(rule, @rows)) }
+// The confirmed rules that aren't broken. One that the sample contradicts would make a split invent
+// rows.
+pub spec fn Design.rules_in_use(self) -> List<Rule> { @confirmed.filter(rule => fits(rule, @rows)) }
 
-// A confirmed rule that the sample contradicts would make a split invent rows.
-pub fn Design.usable_rules(self) -> List<Rule> {
-  claim result == @kept_rules()
+// This goes through the sample for each rule.
+pub fn Design.find_rules_in_use(self) -> List<Rule> {
+  claim result == @rules_in_use()
   claim every rule in result { @confirmed.has(rule) and fits(rule, @rows) }
   claim every rule in @confirmed {
     if fits(rule, @rows) { result.has(rule) }

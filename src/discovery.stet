@@ -3,7 +3,7 @@
 import ./columns { Columns, Row, agree, all_columns, distinct_rows, without }
 import ./rules { Rule, fits }
 
-// The number of sets doubles with each column, and the search runs at every key. This lets it
+// The number of sets doubles with each column, and the search runs after every edit. This lets it
 // finish for any table of up to 12 columns.
 const max_sets_of_one_size = 1000
 

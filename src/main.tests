@@ -57,7 +57,7 @@ test "a saved design is there the next time" {
 
   expect run_typing(["c", "q", "s"]) == 0
   var expected = copy first
-  expected.repeat_row(0)
+  expected.copy_row(0)
   expect saved_design() == expected
 }
 

@@ -1,6 +1,6 @@
 // Splits a sample into tables and joins them again, to see which rows come out.
 import ./columns {
-  Columns, Row, agree, all_have_width, appears, are_distinct_in, covers, group_rows, has_no_repeats,
+  Columns, Row, agree, all_have_width, appears, are_distinct, are_distinct_in, covers, group_rows,
   is_in_join, project, values_in,
 }
 
@@ -155,7 +155,7 @@ spec fn Partial.includes(self, sample: [Row], table: [Size]) -> Bool {
 
 fn join_all(sample: [Row], width: Size, tables: [Columns], max_rows: Int) -> Partial {
   proved require all_have_width(sample, width), covers(tables, width)
-  claim has_no_repeats(result.rows)
+  claim are_distinct(result.rows)
   claim every row in result.rows { row.size == width and is_in_join(row, sample, tables) }
   claim if result.is_complete {
     every row: Row {
@@ -192,7 +192,7 @@ pub fn rejoin(sample: [Row], width: Size, tables: [Columns]) -> Rejoined {
   }
 
   // So the rows can be counted.
-  claim has_no_repeats(result.true_rows) and has_no_repeats(result.false_rows)
+  claim are_distinct(result.true_rows) and are_distinct(result.false_rows)
 
   // No row of the sample is lost, and no false row goes unreported.
   claim if result.is_complete {

@@ -17,7 +17,7 @@ test "joining on a city mixes up its customers' products" {
   }
 }
 
-test "a repeated row comes back once" {
+test "identical rows come back once" {
   expect rejoin(parse_rows("a 1, a 1"), 2, [[0], [1]]).true_rows == parse_rows("a 1")
 }
 

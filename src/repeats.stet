@@ -68,7 +68,7 @@ pub spec fn Storage.is_sample_of(self, design: Design) -> Bool {
   @tables.size == 1
     and (every column: Size { @tables[0].has(column) == (column < design.names.size) })
     and @stored == [design.rows]
-    and @rules == design.kept_rules()
+    and @rules == design.rules_in_use()
 }
 
 // The sample is one table, which unlike those of a split may have identical rows.
@@ -78,7 +78,7 @@ pub fn Storage.of_sample(design: Design) -> Storage {
   Storage {
     tables: [all_columns(design.width())],
     stored: [design.rows],
-    rules: design.usable_rules(),
+    rules: design.find_rules_in_use(),
   }
 }
 

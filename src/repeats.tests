@@ -1,7 +1,7 @@
 import ./rejoin { stored_rows }
 import ./samples {
-  FewRules, Mask, SmallRow, columns_of, design_of, fitting_design, plain_repeats, plainly_kept,
-  sample_pieces, split_pieces,
+  FewRules, Mask, SmallRow, columns_of, design_of, fitting_design, plain_repeats,
+  plain_rules_in_use, sample_pieces, split_pieces,
 }
 import ./trial
 
@@ -10,7 +10,7 @@ type FewMasks = List<Mask> where it.size <= 4
 
 fn storage_of(design: Design, tables: [Columns]) -> Storage {
   stored = tables.map(table => stored_rows(design.rows, table))
-  Storage { tables, stored, rules: design.usable_rules() }
+  Storage { tables, stored, rules: design.find_rules_in_use() }
 }
 
 test "sharing a fact with a later row doesn't make a repeat" {
@@ -34,7 +34,7 @@ test "a column doesn't decide itself by way of another" {
 test "the sample's repeats are the plain version's" (small: SomeRows, picks: FewRules) {
   design = each(design_of(small, picks), fitting_design(small, picks))
   expect Storage.of_sample(design).repeats()
-    == Set.of(plain_repeats([sample_pieces(design)], plainly_kept(design)).keys())
+    == Set.of(plain_repeats([sample_pieces(design)], plain_rules_in_use(design)).keys())
 }
 
 test "a split's repeats are the plain version's" (
@@ -45,7 +45,7 @@ test "a split's repeats are the plain version's" (
   design = each(design_of(small, picks), fitting_design(small, picks))
   tables = masks.map(mask => columns_of(mask))
   expect storage_of(design, tables).repeats()
-    == Set.of(plain_repeats(split_pieces(design.rows, tables), plainly_kept(design)).keys())
+    == Set.of(plain_repeats(split_pieces(design.rows, tables), plain_rules_in_use(design)).keys())
 }
 
 test "every pair of tables has the plain version's repeats, where chains of rules meet" {
@@ -91,7 +91,7 @@ test "repeats are found where chains can start from a million sets of columns" {
 test "the plain version finds no repeat in the proposal" (small: SomeRows, picks: FewRules) {
   design = each(design_of(small, picks), fitting_design(small, picks))
   tables = trial.proposed_tables(design)
-  expect plain_repeats(split_pieces(design.rows, tables), plainly_kept(design)).is_empty()
+  expect plain_repeats(split_pieces(design.rows, tables), plain_rules_in_use(design)).is_empty()
 }
 
 test "an explanation has the first row that shares the fact, and just enough columns" (

@@ -82,7 +82,7 @@ pub fn review(design: Design, earlier: [Finding]) -> Review {
   Review { findings, searched_up_to: found.searched_up_to }
 }
 
-// The confirmed rules that aren't broken, without going through the sample again.
+// The design's rules in use, without going through the sample again.
 pub fn Review.rules_in_use(self) -> List<Rule> {
   @findings.filter(it => it.is_confirmed and not it.is_broken()).map(it => it.rule)
 }

@@ -7,7 +7,7 @@ test "a conflict names the two rows" {
   expect first_decides_second.find_conflict(rows) == Conflict { first: 1, second: 3 }
 }
 
-test "no rows, one row and repeated rows contradict nothing" {
+test "no rows, one row and identical rows contradict nothing" {
   expect first_decides_second.find_conflict([]) is none
   expect first_decides_second.find_conflict(parse_rows(each("pen 2", "pen 2, pen 2"))) is none
 }

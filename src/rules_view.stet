@@ -31,7 +31,7 @@ fn rule_and_reason(finding: Finding, app: App) -> List<Run> {
       text: wording.rule(finding.rule, app.design().names) + "\n",
       style: Style { bold: true },
     },
-    Run { text: wording.explanation(finding, app.design(), app.review()) },
+    Run { text: wording.reason(finding, app.design(), app.review()) },
   ]
 }
 

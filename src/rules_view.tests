@@ -13,7 +13,7 @@ test "a rule breaks and mends as a price is typed" {
   expect learner.sees("guess, broken product → price rows 1, 3")
   expect learner.sees("Now rows 1 and 3 break product → price.")
   finding = learner.app.selected_finding() else panic("nothing is selected")
-  expect wording.explanation(finding, learner.app.design(), learner.app.review())
+  expect wording.reason(finding, learner.app.design(), learner.app.review())
     == `Rows 1 and 3 both have product "PEN", but price is "2.50" in one and "2.5" in the other.`
 
   learner.press("0")
@@ -102,9 +102,9 @@ test "deleting a column leaves the other rules confirmed, under the same names" 
   name = copy learner.app.design().names[column]
   learner.press("{right.repeat(column)}D")
 
-  kept = intended.filter(rule => not rule.contains(name))
-  expect learner.sees("Rules: {kept.size} confirmed")
-  expect kept.all(rule => learner.sees("confirmed {rule}"))
+  remaining = intended.filter(rule => not rule.contains(name))
+  expect learner.sees("Rules: {remaining.size} confirmed")
+  expect remaining.all(rule => learner.sees("confirmed {rule}"))
 }
 
 test "the screen says when a table is too wide to search in full" {
@@ -142,16 +142,16 @@ test "each rule is labeled and explained as the sample and her choices say" (
   if small.size > 0 { learner.press("{down.repeat(small.size)}{backspace}1\r") }
 
   rows = learner.app.design().rows
-  kept = design.confirmed.filter(rule => plainly_fits(rule, rows))
+  in_use = design.confirmed.filter(rule => plainly_fits(rule, rows))
   findings = learner.app.review().findings
-  guesses = findings.count(it => plainly_fits(it.rule, rows)) - kept.size
+  guesses = findings.count(it => plainly_fits(it.rule, rows)) - in_use.size
   expect learner.sees("Rules: {design.confirmed.size} confirmed, {guesses} guess")
 
   for finding in findings {
     rule = finding.rule
     label = if design.confirmed.has(rule) { "confirmed" } else { "guess" }
     said = rule.given.map(at => design.names[at]).join(" + ") + " → " + design.names[rule.decided]
-    reason = wording.explanation(finding, learner.app.design(), learner.app.review())
+    reason = wording.reason(finding, learner.app.design(), learner.app.review())
     if plain_conflict(rule, rows) is some((first, second)) {
       expect learner.sees("│ {label}, broken {said} rows {first + 1}, {second + 1}")
       shared = rule.given.map(at => "{design.names[at]} \"{rows[second][at]}\"").join(" and ")
@@ -159,10 +159,10 @@ test "each rule is labeled and explained as the sample and her choices say" (
     } else {
       is_tested = rows.any(a => rows.any(b => a != b and rule.given.all(at => a[at] == b[at])))
       expect learner.sees("│ {label} {said} ")
-      expect learner.sees("│ guess {said} untested") == not (is_tested or kept.has(rule))
-      expect reason.contains("You confirmed") == kept.has(rule)
+      expect learner.sees("│ guess {said} untested") == not (is_tested or in_use.has(rule))
+      expect reason.contains("You confirmed") == in_use.has(rule)
       expect reason.contains("no need to confirm")
-        == (plainly_implies(kept, rule) and not kept.has(rule))
+        == (plainly_implies(in_use, rule) and not in_use.has(rule))
     }
   }
 }
@@ -191,11 +191,11 @@ test "the Why panel has the whole of a rule whose reason is too long for it" {
 // Text that wraps in different ways: in the middle of a word, at spaces, and with wide characters.
 const syllables: List<Text> = ["x", "ab ", "日", "e\u{301}", "q-1,"]
 
-type Repeats = Int where 0 <= it <= 100
-data Filler { syllable: u8, repeats: Repeats }
+type SyllableCount = Int where 0 <= it <= 100
+data Filler { syllable: u8, count: SyllableCount }
 
 fn Filler.after(self, start: Str) -> Text {
-  start + syllables[@syllable % syllables.size].repeat(@repeats) + "."
+  start + syllables[@syllable % syllables.size].repeat(@count) + "."
 }
 
 // Its confirmed rule is broken, and it has guesses with and without rows that test them.
@@ -213,7 +213,7 @@ fn wordy_design(fillers: [Filler; 6]) -> Design {
 fn without_spaces(text: Str) -> Text { text.words().list().join("") }
 
 fn all_there_is_to_read(finding: Finding, app: App) -> Text {
-  reason = wording.explanation(finding, app.design(), app.review())
+  reason = wording.reason(finding, app.design(), app.review())
   without_spaces(wording.rule(finding.rule, app.design().names) + reason)
 }
 

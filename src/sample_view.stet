@@ -71,7 +71,7 @@ fn shortcuts(edit app: App) {
   }
 
   if ui.is_pressed(:char('a'), help: "add row") { app.add_row() }
-  if ui.is_pressed(:char('c'), help: "copy row") { app.repeat_row() }
+  if ui.is_pressed(:char('c'), help: "copy row") { app.copy_row() }
   if ui.is_pressed(:char('d'), help: "delete row") { app.remove_row() }
   if ui.is_pressed(:char('A'), help: "add column") { app.add_column() }
   if ui.is_pressed(:char('D'), help: "delete column") { app.remove_column() }

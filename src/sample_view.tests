@@ -3,7 +3,7 @@ import ./design { Design }
 import ./learner { Learner, backspace, down, escape, left, right, up }
 import ./samples {
   FewRows, FewRules, Position, SmallRule, design_of, fitting_design, marked_line, orders,
-  plain_conflict, plain_repeats, plainly_fits, plainly_kept, plainly_share, sample_pieces,
+  plain_conflict, plain_repeats, plainly_fits, plain_rules_in_use, plainly_share, sample_pieces,
 }
 import ./rules
 
@@ -195,7 +195,7 @@ test "the sample's marks and title are the plain version's" (small: FewRows, pic
 
   design = learner.app.design()
   pieces = sample_pieces(design)
-  found = plain_repeats([pieces], plainly_kept(design))
+  found = plain_repeats([pieces], plain_rules_in_use(design))
   expect learner.lines_in("Sample")[1..]
     == List.filled_by(pieces.size, row => "{row + 1} {marked_line(pieces[row], 0, row, found)}")
   expect learner.sees(if found.is_empty() { "╭ Sample ─" } else { "Sample: {found.size} repeat" })
@@ -298,12 +298,13 @@ test "e changes just the plain version's copies, and breaks no rule that decides
 ) {
   design = each(design_of(small, picks), fitting_design(small, picks))
   if design.rows.is_empty() { return }
-  (row, kept, pieces) = (start % design.rows.size, plainly_kept(design), sample_pieces(design))
+  (row, in_use, pieces) =
+    (start % design.rows.size, plain_rules_in_use(design), sample_pieces(design))
   var is_copy = List.filled_by(pieces.size, at => at == row)
   for _ in pieces {
     for a, piece in pieces {
       for b, other in pieces {
-        if is_copy[a] and plainly_share(piece, other, column, kept) { is_copy[b] = true }
+        if is_copy[a] and plainly_share(piece, other, column, in_use) { is_copy[b] = true }
       }
     }
   }
@@ -317,7 +318,7 @@ test "e changes just the plain version's copies, and breaks no rule that decides
 
   rows = learner.app.design().rows
   expect rows == expected
-  expect kept.all(rule => rule.decided != column or plainly_fits(rule, rows))
+  expect in_use.all(rule => rule.decided != column or plainly_fits(rule, rows))
   changed = List.filled_by(rows.size, at => rows[at] != design.rows[at]).count(it => it)
   expect learner.sees("Changed {changed} cells.") == (changed > 1)
 }

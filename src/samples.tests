@@ -85,7 +85,7 @@ pub fn plainly_implies(rules: [Rule], implied: Rule) -> Bool {
 }
 
 // The confirmed rules that aren't broken.
-pub fn plainly_kept(design: Design) -> List<Rule> {
+pub fn plain_rules_in_use(design: Design) -> List<Rule> {
   design.confirmed.filter(rule => plainly_fits(rule, design.rows))
 }
 

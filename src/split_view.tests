@@ -3,7 +3,7 @@ import ./learner { Learner, backspace, down, end, left, right }
 import ./rules { Rule }
 import ./samples {
   FewRows, FewRules, Mask, design_of, fitting_design, marked_line, orders, plain_join,
-  plain_repeats, plainly_kept, split_of, split_pieces,
+  plain_repeats, plain_rules_in_use, split_of, split_pieces,
 }
 import ./guarantee
 
@@ -92,7 +92,7 @@ test "tables with short names keep their numbers" {
   expect learner.sees("Table 1 Table 2 Table 3")
 }
 
-test "a repeated row comes back once" {
+test "identical rows come back once" {
   var learner = with_intended_rules()
   learner.press("cc2")
   expect learner.app.design().rows.size == 9
@@ -254,9 +254,9 @@ test "each smaller table shows its distinct rows, its repeats and its key" (
     each(("2", "Proposed", trial.proposed_tables(design)), ("3v", "Your tables", copy design.split))
   learner.press(keys)
 
-  kept = plainly_kept(design)
+  in_use = plain_rules_in_use(design)
   pieces = split_pieces(design.rows, tables)
-  found = plain_repeats(pieces, kept)
+  found = plain_repeats(pieces, in_use)
 
   // The tables stand side by side, each with its columns' names on top. Her own have row numbers.
   names = tables.flat_map(table => table.map(at => design.names[at])).join(" ")
@@ -272,7 +272,7 @@ test "each smaller table shows its distinct rows, its repeats and its key" (
 
   expect learner.lines_in(title).last_items(expected.size) == expected
   expect learner.marked_in(title, style => style.underline)
-    == [tables.flat_map(table => key_of(table, kept)).map(at => design.names[at]).join(" ")]
+    == [tables.flat_map(table => key_of(table, in_use)).map(at => design.names[at]).join(" ")]
 }
 
 test "the rejoin shows each row once, and each false row's sources" (
@@ -314,8 +314,8 @@ test "the rules that a verdict speaks of do or don't guarantee the split, as it 
   var design = design_of(small, picks)
   design.set_split(each(split_of(masks), proposal.propose(samples.width, design.confirmed)))
   said = wording.verdict(trial.try_own_split(design), design)
-  unbroken = design.confirmed.filter(rule => samples.plainly_fits(rule, design.rows))
-  rules = if said.contains("rules that aren't broken") { unbroken } else { design.confirmed }
+  in_use = plain_rules_in_use(design)
+  rules = if said.contains("rules that aren't broken") { in_use } else { design.confirmed }
   is_safe = guarantee.is_guaranteed(samples.width, design.split, rules)
   expect not said.contains(if is_safe { "don't guarantee it" } else { "It will for any sample" })
 }

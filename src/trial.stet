@@ -1,7 +1,7 @@
 // Puts a split to the test, whether it's the proposal or the learner's own.
 import ./columns {
-  Columns, Row, agree, are_distinct_in, covers, has_no_repeats, includes, is_in_join,
-  missing_columns, rejoins_exactly,
+  Columns, Row, agree, are_distinct, are_distinct_in, covers, includes, is_in_join, missing_columns,
+  rejoins_exactly,
 }
 import ./design { Design }
 import ./guarantee { is_guaranteed }
@@ -45,8 +45,8 @@ pub spec fn Trial.is_about(self, sample: [Row]) -> Bool {
   (true_rows, false_rows) = (@rejoined.true_rows, @rejoined.false_rows)
   @stored.size == @tables.size
     and (every at, table in @tables { stores(table, @stored[at], sample) })
-    and has_no_repeats(true_rows)
-    and has_no_repeats(false_rows)
+    and are_distinct(true_rows)
+    and are_distinct(false_rows)
     and (every row in true_rows { sample.has(row) })
     and (every row in false_rows { is_in_join(row, sample, @tables) and not sample.has(row) })
     and if @rejoined.is_complete {
@@ -60,19 +60,19 @@ pub spec fn Trial.is_about(self, sample: [Row]) -> Bool {
 pub spec fn is_good_proposal(tables: [Columns], design: Design) -> Bool {
   covers(tables, design.names.size)
     and is_exact(tables, design)
-    and is_safe(tables, design.kept_rules(), design.names.size)
-    and store_each_fact_once(tables, design.kept_rules())
+    and is_safe(tables, design.rules_in_use(), design.names.size)
+    and store_each_fact_once(tables, design.rules_in_use())
 }
 
 // The screen and a saved file both take the proposal from here.
 pub fn proposed_tables(design: Design) -> List<Columns> {
   claim is_good_proposal(result, design)
 
-  propose(design.width(), design.usable_rules())
+  propose(design.width(), design.find_rules_in_use())
 }
 
 pub fn try_proposal(design: Design) -> Trial {
-  claim result.rules == design.kept_rules()
+  claim result.rules == design.rules_in_use()
   claim result.tables == propose(design.width(), result.rules)
   claim result.tables == proposed_tables(design)
   claim is_good_proposal(result.tables, design)
@@ -83,7 +83,7 @@ pub fn try_proposal(design: Design) -> Trial {
 
   // A table that has products and their prices has just one row for each product.
   claim every at, table in result.tables {
-    every rule in design.kept_rules() {
+    every rule in design.rules_in_use() {
       if includes(table, rule.given)
           and table.has(rule.decided)
           and not rule.given.has(rule.decided) {
@@ -96,7 +96,7 @@ pub fn try_proposal(design: Design) -> Trial {
   rejoined = rejoin(design.rows, design.width(), tables)
   stored = tables.map(table => stored_rows(design.rows, table))
   prove every at, table in tables {
-    every rule in design.kept_rules() {
+    every rule in design.rules_in_use() {
       if includes(table, rule.given)
           and table.has(rule.decided)
           and not rule.given.has(rule.decided) {
@@ -104,17 +104,17 @@ pub fn try_proposal(design: Design) -> Trial {
       }
     }
   } by {
-    normal_form.is_stored_once(rule, table, stored[at], design.kept_rules())
+    normal_form.is_stored_once(rule, table, stored[at], design.rules_in_use())
   }
 
-  rules = design.usable_rules()
+  rules = design.find_rules_in_use()
   proof Storage { tables, stored, rules }.has_no_repeats()
   across = rules_across_tables(tables, rules)
   Trial { tables, stored, rules, rejoined, verdict: :guaranteed, across }
 }
 
 pub fn try_own_split(design: Design) -> Trial {
-  claim result.tables == design.split and result.rules == design.kept_rules()
+  claim result.tables == design.split and result.rules == design.rules_in_use()
   claim result.is_about(design.rows)
   claim result.storage().has_just(result.repeats)
   claim (result.verdict is :invents_rows) == (result.rejoined.false_rows.size > 0)
@@ -123,7 +123,7 @@ pub fn try_own_split(design: Design) -> Trial {
   // It's called safe for any sample just when it is.
   claim (result.verdict is :guaranteed)
     == (covers(design.split, design.names.size)
-      and is_safe(design.split, design.kept_rules(), design.names.size))
+      and is_safe(design.split, design.rules_in_use(), design.names.size))
   claim (result.verdict is :leaves_out(_)) == not covers(design.split, design.names.size)
   claim if result.verdict is :lucky | :undecided {
     result.rejoined.is_complete == (result.verdict is :lucky)
@@ -137,7 +137,7 @@ pub fn try_own_split(design: Design) -> Trial {
     }
   }
 
-  rules = design.usable_rules()
+  rules = design.find_rules_in_use()
   stored = design.split.map(table => stored_rows(design.rows, table))
   repeats = Storage { tables: design.split, stored, rules }.repeats()
   missing = missing_columns(design.split, design.width())

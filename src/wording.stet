@@ -48,7 +48,8 @@ fn follows_from_confirmed(guess: Rule, review: Review) -> Bool {
   closure(review.rules_in_use(), guess.given).has(guess.decided)
 }
 
-pub fn explanation(finding: Finding, design: Design, review: Review) -> Text {
+// Why the rule stands as it does.
+pub fn reason(finding: Finding, design: Design, review: Review) -> Text {
   given = columns(finding.rule.given, design.names, " and ")
   decided = design.names[finding.rule.decided]
   if finding.conflict is some(conflict) {

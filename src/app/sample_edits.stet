@@ -8,9 +8,9 @@ pub fn App.add_row(edit self) {
   @start_typing()
 }
 
-pub fn App.repeat_row(edit self) {
+pub fn App.copy_row(edit self) {
   row = @cursor_row() else return
-  _ = @change(design => design.repeat_row(row))
+  _ = @change(design => design.copy_row(row))
   @cursor.row += 1
 }
 

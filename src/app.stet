@@ -84,6 +84,10 @@ pub fn App.sample_repeats(self) -> read Set<Cell> { @now.repeats.value }
 // The sample's columns, each wide enough for all of its values.
 pub fn App.grid_columns(self) -> [Column] { @now.columns.value }
 
+pub fn App.split_on_screen(self) -> Frozen<Trial> {
+  @trial else panic("only the sample's screen has no split")
+}
+
 pub fn App.selected_finding(self) -> read Finding? { @review().findings.get(@selected_rule) }
 
 pub fn App.go_to(edit self, screen: Screen) {

@@ -21,7 +21,7 @@ table verdict_style(verdict: Verdict, has_repeats: Bool) -> Style {
 
 pub fn show_proposal(edit app: App) {
   ui.autofocus("tables")
-  trial = copy app.trial else panic("this screen has a trial")
+  trial = app.split_on_screen()
   ui.panel(
     "Proposed tables, with their keys underlined",
     height: :fill,
@@ -93,7 +93,7 @@ fn split_editor(edit app: App) {
 }
 
 fn own_results(edit app: App) {
-  trial = copy app.trial else panic("this screen has a trial")
+  trial = app.split_on_screen()
   ui.panel(
     if app.shows_tables { "Your tables" } else { "Rejoined" },
     height: :fill,
@@ -118,7 +118,7 @@ fn own_results(edit app: App) {
 
 fn own_verdict(trial: Trial, design: Design, panel_rows: Size) {
   if trial.tables.is_empty() {
-    ui.text("Press a to add a table, or p to start from the proposal.")
+    ui.text(wording.no_tables_yet)
   } else if trial.verdict is :leaves_out(_) {
     // This verdict lists columns, so it alone can be of any length.
     ui.column(height: :at_most(panel_rows / 3), children: () => verdict_line(trial, design))
@@ -136,38 +136,7 @@ fn own_notes(trial: Trial, names: [Text]) -> List<Run> {
 }
 
 fn proposal_notes(app: App, trial: Trial) -> List<Run> {
-  names = app.design().names
-  var notes = List<Text>()
-  count = app.sample_repeats().size
-  if count > 0 {
-    notes.push("The sample has {wording.repeat_count(count)}. These tables have none.")
-  }
-
-  left_out = app.review().findings.filter_map(finding => {
-    conflict = try finding.conflict
-    if finding.is_confirmed {
-      "{wording.rule(finding.rule, names)}, which {wording.rows(conflict)} break"
-    } else {
-      none
-    }
-  })
-
-  if not left_out.is_empty() { notes.push("Not used: {left_out.join("; ")}.") }
-
-  if wording.join_note(trial, names) is some(note) { notes.push(note) }
-
-  if app.design().confirmed.is_empty() {
-    notes.push("Guesses aren't enough to split on. Press 1 and Tab, and confirm a rule.")
-  } else if trial.tables.size == 1 and not trial.rules.is_empty() {
-    notes.push(
-      if count > 0 {
-        "Only identical rows repeat a fact, so the table stays whole."
-      } else {
-        "The rules in use repeat no fact, so the table stays whole."
-      }
-    )
-  }
-
+  notes = wording.proposal_notes(trial, app.design(), app.review(), app.sample_repeats().size)
   notes.map(text => Run { text, style: caution })
 }
 

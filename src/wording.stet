@@ -128,6 +128,8 @@ pub fn verdict(trial: Trial, design: Design) -> Text {
   }
 }
 
+pub const no_tables_yet = "Press a to add a table, or p to start from the proposal."
+
 pub fn repeats_by_table(trial: Trial) -> Text {
   if trial.rules.is_empty() { return "Confirm a rule to see repeats." }
   if trial.repeats.is_empty() { return "No repeats in these rows." }
@@ -144,6 +146,45 @@ pub fn repeats_by_table(trial: Trial) -> Text {
 pub fn join_note(trial: Trial, names: [Text]) -> Text? {
   if trial.across.is_empty() { return none }
   "Only a join can check: {trial.across.map(it => rule(it, names)).join("; ")}."
+}
+
+fn broken_rules_note(review: Review, names: [Text]) -> Text? {
+  broken = review.findings.filter_map(finding => {
+    if not finding.is_confirmed { return none }
+    "{rule(finding.rule, names)}, which {rows(try finding.conflict)} break"
+  })
+
+  if broken.is_empty() { none } else { "Not used: {broken.join("; ")}." }
+}
+
+// Says why the proposal is still one table, unless that's only because its rules are all broken.
+fn one_table_note(trial: Trial, design: Design, sample_repeats: Size) -> Text? {
+  if design.confirmed.is_empty() {
+    "Guesses aren't enough to split on. Press 1 and Tab, and confirm a rule."
+  } else if trial.tables.size != 1 or trial.rules.is_empty() {
+    none
+  } else if sample_repeats > 0 {
+    "Only identical rows repeat a fact, so the table stays whole."
+  } else {
+    "The rules in use repeat no fact, so the table stays whole."
+  }
+}
+
+pub fn proposal_notes(
+  trial: Trial,
+  design: Design,
+  review: Review,
+  sample_repeats: Size,
+) -> List<Text> {
+  var notes = List<Text>()
+  if sample_repeats > 0 {
+    notes.push("The sample has {repeat_count(sample_repeats)}. These tables have none.")
+  }
+
+  if broken_rules_note(review, design.names) is some(note) { notes.push(note) }
+  if join_note(trial, design.names) is some(note) { notes.push(note) }
+  if one_table_note(trial, design, sample_repeats) is some(note) { notes.push(note) }
+  notes
 }
 
 pub fn repeat(explanation: Explanation, names: [Text], is_in_split: Bool) -> Text {

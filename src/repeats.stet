@@ -2,8 +2,8 @@
 part proofs/repeats
 
 import ./columns {
-  Columns, Row, agree, all_columns, are_distinct_in, group_rows, has_all, includes, project, shrink,
-  values_in, without,
+  Columns, Row, agree, all_columns, are_distinct_in, are_groups, group_rows, has_all, includes,
+  project, shrink, values_in, without,
 }
 import ./design { Design }
 import ./normal_form { holds_fact, store_each_fact_once }
@@ -188,14 +188,106 @@ fn Storage.is_shared_in(
   false
 }
 
+// Finds a rule's repeats when both tables have all of its columns. Rows that agree in what it's
+// given then share the fact, so each row takes one lookup.
+fn Storage.add_repeats_by_lookup(
+  self,
+  edit found: Set<Cell>,
+  table: Size,
+  source: Size,
+  rule: Rule,
+) {
+  proved require source <= table, table < @tables.size
+  proved require @tables[table].has(rule.decided), @tables[source].has(rule.decided)
+  proved require implies(@rules, rule.given, rule.decided)
+  proved require every column in rule.given {
+    column != rule.decided and @tables[source].has(column) and @tables[table].has(column)
+  }
+
+  claim @only_adds_repeats(old found, found)
+  claim @has_found_by(found, table, source, rule)
+
+  groups = group_rows(@stored[source], rule.given)
+  for row, values in @stored[table] {
+    invariant @only_adds_repeats(old found, found)
+    invariant every cell: Cell {
+      if cell.table == table and cell.row < row and @repeats_by(cell, source, rule) {
+        found.has(cell)
+      }
+    }
+
+    cell = Cell { table, row, column: rule.decided }
+    if found.has(cell) { continue }
+    key = project(values, rule.given)
+    proof columns.group_agrees(groups, @stored[source], rule.given, values)
+    group = groups.get(key) else continue
+    prove if @repeats_by(cell, source, rule) {
+      any at in group { @repeats_from(cell, source, at) }
+    }
+
+    prove every at in group {
+      if source < table or at < row { @repeats_from(cell, source, at) }
+    } by {
+      @share_just_if_decided(
+        Cell { table: source, row: at, column: rule.decided },
+        cell,
+        rule.given,
+      )
+    }
+
+    if group.any(earlier => source < table or earlier < row) { found.add(cell) }
+  }
+}
+
+// Finds a rule's repeats by following the chain of rules for each pair of rows in a group.
+// `groups` has the rows of `source`, by their values in what the rule is given.
+fn Storage.add_repeats_by_pairs(
+  self,
+  edit found: Set<Cell>,
+  table: Size,
+  source: Size,
+  rule: Rule,
+  groups: Map<Row, List<Size>>,
+) {
+  proved require source <= table, table < @tables.size, source < @stored.size
+  proved require @tables[table].has(rule.decided), @tables[source].has(rule.decided)
+  proved require are_groups(groups, @stored[source], rule.given)
+  proved require every values in @stored[source] {
+    every column in rule.given { column < values.size }
+  }
+
+  claim @only_adds_repeats(old found, found)
+  claim @has_found_by(found, table, source, rule)
+
+  var answers = Map<Columns, Bool>()
+  for row, values in @stored[table] {
+    invariant are_right(answers, rule.decided, @rules)
+    invariant @only_adds_repeats(old found, found)
+    invariant every cell: Cell {
+      if cell.table == table and cell.row < row and @repeats_by(cell, source, rule) {
+        found.has(cell)
+      }
+    }
+
+    cell = Cell { table, row, column: rule.decided }
+    if found.has(cell) { continue }
+    key = project(values, rule.given)
+    proof columns.group_agrees(groups, @stored[source], rule.given, values)
+    group = groups.get(key) else continue
+    prove if @repeats_by(cell, source, rule) {
+      any at in group { @repeats_from(cell, source, at) }
+    }
+
+    if @is_shared_in(cell, source, group, edit answers) { found.add(cell) }
+  }
+}
+
 // Adds the cells of `table` that repeat a fact from `source`, by a chain that ends in this rule.
+// It chooses the quickest way that will find them all.
 fn Storage.add_repeats_by(self, edit found: Set<Cell>, table: Size, source: Size, rule: Rule) {
   proved require source <= table, implies(@rules, rule.given, rule.decided)
-  claim every cell in old found { found.has(cell) }
-  claim every cell in found { (old found).has(cell) or @is_repeat(cell) }
-  claim every cell: Cell {
-    if cell.table == table and @repeats_by(cell, source, rule) { found.has(cell) }
-  }
+  claim @only_adds_repeats(old found, found)
+  claim @has_found_by(found, table, source, rule)
 
   column = rule.decided
   if not @tables[table].has(column) or not @tables[source].has(column) { return }
@@ -212,82 +304,36 @@ fn Storage.add_repeats_by(self, edit found: Set<Cell>, table: Size, source: Size
     return
   }
 
-  // If both tables have all that the rule is given, no chain is needed.
-  is_direct = has_all(others, rule.given)
+  if has_all(others, rule.given) {
+    return @add_repeats_by_lookup(edit found, table, source, rule)
+  }
+
+  // A chain has to lead to the rule from columns that both tables have. Each set of columns that
+  // one can start from is a rule that needs no chain, and costs a lookup for each row. Comparing
+  // pairs costs each row up to the largest group's size instead. A try finds at most one set, so
+  // after that many tries the sets are no longer sure to be the quicker way.
   groups = group_rows(@stored[source], rule.given)
-
-  // A chain is followed for each pair of rows in a group. If the groups are large, it's quicker to
-  // find the columns that chains can start from, and to take those as rules that need no chain.
   largest = groups.map((_, group) => group.size).max() else 0
-  if not is_direct and deciding_sets(column, others, @rules, max_tries: largest) is some(sets) {
-    for done, given in sets {
-      invariant every cell in old found { found.has(cell) }
-      invariant every cell in found { (old found).has(cell) or @is_repeat(cell) }
-      invariant every cell: Cell {
-        every set in sets[..done] {
-          if cell.table == table
-              and @repeats_by(cell, source, Rule { given: set, decided: column }) {
-            found.has(cell)
-          }
-        }
-      }
+  sets = deciding_sets(column, others, @rules, max_tries: largest)
+    else return @add_repeats_by_pairs(edit found, table, source, rule, groups)
 
-      @add_repeats_by(edit found, table, source, Rule { given, decided: column })
+  for done, given in sets {
+    invariant @only_adds_repeats(old found, found)
+    invariant every set in sets[..done] {
+      @has_found_by(found, table, source, Rule { given: set, decided: column })
     }
 
-    proof @some_set_finds_each(table, source, rule, others, sets)
-    return
+    @add_repeats_by_lookup(edit found, table, source, Rule { given, decided: column })
   }
 
-  var answers = Map<Columns, Bool>()
-  for row, values in @stored[table] {
-    invariant are_right(answers, column, @rules)
-    invariant every cell in old found { found.has(cell) }
-    invariant every cell in found { (old found).has(cell) or @is_repeat(cell) }
-    invariant every cell: Cell {
-      if cell.table == table and cell.row < row and @repeats_by(cell, source, rule) {
-        found.has(cell)
-      }
-    }
-
-    cell = Cell { table, row, column }
-    if found.has(cell) { continue }
-    key = project(values, rule.given)
-    prove every other in @stored[source] {
-      agree(other, values, rule.given) == (values_in(other, rule.given) == key)
-    } by {
-      columns.agreeing_rows_project_alike(other, values, rule.given)
-    }
-
-    group = groups.get(key) else continue
-    prove if @repeats_by(cell, source, rule) {
-      any at in group { @repeats_from(cell, source, at) }
-    }
-
-    prove every at in group {
-      if is_direct and (source < table or at < row) { @repeats_from(cell, source, at) }
-    } by {
-      prove implies(@rules, rule.given, column)
-      @share_just_if_decided(Cell { table: source, row: at, column }, cell, rule.given)
-    }
-
-    is_repeat = if is_direct {
-      group.any(earlier => source < table or earlier < row)
-    } else {
-      @is_shared_in(cell, source, group, edit answers)
-    }
-
-    prove is_repeat == any at in group { @repeats_from(cell, source, at) }
-    if is_repeat { found.add(cell) }
-  }
+  proof @some_set_finds_each(table, source, rule, others, sets)
 }
 
 // Adds the cells of `table` that repeat a fact from `source`. Any chain of rules ends in one that
 // decides the cell's column, so only rows that agree in what such a rule is given are compared.
 fn Storage.add_repeats_from(self, edit found: Set<Cell>, table: Size, source: Size) {
   proved require source <= table, @keeps_rules()
-  claim every cell in old found { found.has(cell) }
-  claim every cell in found { (old found).has(cell) or @is_repeat(cell) }
+  claim @only_adds_repeats(old found, found)
   claim @has_found(found, table, source)
 
   for rule in @rules { @add_repeats_by(edit found, table, source, rule) }

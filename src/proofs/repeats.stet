@@ -41,6 +41,25 @@ spec fn Storage.repeats_by(self, cell: Cell, source: Size, rule: Rule) -> Bool {
   }
 }
 
+// `after` has all that `before` had, and whatever else it has is a repeat.
+spec fn Storage.only_adds_repeats(self, before: Set<Cell>, after: Set<Cell>) -> Bool {
+  (every cell in before { after.has(cell) })
+    and every cell in after { before.has(cell) or @is_repeat(cell) }
+}
+
+// `found` has each cell of `table` that repeats a fact from `source` by this rule.
+spec fn Storage.has_found_by(
+  self,
+  found: Set<Cell>,
+  table: Size,
+  source: Size,
+  rule: Rule,
+) -> Bool {
+  every cell: Cell {
+    if cell.table == table and @repeats_by(cell, source, rule) { found.has(cell) }
+  }
+}
+
 // `found` has each cell of `table` that repeats a fact from `source`.
 spec fn Storage.has_found(self, found: Set<Cell>, table: Int, source: Int) -> Bool {
   every a: Cell {

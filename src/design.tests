@@ -1,4 +1,4 @@
-const product_decides_price = Rule { given: [3], decided: 4 }
+import ./samples { product_decides_price }
 
 test "a column needs a name of its own" {
   var design = Design.example()

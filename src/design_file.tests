@@ -6,6 +6,8 @@ import ./samples { FewRules, Mask, SmallRow, columns_of, parse_rows, rule_of }
 
 with Fs, Disk, FileInfo, FileControl = FakeDisk.new()
 
+pub fn saved_design(path: Path = "design.json") -> Design? { DesignFile.open(path).design() }
+
 test "a design comes back as it was saved" (
   cells: List<[Text; 5]>,
   picks: FewRules,
@@ -93,7 +95,7 @@ test "two copies of the program don't overwrite each other unasked" {
   var first = DesignFile.open("d.json"), second = DesignFile.open("d.json")
   expect first.save(Design.example(), overwrites: false) == :saved
   expect second.save(Design.blank(), overwrites: false) == :changed_elsewhere
-  expect DesignFile.open("d.json").design() == Design.example()
+  expect saved_design("d.json") == Design.example()
 
   expect second.save(Design.blank(), overwrites: true) == :saved
   expect second.save(Design.blank(), overwrites: false) == :saved
@@ -110,8 +112,7 @@ test "of two saves at the same time, one is kept and the other is told" {
   })
 
   expect results.count(result => result is :changed_elsewhere) == 1
-  expect DesignFile.open("d.json").design()
-    == designs[results.find(:saved) else panic("none saved")]
+  expect saved_design("d.json") == designs[results.find(:saved) else panic("none saved")]
 }
 
 test "a save that's cut short leaves the old design or the new, and a finished one lasts" {
@@ -150,13 +151,11 @@ fn blank_file() -> DesignFile {
   DesignFile.open("d.json")
 }
 
-fn design_in(path: Path) -> Design? { DesignFile.open(path).design() }
-
 test "after a save under a new name, the old file is left, and the new one is watched" {
   var file = blank_file()
   expect file.save_as("new.json", Design.example(), overwrites: false) == :saved
   expect file.save(Design.example(), overwrites: false) == :saved
-  expect design_in("d.json") == Design.blank() and design_in("new.json") == Design.example()
+  expect saved_design("d.json") == Design.blank() and saved_design("new.json") == Design.example()
 
   io.save("new.json", "theirs")
   expect file.save(Design.example(), overwrites: false) == :changed_elsewhere
@@ -181,7 +180,7 @@ test "a name that's taken is only overwritten when that's asked for, whatever it
   expect io.read_text("other") == held and file.path.display() == "d.json"
 
   expect file.save_as("other", Design.example(), overwrites: true) == :saved
-  expect design_in("other") == Design.example() and design_in("d.json") == Design.blank()
+  expect saved_design("other") == Design.example() and saved_design("d.json") == Design.blank()
 }
 
 test "the present file's own name is checked for outside changes, however it's spelled" {
@@ -190,7 +189,7 @@ test "the present file's own name is checked for outside changes, however it's s
   file_details.make_symlink("d.json", "link.json")
   path = system.any_path(each("d.json", "./d.json", "lessons/../d.json", "link.json"))
   expect file.save_as(path, Design.example(), overwrites: false) == :saved
-  expect design_in("d.json") == Design.example()
+  expect saved_design("d.json") == Design.example()
 
   io.save("d.json", "theirs")
   expect file.save_as(path, Design.blank(), overwrites: false) == :changed_elsewhere
@@ -202,7 +201,7 @@ test "a hard link to the present file is another file" {
   file_details.make_hard_link("d.json", "twin.json")
   expect file.save_as("twin.json", Design.example(), overwrites: false) == :name_taken
   expect file.save_as("twin.json", Design.example(), overwrites: true) == :saved
-  expect design_in("d.json") == Design.blank() and design_in("twin.json") == Design.example()
+  expect saved_design("d.json") == Design.blank() and saved_design("twin.json") == Design.example()
 }
 
 test "a name that can't be a file's gives the reason, and the design keeps its file" {
@@ -234,7 +233,7 @@ test "of two saves under one new name at the same time, one is kept and the othe
   })
 
   expect results.count(result => result is :name_taken) == 1
-  expect design_in("new.json") == designs[results.find(:saved) else panic("none saved")]
+  expect saved_design("new.json") == designs[results.find(:saved) else panic("none saved")]
 }
 
 test "whatever fails, a save under another name harms no file, and lasts if it's reported" {

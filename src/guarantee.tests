@@ -1,9 +1,7 @@
 import ./proposal { propose }
-import ./samples { FewRules, Mask, SmallRow, plain_join, plainly_fits, rule_of, split_of }
-
-type FewMasks = List<Mask> where it.size <= 4
-
-fn rule(given: Columns, decided: Size) -> Rule { Rule { given, decided } }
+import ./samples {
+  FewMasks, FewRules, Mask, SmallRow, plain_join, plainly_fits, rule, rule_of, split_of,
+}
 
 test "two tables are safe if what they share decides one of them" {
   tables: List<Columns> = [[0, 1], [1, 2]]

@@ -3,9 +3,9 @@ import sockets { FakeSignals }
 import system { FakeDisk, FakeEnv, FakeLog, FakeStdin, FakeStdout }
 import tasks
 import unix { FakeTerminal }
+import ./design_file { saved_design }
 import ./learner { Learner, backspace, down, escape, right }
-import ./rules { Rule }
-import ./samples { parse_rows, shipments }
+import ./samples { parse_rows, product_decides_price, shipments }
 
 with Env = FakeEnv.new(),
   Fs, Disk, FileInfo, FileControl = FakeDisk.new(),
@@ -40,8 +40,6 @@ test "it says so if there's no terminal" {
   Terminal.attached = false
   expect main() == 1 and Log.lines.any(line => line.contains("can't use the terminal"))
 }
-
-fn saved_design(path: Path = "design.json") -> Design? { DesignFile.open(path).design() }
 
 // Runs the program, and types each group of keys a second after the last.
 fn run_typing(groups: [Str]) -> u8 {
@@ -379,7 +377,7 @@ test "a CSV file starts a design, which s saves beside it" {
   expect io.read_text("orders.csv") == orders_csv
 
   var expected = Design.example()
-  expected.confirm(Rule { given: [3], decided: 4 })
+  expected.confirm(product_decides_price)
   expect Sitting("orders.json").learner.app.design() == expected
 }
 

@@ -1,7 +1,5 @@
 import random
-import ./samples { FewRules, columns_of, plainly_implies, rule_of }
-
-fn rule(given: Columns, decided: Size) -> Rule { Rule { given, decided } }
+import ./samples { FewRules, columns_of, plainly_implies, rule, rule_of }
 
 test "with no rules, the table stays whole" { expect propose(3, []) == [[0, 1, 2]] }
 

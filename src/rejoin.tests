@@ -1,7 +1,5 @@
 import ./proposal { propose }
-import ./samples { FewRules, Mask, SmallRow, parse_rows, plain_join, rows_of, split_of }
-
-type FewMasks = List<Mask> where it.size <= 5
+import ./samples { FewMasks, FewRules, Mask, SmallRow, parse_rows, plain_join, rows_of, split_of }
 
 test "a table stores each of its rows once" {
   expect stored_rows(parse_rows("pen 2 x, ink 6 x, pen 2 y"), [0, 1])

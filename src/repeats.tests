@@ -1,12 +1,11 @@
 import ./rejoin { stored_rows }
 import ./samples {
-  FewRules, Mask, SmallRow, columns_of, design_of, fitting_design, plain_repeats,
+  FewMasks, FewRules, Mask, SmallRow, columns_of, design_of, fitting_design, plain_repeats,
   plain_rules_in_use, sample_pieces, split_pieces,
 }
 import ./trial
 
 type SomeRows = List<SmallRow> where it.size <= 10
-type FewMasks = List<Mask> where it.size <= 4
 
 fn storage_of(design: Design, tables: [Columns]) -> Storage {
   stored = tables.map(table => stored_rows(design.rows, table))

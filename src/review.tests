@@ -1,6 +1,6 @@
-import ./samples { Position, SmallRow, SmallRule, Value, plainly_fits, rows_of, rule_of }
-
-const product_decides_price = Rule { given: [3], decided: 4 }
+import ./samples {
+  Position, SmallRow, SmallRule, Value, plainly_fits, product_decides_price, rows_of, rule_of,
+}
 
 fn Review.finding(self, rule: Rule) -> Finding? { @findings.first_where(it => it.rule == rule) }
 

@@ -19,6 +19,7 @@ pub data SmallRule { given: Mask, decided: Position }
 // These fit on a screen.
 pub type FewRows = List<SmallRow> where it.size <= 6
 pub type FewRules = List<SmallRule> where it.size <= 6
+pub type FewMasks = List<Mask> where it.size <= 5
 
 pub fn rows_of(small: [SmallRow]) -> List<Row> { small.map(row => row.map(value => "{value}")) }
 
@@ -30,6 +31,8 @@ pub fn columns_of(mask: Int) -> Columns {
 
   columns
 }
+
+pub fn rule(given: Columns, decided: Size) -> Rule { Rule { given, decided } }
 
 pub fn rule_of(small: SmallRule) -> Rule {
   Rule { given: columns_of(small.given), decided: small.decided }
@@ -146,6 +149,9 @@ pub fn fitting_design(small: [SmallRow], picks: [SmallRule]) -> Design {
   for rule in all.confirmed { design.confirm(rule) }
   design
 }
+
+// In the example's columns.
+pub const product_decides_price = Rule { given: [3], decided: 4 }
 
 // The example, with order → customer, customer → city and product → price confirmed.
 pub fn orders(take split: List<Columns> = []) -> Design {

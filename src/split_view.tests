@@ -2,7 +2,7 @@ import ./columns { Columns }
 import ./learner { Learner, backspace, down, end, left, right }
 import ./rules { Rule }
 import ./samples {
-  FewRows, FewRules, Mask, design_of, fitting_design, marked_line, orders, plain_join,
+  FewMasks, FewRows, FewRules, Mask, design_of, fitting_design, marked_line, orders, plain_join,
   plain_repeats, plain_rules_in_use, split_of, split_pieces,
 }
 import ./guarantee
@@ -234,8 +234,6 @@ test "just the keys of the proposed tables are underlined" {
   expect learner.marked_in("Proposed", style => style.underline)
     == ["order product quantity order product customer"]
 }
-
-type FewMasks = List<Mask> where it.size <= 3
 
 fn with_split(small: FewRows, picks: FewRules, masks: FewMasks) -> Learner {
   var design = design_of(small, picks)

@@ -1,6 +1,4 @@
-import ./samples
-
-const product_decides_price = Rule { given: [3], decided: 4 }
+import ./samples { product_decides_price }
 
 fn example_split(take tables: List<Columns>) -> Design {
   var design = Design.example()

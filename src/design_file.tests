@@ -2,6 +2,7 @@ import file_details
 import sim
 import system { FakeDisk }
 import tasks
+import ./plain { plain_join }
 import ./samples { FewRules, Mask, SmallRow, columns_of, parse_rows, rule_of }
 
 with Fs, Disk, FileInfo, FileControl = FakeDisk.new()
@@ -70,7 +71,7 @@ test "the saved proposal doesn't rely on a rule that the sample breaks" {
 test "the tables in a file rejoin to exactly its rows" (small: List<SmallRow>, picks: FewRules) {
   saved = json.decode<Saved>(encode(samples.design_of(small, picks)))
   tables = saved.proposal.map(table => positions(table, saved.columns))
-  expect samples.plain_join(saved.rows, tables) == Set.of(saved.rows)
+  expect plain_join(saved.rows, tables) == Set.of(saved.rows)
 }
 
 test "a file that doesn't make sense is refused" {

@@ -1,4 +1,5 @@
-import ./samples { SmallRow, columns_of, parse_rows, plainly_fits, rows_of }
+import ./plain { plainly_fits }
+import ./samples { SmallRow, columns_of, parse_rows, rows_of }
 
 // Tries every rule, and keeps those that fit and wouldn't with one column less.
 fn plain_guesses(rows: [Row]) -> Set<Guess> {

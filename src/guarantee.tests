@@ -1,7 +1,6 @@
+import ./plain { plain_join, plainly_fits }
 import ./proposal { propose }
-import ./samples {
-  FewMasks, FewRules, Mask, SmallRow, plain_join, plainly_fits, rule, rule_of, split_of,
-}
+import ./samples { FewMasks, FewRules, Mask, SmallRow, rule, rule_of, split_of }
 
 test "two tables are safe if what they share decides one of them" {
   tables: List<Columns> = [[0, 1], [1, 2]]

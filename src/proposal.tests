@@ -1,5 +1,6 @@
 import random
-import ./samples { FewRules, columns_of, plainly_implies, rule, rule_of }
+import ./plain { plainly_implies }
+import ./samples { FewRules, columns_of, rule, rule_of }
 
 test "with no rules, the table stays whole" { expect propose(3, []) == [[0, 1, 2]] }
 

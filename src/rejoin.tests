@@ -1,5 +1,6 @@
+import ./plain { plain_join }
 import ./proposal { propose }
-import ./samples { FewMasks, FewRules, Mask, SmallRow, parse_rows, plain_join, rows_of, split_of }
+import ./samples { FewMasks, FewRules, Mask, SmallRow, parse_rows, rows_of, split_of }
 
 test "a table stores each of its rows once" {
   expect stored_rows(parse_rows("pen 2 x, ink 6 x, pen 2 y"), [0, 1])

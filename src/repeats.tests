@@ -1,8 +1,6 @@
+import ./plain { plain_repeats, plain_rules_in_use, plainly_implies, sample_pieces, split_pieces }
 import ./rejoin { stored_rows }
-import ./samples {
-  FewMasks, FewRules, Mask, SmallRow, columns_of, design_of, fitting_design, plain_repeats,
-  plain_rules_in_use, sample_pieces, split_pieces,
-}
+import ./samples { FewMasks, FewRules, Mask, SmallRow, columns_of, design_of, fitting_design }
 import ./trial
 
 type SomeRows = List<SmallRow> where it.size <= 10
@@ -66,7 +64,7 @@ test "the sets that decide a column are just those with none to spare" (
   rules = design_of([], picks).confirmed
   among = columns_of(mask).filter(at => at != 0)
   deciding = List.filled_by(32, bits => columns_of(bits)).filter(given => {
-    has_all(among, given) and samples.plainly_implies(rules, Rule { given, decided: 0 })
+    has_all(among, given) and plainly_implies(rules, Rule { given, decided: 0 })
   })
 
   shortest = deciding.filter(set => deciding.all(other => other == set or not has_all(set, other)))
@@ -115,7 +113,7 @@ test "an explanation has the first row that shares the fact, and just enough col
         for at in given + [column] {
           expect rows[row][at] == values[at] and pieces[first.table][first.row][at] == values[at]
           rest = Rule { given: given.filter(other => other != at), decided: column }
-          expect samples.plainly_implies(design.confirmed, rest) == (at == column)
+          expect plainly_implies(design.confirmed, rest) == (at == column)
         }
       }
     }

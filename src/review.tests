@@ -1,6 +1,5 @@
-import ./samples {
-  Position, SmallRow, SmallRule, Value, plainly_fits, product_decides_price, rows_of, rule_of,
-}
+import ./plain { plainly_fits }
+import ./samples { Position, SmallRow, SmallRule, Value, product_decides_price, rows_of, rule_of }
 
 fn Review.finding(self, rule: Rule) -> Finding? { @findings.first_where(it => it.rule == rule) }
 

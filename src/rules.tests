@@ -1,4 +1,5 @@
-import ./samples { SmallRow, SmallRule, parse_rows, plainly_fits, rows_of, rule_of }
+import ./plain { plainly_fits }
+import ./samples { SmallRow, SmallRule, parse_rows, rows_of, rule_of }
 
 const first_decides_second = Rule { given: [0], decided: 1 }
 

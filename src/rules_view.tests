@@ -1,7 +1,8 @@
 import ./design { Design }
 import ./learner { Learner, backspace, down, end, escape, home, page_down, page_up, right, up }
+import ./plain { plain_conflict, plainly_fits, plainly_implies }
 import ./rules { Conflict, Rule }
-import ./samples { FewRows, FewRules, design_of, plain_conflict, plainly_fits, plainly_implies }
+import ./samples { FewRows, FewRules, design_of }
 
 const to_third_price = down.repeat(2) + right.repeat(4)
 

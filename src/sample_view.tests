@@ -1,11 +1,12 @@
 import ./app { Checked }
 import ./design { Design }
 import ./learner { Learner, backspace, down, escape, left, right, up }
-import ./samples {
-  FewRows, FewRules, Position, SmallRule, design_of, fitting_design, marked_line, orders,
-  plain_conflict, plain_repeats, plainly_fits, plain_rules_in_use, plainly_share, sample_pieces,
+import ./plain {
+  marked_line, plain_conflict, plain_repeats, plain_rules_in_use, plainly_fits, plainly_share,
+  sample_pieces,
 }
 import ./rules
+import ./samples { FewRows, FewRules, Position, SmallRule, design_of, fitting_design, orders }
 
 test "a cell changes at every key, and Esc puts it back" {
   var learner = Learner()

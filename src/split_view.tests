@@ -1,11 +1,11 @@
 import ./columns { Columns }
-import ./learner { Learner, backspace, down, end, left, right }
-import ./rules { Rule }
-import ./samples {
-  FewMasks, FewRows, FewRules, Mask, design_of, fitting_design, marked_line, orders, plain_join,
-  plain_repeats, plain_rules_in_use, split_of, split_pieces,
-}
 import ./guarantee
+import ./learner { Learner, backspace, down, end, left, right }
+import ./plain {
+  marked_line, plain_join, plain_repeats, plain_rules_in_use, sample_pieces, split_pieces,
+}
+import ./rules { Rule }
+import ./samples { FewMasks, FewRows, FewRules, Mask, design_of, fitting_design, orders, split_of }
 
 fn with_intended_rules() -> Learner {
   var learner = Learner()
@@ -67,7 +67,7 @@ test "identical rows are only blamed when the sample has no repeats without them
   var learner = Learner(design)
   learner.press("2")
   if learner.sees("Only identical rows repeat a fact") {
-    pieces = samples.sample_pieces(design)
+    pieces = sample_pieces(design)
     expect not plain_repeats([pieces], design.confirmed).is_empty()
     expect plain_repeats([Set.of(pieces).keys()], design.confirmed).is_empty()
   }

@@ -1,11 +1,12 @@
 import ./design { Design }
 import ./design_file
-import ./repeats
-import ./samples
-import ./trial
 import ./learner {
   Learner, alt, backspace, down, end, escape, home, left, page_down, page_up, right, up,
 }
+import ./plain { plainly_fits }
+import ./repeats
+import ./samples
+import ./trial
 
 const shift_tab = "\x1b[Z"
 const confirm_a_rule = "\t\r\t"
@@ -24,7 +25,7 @@ test "any keys leave a design that can be saved and undone" (
     design = learner.app.design()
     expect design_file.decode(design_file.encode(design)) == design
     expect learner.app.review().findings.all(finding => {
-      finding.is_broken() != samples.plainly_fits(finding.rule, design.rows)
+      finding.is_broken() != plainly_fits(finding.rule, design.rows)
     })
 
     expect learner.app.sample_repeats() == repeats.Storage.of_sample(design).repeats()

@@ -77,6 +77,18 @@ pub fn fitting_design(small: [SmallRow], picks: [SmallRule]) -> Design {
   design
 }
 
+// The example, as a spreadsheet would have it.
+pub const orders_csv = """
+  order,customer,city,product,price,quantity
+  1001,Ada,Leeds,PEN,2.50,4
+  1001,Ada,Leeds,INK,6.00,1
+  1002,Ben,York,PEN,2.50,1
+  1002,Ben,York,PAD,3.75,1
+  1003,Cleo,Leeds,INK,6.00,1
+  1004,Ada,Leeds,PAD,3.75,4
+  1004,Ada,Leeds,PEN,2.50,1
+  """
+
 // In the example's columns.
 pub const product_decides_price = Rule { given: [3], decided: 4 }
 

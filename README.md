@@ -79,66 +79,38 @@ In a large, wide sample any edit takes seconds, even an edit of the split, becau
 - A new design's file doesn't take its CSV file's permissions, so others may be able to read it.
 
 ## What's proved
-These hold for tables of any size. They're about what the program works out for the screen and the file, and stop short of how that's worded and drawn. They don't show that the program is quick, always finishes or never panics.
+`stet prove` proves the following for tables of any size. The proofs are about what the program works out, and stop short of how that's worded and drawn. They don't show that the program is quick, always finishes or never panics.
 
-**Rules**
-- Whatever you've edited or undone, each rule that's listed as broken has two rows of the current sample that contradict it. Every other listed rule fits the sample, whether it's confirmed or a guess.
-- A rule is listed as confirmed just if it's among the design's confirmed rules, and all of those are listed.
-- A rule becomes confirmed only when you confirm it in the list, write it yourself, or open a file that has it. None of those confirms any other rule. Undo can also bring one back, and that's only tested.
-- When you finish a cell, the sample has all the text that's in it, however far behind the rules were. Up to 1,000 rows, that's so after every key. A check that ends after you've typed more changes nothing. That each key reaches the cell is only tested.
-- Deleting a column drops just the rules that mention it. The other rules, and your own tables, keep the same named columns. No other edit of the sample or of your split changes the confirmed rules.
+**Rules.** Whatever you've edited or undone, each rule that's listed as broken has two rows of the current sample that contradict it, and every other listed rule fits the sample. All of your confirmed rules are listed as confirmed, and no others are. Apart from undo, a rule becomes confirmed only when you confirm it, write it or open a file that has it. Deleting a column drops just the rules that mention it, and what's left of your rules and tables is about the same named columns as before. No other edit of the sample or the split changes the confirmed rules.
 
-**Repeats**
-- In the sample and in your own split, a cell is found to be a repeat just when an earlier row shares its fact.
-- Every repeat has an explanation, and no other cell does. It names the first row that shares the fact, and columns that decide the fact and that both rows agree in, with none to spare.
-- e finds the cell under the cursor and all of its copies, and no others. Typing gives those one value, and leaves every other cell as it was. Doing that breaks no confirmed rule that decides their column.
+**Typing.** When you finish a cell, the sample has all the text that's in it, however far behind the rules were. Up to 1,000 rows, that's so after every key. A background check that ends after you've typed more changes nothing.
 
-**The proposal,** on the screen and in a saved file
-- It's worked out from all the confirmed rules that the sample keeps, and from no others.
-- Rejoining it gives exactly the sample's distinct rows, and would for any other sample that keeps those rules.
-- It stores each fact once. Every table is in Boyce-Codd normal form, and no fact is in two tables. So if `product → price` is one of those rules, a table with both columns has just one row for each product.
-- Its tables have no repeats.
+**Repeats.** A cell is found to be a repeat just when an earlier row shares its fact. Just those cells have an explanation, which names the first such row, and columns that both rows agree in and that decide the fact, with none to spare. e finds exactly the cell and its copies. Typing gives them one value, changes no other cell, and breaks no rule in use that decides their column.
 
-**Any split,** proposed or your own
-- What's shown is worked out from the design as it stands.
-- Each smaller table has its piece of every row, once, and nothing else. Its key decides all of it, with no column to spare.
-- A row that's called false does come out of the rejoin, and isn't in the sample. Each row that it's said to be made of supplies one table's piece of it.
-- No rejoined row is listed twice. None is missed, unless the rejoin says that it's too large.
-- Your own split is called safe for any sample just when the confirmed rules that the sample keeps guarantee it. Whenever you're told that it rejoins exactly for this sample, it does.
+**The proposal.** On the screen and in a saved file, it's worked out from all of the rules in use, and from no others. Rejoining it gives exactly the sample's distinct rows, and would for any sample that fits those rules. It has no repeats and stores each fact once, which means that every table is in Boyce-Codd normal form, and no fact is in two tables.
 
-**Files**
+**Any split.** What's shown is worked out from the design as it stands. Each table has its piece of every row once, and a key with no column to spare. The rejoin lists no row twice, and misses none unless it says that it's too large. A row that's called false comes out of the rejoin and isn't in the sample, and each row that it's said to be made of supplies a piece of it. Your split is called safe for any sample just when the rules in use guarantee it, and it's only called exact for this sample if it is.
 
-These are proved of the steps that read and write a design. That the steps are given the right file and design, and that their results reach the screen, is only tested.
-- The text that's saved has your columns, rows, confirmed rules and split, and the proposal. A saved design that opens has just the columns, rows, rules and split that are in its file.
-- A CSV file is never opened in part: all of it has to be standard CSV, with rows of one length.
-- A CSV file's first row gives the names, and its other rows give the sample, in order, identical ones too. Empty lines aren't rows. Each row is then tidied, and it's only tested that this changes nothing but spaces, tabs and line breaks.
-- A design from a CSV file starts unsaved, with no confirmed rules and no split.
-- Opening a file, or refusing it, writes nothing. Only saving changes a file, and it reports success only after the write has succeeded.
-- Unless it's told to overwrite, a save first checks that the file is as the program last saw it.
-- Saving under another name writes only there. Unless it's told to overwrite, it first checks that no other file has that name. Telling another file from your present one is only tested.
-- Once a save reports that your file has changed or gone, the design stays unsaved until a save succeeds, whatever you edit or undo. That a save reports this rightly is only tested.
-- A save that fails leaves the name on the top line as it was, and in any other case the unsaved mark too. No save changes the design, or what you can undo.
+**Opening.** Opening a file, or refusing it, writes nothing. A saved design that opens has just the columns, rows, rules and split that are in its file. A CSV file opens only if all of it is standard CSV, with rows of one length. Once they're tidied, its first row gives the names, and the others give the sample in order, apart from empty lines. That design starts unsaved, with no confirmed rules and no split.
+
+**Saving.** Only the step that saves changes a file. It writes the whole design that it's given, with the proposal, under just the name that it's given, and reports success only after the write has succeeded. Unless it's told to overwrite, it first checks that the file is as it was last seen, or that a new name is free. Once a save reports that your file has changed or gone, the design stays unsaved until a save succeeds. Any other failure leaves the name and the unsaved mark as they were, and no save changes the design or what you can undo.
 
 ## What's only tested
-- That the example starts with no confirmed rules.
-- That the guesses are all of the shortest rules that fit the sample, and which of them are untested.
-- That no proposed table is part of another, and which rules only a join can check.
-- That the marks and the counts on the screen are those of the repeats that were worked out, and that the verdict's color follows them.
-- That e keeps to the same cells until you finish, and that Esc or one undo puts them all back.
-- That a rejoin stops early only when a step of it makes very many rows.
-- That a saved file is always accepted when it's opened, and so comes back as it was. That depends on the columns' names staying different.
-- Which files are read as CSV, and the name that their design takes. That a good CSV file is accepted, and the reason and line that are given for a bad one.
-- That a design from a CSV file asks before it overwrites a file of its name.
-- That nothing is saved until you ask, and that a save is only told to overwrite after you've agreed.
-- That a crash or a power cut leaves the old design or the new.
-- That the top line names the file that was written, and that S quits only from the question before quitting, once it has saved.
-- That quitting asks first if anything is unsaved, and what undo takes back.
-- That every visible character of a rule and its reason can be read at 80 by 24 or larger.
-- That Alt with a key is never a command, and that the list of left-out columns leaves room for the count of repeats.
-- That the rules catch up by themselves in a large sample, and how long each key takes.
-- What each key does, including which rule it selects or writes, and how all of the results are worded, marked and drawn.
+`stet test --scripts` tests the rest. It compares the guesses, the repeats and the screens with plain, slow versions on generated designs of five columns, and the proposal on nine.
 
-The guesses, the repeats and the screens are compared with plain, slow versions on generated designs of five columns, and the proposal on nine. test/large.py runs the built program on 1,000 rows, on 40 columns and on a value of a million letters. It also opens and saves a CSV file of 20,000 rows, splits one of 100,000, and checks that the waits grow in step with the rows. test/typing_speed.py times typing at 20,000 and 100,000 rows. NOTES.md has the finer rules.
+**Rules and splits.** It's only tested that the example starts with no confirmed rules, that the guesses are all of the shortest rules that fit, and which of them are marked untested. The same goes for which rules only a join can check, that no proposed table is part of another, and that a rejoin stops early only when a step of it makes very many rows.
+
+**Keys.** What each key does is only tested. That includes which rule it selects or writes, that each typed key reaches the cell, that e keeps to the same cells until you finish, and that Alt with a key is never a command. So is what Esc and undo put back, confirmed rules included.
+
+**The screen.** All wording, marks, counts and colors are only tested. So is the layout at 80 by 24 or larger, where every visible character of a rule and its reason can be read, and the list of left-out columns leaves room for the count of repeats.
+
+**Opening.** It's only tested which files are read as CSV, what their design is called, and that tidying changes nothing but spaces, tabs and line breaks. So are the reason and the line that are given for a bad file. That a good CSV file or a saved design is always accepted is only tested too, and for a design it depends on the columns' names staying different.
+
+**Saving.** It's only tested that opening and saving are given the right file and design, and that their results reach the screen. Tests also check that nothing is saved or overwritten until you've agreed, that a save tells your own file from another, and that it's right when it reports yours changed or gone. They cover when quitting asks first, when a save goes on to quit, and that a crash or a power cut leaves the old design or the new.
+
+**Speed.** The scripts in test/ run the built program on up to 100,000 rows, on wide tables and on a value of a million letters. They check that the waits grow in step with the rows, that typing stays quick, and that the rules catch up by themselves.
 
 ## What's checked as it runs
 A file is checked as it's opened, and refused if it's neither a design nor a good CSV file. Whether something else has changed the file, or taken a new name, is checked just before each save, so another program's write in the moment after that check can still be lost.
+
+NOTES.md has the finer rules, and AGENTS.md has a map of the code.

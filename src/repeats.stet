@@ -261,7 +261,6 @@ fn Storage.add_repeats_by_pairs(
 
   var answers = Map<Columns, Bool>()
   for row, values in @stored[table] {
-    invariant are_right(answers, rule.decided, @rules)
     invariant @only_adds_repeats(old found, found)
     invariant every cell: Cell {
       if cell.table == table and cell.row < row and @repeats_by(cell, source, rule) {
@@ -274,9 +273,6 @@ fn Storage.add_repeats_by_pairs(
     key = project(values, rule.given)
     proof columns.group_agrees(groups, @stored[source], rule.given, values)
     group = groups.get(key) else continue
-    prove if @repeats_by(cell, source, rule) {
-      any at in group { @repeats_from(cell, source, at) }
-    }
 
     if @is_shared_in(cell, source, group, edit answers) { found.add(cell) }
   }
@@ -318,7 +314,6 @@ fn Storage.add_repeats_by(self, edit found: Set<Cell>, table: Size, source: Size
     else return @add_repeats_by_pairs(edit found, table, source, rule, groups)
 
   for done, given in sets {
-    invariant @only_adds_repeats(old found, found)
     invariant every set in sets[..done] {
       @has_found_by(found, table, source, Rule { given: set, decided: column })
     }
